@@ -1,0 +1,56 @@
+// Decides whether a save is worth one of the storage's writes.
+import ./display { Step }
+import ./ledger { Kilometers }
+import ./rotation { Rotation }
+
+// The display has to be able to advance by every step for `life_km`.
+pub data Plan { step: Step, life_km: Kilometers }
+
+pub fn Plan.life_steps(self) -> Int { display.steps_in(@life_km, @step) }
+
+// The saves that can be dropped. `head_start` is how many writes ahead of the pace each may go, so
+// when writes are scarce, those at the top are dropped first.
+pub table Optional | head_start: Int {
+  standstill       | 10
+  power_down       | 20
+  trip_reset       | 40
+  workshop         | 80  // A service or a tire change.
+}
+
+pub type Reason = needed | optional(Optional)
+
+// The pace spreads the storage's writes evenly over the planned distance. It's worked out from the
+// wear and the odometer alone, so a restart earns no new writes.
+fn Plan.is_within_pace(self, wear: Rotation, odometer: Int, head_start: Int) -> Bool {
+  used = wear.capacity() - wear.writes_left()
+  i128(used - head_start) * @life_steps() < i128(wear.capacity()) * odometer
+}
+
+// Whether the writes that are left would still cover the display without this one. Past the planned
+// distance nobody knows how far the car will go, so the display may need them all.
+fn Plan.has_spare_write(self, wear: Rotation, odometer: Int) -> Bool {
+  odometer < @life_steps() and wear.writes_left() > @life_steps() - odometer
+}
+
+pub fn Plan.allows(self, reason: Reason, wear: Rotation, odometer: Int) -> Bool {
+  // A needed write is never dropped while there's a write to be had.
+  claim if reason is :needed { result == (wear.writes_left() > 0) }
+
+  // After an optional one, there's still a write for every step to the end of the plan.
+  claim if result and reason is :optional(_) {
+    wear.writes_left() > 1 and (odometer + wear.writes_left() - 1) * @step >= @life_km * 1000
+  }
+
+  // And the share of the writes that's used hasn't run ahead of the share of the distance.
+  claim if result and reason is :optional(save) {
+    (wear.capacity() - wear.writes_left() - save.head_start) * @life_km * 1000
+      < wear.capacity() * odometer * @step
+  }
+
+  match reason {
+    :needed => wear.writes_left() > 0
+    :optional(save) => {
+      @has_spare_write(wear, odometer) and @is_within_pace(wear, odometer, save.head_start)
+    }
+  }
+}

@@ -1,0 +1,51 @@
+// Writes for as long as the plan allows, and returns the count.
+fn spend(plan: Plan, reason: Reason, edit wear: Rotation, odometer: Int) -> Int {
+  var count = 0
+  while plan.allows(reason, wear, odometer) {
+    wear = wear.next() else panic("a write was allowed with none left")
+    count += 1
+  }
+
+  count
+}
+
+const hundred_steps = Plan { step: 1000, life_km: 100 }
+
+test "a car that stands still gets only the head starts, and the least useful save goes first" {
+  var wear = Rotation.formatted(4, 251)
+  expect Optional.all.map(save => spend(hundred_steps, :optional(save), edit wear, 0))
+    == [10, 10, 20, 40]
+  expect spend(hundred_steps, :needed, edit wear, 0) == 920
+}
+
+test "driving earns writes at an even pace" {
+  var wear = Rotation.formatted(4, 251)
+  expect spend(hundred_steps, :optional(:standstill), edit wear, 0) == 10
+  expect spend(hundred_steps, :optional(:standstill), edit wear, 1) == 10
+  expect spend(hundred_steps, :optional(:standstill), edit wear, 51) == 500
+}
+
+test "no head start reaches into the display's writes" {
+  var wear = Rotation.formatted(2, 52)
+  expect spend(hundred_steps, :optional(:workshop), edit wear, 0) == 2
+}
+
+test "retiring a slot can leave nothing for optional saves" {
+  var wear = Rotation.formatted(3, 51)
+  expect hundred_steps.allows(:optional(:workshop), wear, 0)
+  wear.retire(0)
+  expect not hundred_steps.allows(:optional(:workshop), wear, 0)
+  expect hundred_steps.allows(:needed, wear, 0)
+}
+
+test "past the planned distance, every write is kept for the display" {
+  wear = Rotation.formatted(4, 251)
+  expect hundred_steps.allows(:optional(:workshop), wear, 99)
+  expect not hundred_steps.allows(:optional(each(Optional.all)), wear, each(100, 5000))
+}
+
+test "the largest plan and storage don't overflow" {
+  plan = Plan { step: 1, life_km: 1_000_000_000 }
+  wear = Rotation.formatted(256, 0xffff_ffff)
+  expect plan.allows(:optional(:standstill), wear, plan.life_steps() - 1)
+}
