@@ -1,0 +1,105 @@
+// What's saved, and which of the saved records a restart goes on from.
+//
+// The file has no header, which would be a single point of failure. It's a row of pages, one for
+// each slot, and then a second row with a copy of each. Every record has the whole state.
+import bytes { Bytes }
+import crc
+import ./budget { Plan }
+import ./ledger { Ledger }
+import ./rotation { Rotation }
+
+pub data Record { plan: Plan, ledger: Ledger, rotation: Rotation }
+pub Record is Bytes { is_saved = true }
+
+// Linux writes whole pages. If two slots shared one, a write to either would wear both, and a power
+// cut could tear both.
+pub const page_size = 4096
+
+pub fn Record.slots(self) -> Int { @rotation.in_service.size }
+
+// The two pages that hold a slot's copies.
+pub fn pages_of(slot: Int, slots: Int) -> [Int; 2] { [slot, slots + slot] }
+
+// A page has the record's size, the record, a checksum of both, and then zeros.
+pub fn Record.to_page(self) -> List<u8> {
+  body = bytes.encode(self)
+  var page = List<u8>()
+  page.put_le16(u16(body.size))
+  page.extend(body)
+  page.put_le32(crc.crc32c(0, page))
+  page.grow_to(page_size, 0)
+  page
+}
+
+// Returns none for a page that's torn or damaged.
+pub fn Record.from_page(page: [u8]) -> Record? {
+  end = 2 + Int(try page.le16(0))
+  checksum = try page.le32(end)
+  if checksum != crc.crc32c(0, page[..end]) { return none }
+  bytes.try_decode<Record>(page[2..end])
+}
+
+// `has_both_copies` is false after a save that was cut short, or if a copy has been damaged.
+pub data Restored { record: Record, has_both_copies: Bool }
+
+pub type Unrecoverable = no_record | lost_slot(slot: Int, newest_found: Record)
+
+// The total comes first, so that a stale record in a slot that failed can't turn the odometer back,
+// whatever its lap.
+fn Record.age_order(self) -> (Int, Int, Int) { (@ledger.total, @rotation.lap, @rotation.slot) }
+
+fn is_readable(pages: [Record?], page: Int) -> Bool { pages.get(page) is some(some(_)) }
+
+// Picks the record to go on from. `pages` has what could be read from each of the file's pages.
+pub fn restore(pages: [Record?]) -> Restored {
+  // It's one of the file's records, and none that can be read has a greater total.
+  claim if succeeds { pages.has(some(result.record)) }
+  claim if succeeds {
+    every page in pages {
+      if page is some(other) { other.ledger.total <= result.record.ledger.total }
+    }
+  }
+
+  // No slot that could hold a later record has gone unread.
+  claim if succeeds {
+    every slot in 0..result.record.slots() {
+      if result.record.rotation.in_service[slot] {
+        is_readable(pages, slot) or is_readable(pages, result.record.slots() + slot)
+      }
+    }
+  }
+
+  newest = find_newest(pages) else fail Unrecoverable.no_record
+  for slot, is_in_service in newest.rotation.in_service {
+    [first, second] = pages_of(slot, newest.slots())
+    if is_in_service and not is_readable(pages, first) and not is_readable(pages, second) {
+      fail Unrecoverable.lost_slot(slot, newest)
+    }
+  }
+
+  copies = pages_of(newest.rotation.slot, newest.slots())
+  has_both_copies = copies.all(page => pages.get(page) is some(some(found)) and found == newest)
+  Restored { record: newest, has_both_copies }
+}
+
+spec fn has_greatest_total(record: Record?, pages: [Record?]) -> Bool {
+  best = record else return every page in pages { page is none }
+  pages.has(record) and every page in pages {
+    if page is some(other) { other.ledger.total <= best.ledger.total }
+  }
+}
+
+fn find_newest(pages: [Record?]) -> Record? {
+  claim has_greatest_total(result, pages)
+
+  var newest: Record? = none
+  for at, page in pages {
+    invariant has_greatest_total(newest, pages[..at])
+
+    found = page else continue
+    if newest is some(best) and best.age_order() >= found.age_order() { continue }
+    newest = found
+  }
+
+  newest
+}

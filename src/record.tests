@@ -1,0 +1,91 @@
+import ./ledger { Service }
+
+// The record that a three-slot file gets at its nth write, with that many meters driven.
+fn nth_record(writes: Int, meters: u32) -> Record {
+  var wear = Rotation.formatted(3, 100), book = Ledger.new(1, 1000)
+  for _ in 0..writes {
+    wear = wear.next() else panic("the test has too many writes")
+  }
+
+  book.apply(:pulses(meters))
+  Record { plan: Plan { step: 100, life_km: 10 }, ledger: book, rotation: wear }
+}
+
+test "a record reads back from its page" (record: Record) {
+  page = record.to_page()
+  expect page.size == page_size and Record.from_page(page) == record
+}
+
+test "the largest record fits in one sector" {
+  var book = Ledger.new(0xffff, 0xffff)
+  for _ in 0..32_000 { book.apply(:pulses(0xffff_ffff)) }
+  for service in Service.all { book.apply(:serviced(service, 0xffff_ffff)) }
+  book.apply(:reset(:a))
+  book.apply(:reset(:b))
+  record = Record {
+    plan: Plan { step: 1000, life_km: 0xffff_ffff },
+    ledger: book,
+    rotation: Rotation.formatted(rotation.max_slots, 0xffff_ffff),
+  }
+
+  // A later lap takes up to eight more bytes.
+  expect record.to_page()[512 - 8..].all(byte => byte == 0)
+}
+
+test "any flipped bit in a record is noticed" {
+  record = nth_record(4, 400)
+  page = record.to_page()
+  for at in 0..2 + bytes.encode(record).size + 4 {
+    for bit in 0..8 {
+      var damaged = copy page
+      damaged[at] ^= u8(1 << bit)
+      expect Record.from_page(damaged) is none
+    }
+  }
+}
+
+test "a page that's erased or cut short has no record" {
+  expect Record.from_page(List.filled(page_size, each(u8(0), 0xff))) is none
+  expect Record.from_page(nth_record(1, 100).to_page()[..each(0, 1, 20)]) is none
+}
+
+// Slot 0 has the newest record, on its second lap.
+fn full_file() -> List<Record?> {
+  row: List<Record?> = [nth_record(4, 400), nth_record(2, 200), nth_record(3, 300)]
+  row + row
+}
+
+test "the newest record is restored, whichever one page is lost" {
+  var pages = full_file()
+  lost = each(0..6)
+  pages[lost] = none
+  expect restore(pages) == Restored { record: nth_record(4, 400), has_both_copies: lost % 3 != 0 }
+}
+
+test "of records with the same total, the later one is restored" {
+  var pages = full_file()
+  pages[1] = nth_record(5, 400)
+  expect restore(pages) == Restored { record: nth_record(5, 400), has_both_copies: false }
+}
+
+test "a stale record from a later lap can't turn the odometer back" {
+  var pages = full_file()
+  pages[1] = nth_record(8, 350)
+  expect restore(pages).record == nth_record(4, 400)
+}
+
+test "a slot with neither copy stops the restore, unless it's retired" {
+  var pages = full_file()
+  (pages[1], pages[4]) = (none, none)
+  expect restore(pages) fails Unrecoverable.lost_slot(1, _)
+
+  var newest = nth_record(4, 400)
+  newest.rotation.retire(1)
+  (pages[0], pages[3]) = (newest, newest)
+  expect restore(pages) == Restored { record: newest, has_both_copies: true }
+}
+
+test "a file with no record isn't taken for a new odometer" {
+  expect restore([]) fails Unrecoverable.no_record
+  expect restore([none, none]) fails Unrecoverable.no_record
+}
