@@ -1,0 +1,85 @@
+// Reads and writes the file's slots. A write counts only once it has been read back from the
+// device.
+import grants
+import io
+import ./page_cache { PageCache }
+import ./record { Record, page_size }
+import ./rotation
+
+// A handle is useless after a failed sync, so the lock is held on one of its own.
+pub type SlotFile { path: Path, lock: io.File, file: io.File }
+
+// Makes the whole file or none of it, and never replaces one. Every page gets the first record, so
+// the file's space is allocated now, and a page with no record is always a damaged one.
+pub fn format(path: Path, first: Record) {
+  page = first.to_page()
+  var contents = List<u8>()
+  for _ in 0..2 * first.slots() { contents.extend(page) }
+  io.save_new(path, contents)
+}
+
+// Fails with `busy` if another keeper has the file. `cached` has to be the same file as `path`.
+pub fn SlotFile.open(path: Path, cached: grants.Readable) -> SlotFile {
+  lock = io.open_to_write(path, create: false)
+  lock.lock(0s)
+  PageCache.attach(cached)
+  SlotFile { path, lock, file: io.open_to_write(path, create: false) }
+}
+
+// Returns the record that the device holds in each page.
+pub fn SlotFile.read_all(self) -> List<Record?> {
+  claim before io.File.read_exact(_, _, _) {
+    io.File.sync returned _ and io.sync_parent returned _ and PageCache.evict returned _
+  }
+
+  // A run that was killed may have left a record, or even the file's name, only in memory. Showing
+  // that reading would let a power cut take it back.
+  @file.sync()
+  io.sync_parent(@path)
+  PageCache.evict()
+
+  var pages = List<Record?>()
+  for page in 0..min(@file.size() / page_size, 2 * rotation.max_slots) {
+    pages.push(@read_record(page))
+  }
+
+  pages
+}
+
+fn SlotFile.read_record(self, page: Int) -> Record? {
+  contents = @file.read_exact(page * page_size, page_size) catch io.Error { reason: :other, .. } {
+    return none
+  }
+
+  Record.from_page(try contents)
+}
+
+// Writes both copies in the record's own slot, and returns whether both were verified. It fails if
+// the trouble isn't that slot's, as when the disk is full or read-only.
+pub fn SlotFile.write(edit self, saved: Record) -> Bool {
+  // The copies are written one at a time, beginning with a damaged one if there is one. So no run
+  // of power cuts can leave a slot with neither, which would stop the next restore.
+  [main, mirror] = record.pages_of(saved.rotation.slot, saved.slots())
+  (first, second) = if @read_record(main) is none { (main, mirror) } else { (mirror, main) }
+
+  contents = saved.to_page()
+  (@write_page(first, contents)
+      and @write_page(second, contents)) catch io.Error { reason: :other, .. } {
+    @file = io.open_to_write(@path, create: false)
+    false
+  }
+}
+
+fn SlotFile.write_page(self, page: Int, contents: [u8]) -> Bool {
+  claim before io.File.sync(_) { io.File.write_at(_, page * page_size, contents) returned _ }
+  claim before PageCache.evict() { io.File.sync returned _ }
+  claim before io.File.read_exact(_, _, _) { PageCache.evict returned _ }
+  claim if succeeds and result {
+    last io.File.read_exact(_, page * page_size, _) returned some(found) and found == contents
+  }
+
+  @file.write_at(page * page_size, contents)
+  @file.sync()
+  PageCache.evict()
+  @file.read_exact(page * page_size, page_size) is some(found) and found == contents
+}
