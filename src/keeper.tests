@@ -1,0 +1,119 @@
+import grants
+import io
+import system { FakeDisk, FakeLog }
+import ./device { FakeDevice, file_name }
+import ./record { page_size }
+import ./page_cache { PageCache }
+
+with Fs, Disk, FileInfo, FileControl = FakeDisk.new(),
+  PageCache = FakeDevice {},
+  Log = FakeLog.new()
+
+fn start() -> Keeper {
+  Keeper.restore(SlotFile.open(file_name, grants.readable(file_name)))
+}
+
+// Each pulse is one meter, and the plan is 20 steps of 100 m.
+fn install(slots: rotation.SlotCount, endurance: rotation.Endurance) -> Keeper {
+  slot_file.format(file_name, Record {
+    plan: Plan { step: 100, life_km: 2 },
+    ledger: Ledger.new(2, 2000),
+    rotation: Rotation.formatted(slots, endurance),
+  })
+
+  start()
+}
+
+fn after_power_cut() -> Keeper {
+  Disk.restart(0)
+  start()
+}
+
+test "pulses cost one write for each step of the display, and a restart costs none" {
+  var keeper = install(4, 100)
+  for _ in 0..399 { keeper.handle(:pulses(1)) }
+  expect keeper.reading() == 3 and keeper.wear.writes_left() == 396 - 3
+
+  restarted = after_power_cut()
+  expect restarted.display() == keeper.display() and restarted.wear == keeper.wear
+}
+
+test "a save keeps the fraction of a step" {
+  var keeper = install(4, 100)
+  keeper.handle(:pulses(99))
+  keeper.offer_save(:power_down)
+  keeper = after_power_cut()
+  keeper.handle(:pulses(1))
+  expect keeper.reading() == 1
+}
+
+test "nothing is written when nothing has changed" {
+  var keeper = install(4, 100)
+  for event in [Event.reset(:a), :tire(2000), :pulses(0)] { keeper.handle(event) }
+  keeper.offer_save(:power_down)
+  expect keeper.wear.writes_left() == 396
+}
+
+test "a reset whose save is dropped shows with the next step, from where it was made" {
+  var keeper = install(2, 11)
+
+  // Four steps in two writes leave two to spare, and the services take them.
+  for _ in 0..2 { keeper.handle(:pulses(200)) }
+  keeper.handle(:serviced(:oil, 5))
+  keeper.handle(:serviced(:oil, 9))
+  keeper.handle(:reset(:a))
+  expect keeper.display().line() == "odometer=0.4 trip_a=0.4 trip_b=0.4 oil=9.0"
+  keeper.handle(:pulses(100))
+  expect keeper.display().line() == "odometer=0.5 trip_a=0.1 trip_b=0.5 oil=8.9"
+}
+
+test "a stuck trip button can't stop the display short of the plan" {
+  var keeper = install(3, 11)
+  for _ in 0..2000 {
+    keeper.handle(:pulses(1))
+    keeper.handle(:reset(:a))
+  }
+
+  expect keeper.reading() == 20 and keeper.wear.writes_left() == 0
+  expect keeper.handle(:pulses(100)) fails WornOut {}
+  expect keeper.reading() == 20 and after_power_cut().reading() == 20
+}
+
+test "a slot that fails verification is retired for good, and the next takes its record" {
+  var keeper = install(3, 100)
+  PageCache.worn_pages = [each(1, 4)]
+  for _ in 0..2 { keeper.handle(:pulses(100)) }
+  expect keeper.reading() == 2 and keeper.wear.retired() == [1]
+
+  PageCache.worn_pages = []
+  keeper = after_power_cut()
+  earlier_writes = Disk.write_at.calls.size
+  for _ in 0..6 { keeper.handle(:pulses(100)) }
+  expect keeper.reading() == 8
+  expect Disk.write_at.calls[earlier_writes..].all(call => call.args.at / page_size % 3 != 1)
+}
+
+test "when every slot fails, the display holds, and a restart tries them again" {
+  var keeper = install(4, 100)
+  keeper.handle(:pulses(100))
+  Fs.failing_syncs = 3
+  expect keeper.handle(:pulses(100)) fails WornOut {}
+  expect keeper.reading() == 1
+
+  restarted = after_power_cut()
+  expect restarted.reading() == 1 and restarted.wear.retired() == []
+}
+
+fn damage(page: Int) {
+  file = io.open_to_write(file_name)
+  file.write_at(page * page_size, "damage")
+  file.sync()
+}
+
+test "a record that's down to one copy is saved again" {
+  var keeper = install(3, 100)
+  keeper.handle(:pulses(100))
+  damage(each(0, 3))
+  keeper = after_power_cut()
+  expect keeper.reading() == 1 and keeper.wear.slot == 1
+}
