@@ -4,9 +4,9 @@
 - **What happens when the lifetime budget is spent?** A slot that's written past its rating may
   verify today and forget tomorrow, so the budget is a hard limit. The keeper holds the last reading
   and stops with an error.
-- **What if a slot can't be read at all?** Every slot has two copies. If both are lost, nothing says
-  whether that slot held the newest record, so the keeper refuses to start, where it might otherwise
-  show a lower reading. There's no command to override that.
+- **What if the newest record may have been destroyed?** Every slot has two copies. If both are lost
+  from the slot that follows the newest readable record, or from two slots in service, the keeper
+  refuses to start, since it might show a lower reading. There's no command to override that.
 - **Is a trip reset, a service or a tire change an optional save?** Here it is, since none of them
   advances the odometer, and a stuck button could otherwise wear out the storage. A change whose
   save is dropped goes out with the next record, and doesn't show until then.

@@ -3,7 +3,7 @@ import ./budget { Optional, Plan }
 import ./display { Display }
 import ./ledger { Event, Ledger }
 import ./record { Record }
-import ./rotation { Rotation }
+import ./rotation { Rotation, Slot }
 import ./slot_file { SlotFile }
 
 // A record had to be written, and every slot was spent or failed.
@@ -24,6 +24,12 @@ pub type Keeper {
 
   claim every method { @plan == old @plan }
 
+  // It moves only to a record that was verified.
+  claim every method {
+    @saved == old @saved
+      or any SlotFile.write(_, written) returned true { written.ledger == @saved }
+  }
+
 // The odometer as it's displayed, in steps.
 pub fn Keeper.reading(self) -> Int { display.odometer(@saved, @plan.step) }
 
@@ -43,9 +49,11 @@ pub fn Keeper.restore(take file: SlotFile) -> Keeper {
   Record { plan, ledger: saved, rotation: wear } = restored.record
   var keeper = Keeper { file, plan, wear, saved, live: saved }
 
-  // A reading shouldn't rest on one copy. If nothing can be written, it's still the right one to
-  // show, and the first step that's driven will report the trouble.
-  if not restored.has_both_copies {
+  if restored.lost_slot is some(slot) { keeper.retire(slot) }
+
+  // If nothing can be written, the record is still the right one to show, and the first step that's
+  // driven will report the trouble.
+  if restored.lost_slot is not none or not restored.is_secure {
     keeper.save() catch WornOut(_) {}
   }
 
@@ -59,7 +67,9 @@ pub fn Keeper.handle(edit self, event: Event) {
   }
 
   // However events arrive, only a failing slot can leave the display short of writes.
-  claim if succeeds and (old self).can_finish_plan() and @wear.in_service == old @wear.in_service {
+  claim if succeeds
+      and (old self).can_finish_plan()
+      and @wear.slots_in_service() == (old @wear).slots_in_service() {
     @can_finish_plan()
   }
 
@@ -75,44 +85,70 @@ pub fn Keeper.handle(edit self, event: Event) {
 // Saves any changes, if the budget allows it. Otherwise they wait for the next record.
 pub fn Keeper.offer_save(edit self, why: Optional) {
   claim @live == old @live
-  claim if succeeds and (old self).can_finish_plan() and @wear.in_service == old @wear.in_service {
+  claim if succeeds
+      and (old self).can_finish_plan()
+      and @wear.slots_in_service() == (old @wear).slots_in_service() {
     @can_finish_plan()
   }
 
   if @live != @saved and @plan.allows(:optional(why), @wear, @reading()) { @save() }
 }
 
+fn Keeper.save(edit self) {
+  claim @live == old @live
+  claim if succeeds { @saved == @live }
+
+  // It takes one write, unless a slot fails.
+  claim if succeeds and @wear.slots_in_service() == (old @wear).slots_in_service() {
+    @wear.writes_left() == (old @wear).writes_left() - 1
+  }
+
+  // A record that skipped a failed slot isn't where the one before it said it would be, so its loss
+  // couldn't be noticed (see `record.Restored`). Writing it once more mends that.
+  loop {
+    invariant @wear == old @wear or @wear.slots_in_service() < (old @wear).slots_in_service()
+
+    slots_before = @wear.slots_in_service()
+    @write_record()
+    if @wear.slots_in_service() == slots_before or @wear.writes_left() == 0 { return }
+  }
+}
+
 // Once a slot has failed, even an optional save goes on to the next without asking the budget, or a
 // restart would put the bad slot back in service. If they all fail, no retirement is recorded,
 // which is right if the trouble was the whole device's.
-fn Keeper.save(edit self) {
-  // The display moves only to a record that was verified.
-  claim if succeeds {
-    @saved == @live and last SlotFile.write(_, written) returned true and written.ledger == @saved
-  } else {
-    @saved == old @saved
-  }
-
+fn Keeper.write_record(edit self) {
   claim @live == old @live
+  claim @saved == if succeeds { @live } else { old @saved }
+  claim if succeeds {
+    last SlotFile.write(_, written) returned true and written.ledger == @saved
+  }
 
   // Neither the newest record nor a retired slot is written over.
   claim before SlotFile.write(_, written) {
     written.rotation.slot != old @wear.slot and (old @wear.in_service)[written.rotation.slot]
   }
 
-  claim if succeeds and @wear.in_service == old @wear.in_service {
+  claim @wear.slots_in_service() <= (old @wear).slots_in_service()
+  claim if succeeds and @wear.slots_in_service() == (old @wear).slots_in_service() {
     @wear.writes_left() == (old @wear).writes_left() - 1
   }
 
   while @wear.next() is some(next) {
+    invariant @wear == old @wear or @wear.slots_in_service() < (old @wear).slots_in_service()
+
     if @file.write(Record { plan: @plan, ledger: @live, rotation: next }) {
       (@wear, @saved) = (next, @live)
       return
     }
 
-    Log.line("odometer: slot {next.slot} failed verification")
-    @wear.retire(next.slot)
+    @retire(next.slot)
   }
 
   fail WornOut {}
+}
+
+fn Keeper.retire(edit self, slot: Slot) {
+  Log.line("odometer: slot {slot} failed verification")
+  @wear.retire(slot)
 }

@@ -117,3 +117,22 @@ test "a record that's down to one copy is saved again" {
   keeper = after_power_cut()
   expect keeper.reading() == 1 and keeper.wear.slot == 1
 }
+
+test "an older slot that has lost both copies is retired, and the reading stands" {
+  var keeper = install(4, 100)
+  for _ in 0..3 { keeper.handle(:pulses(100)) }
+  for page in [0, 4] { damage(page) }
+  for _ in 0..2 {
+    keeper = after_power_cut()
+    expect keeper.reading() == 3 and keeper.wear.retired() == [0]
+  }
+}
+
+test "the loss of the newest slot is noticed, even just after a retirement" {
+  var keeper = install(4, 100)
+  keeper.handle(:pulses(100))
+  Fs.failing_syncs = each(0, 1)
+  keeper.handle(:pulses(100))
+  for page in record.pages_of(keeper.wear.slot, 4) { damage(page) }
+  expect after_power_cut() fails record.Unrecoverable.may_be_stale(_)
+}

@@ -6,7 +6,7 @@ import bytes { Bytes }
 import crc
 import ./budget { Plan }
 import ./ledger { Ledger }
-import ./rotation { Rotation }
+import ./rotation { Rotation, Slot }
 
 pub data Record { plan: Plan, ledger: Ledger, rotation: Rotation }
 pub Record is Bytes { is_saved = true }
@@ -39,10 +39,12 @@ pub fn Record.from_page(page: [u8]) -> Record? {
   bytes.try_decode<Record>(page[2..end])
 }
 
-// `has_both_copies` is false after a save that was cut short, or if a copy has been damaged.
-pub data Restored { record: Record, has_both_copies: Bool }
+// `lost_slot` is an older slot of which neither copy can be read. A record `is_secure` if it has
+// both its copies, and the record before it names its slot as the next. Then damage to one copy
+// costs nothing, and the loss of both can't go unnoticed.
+pub data Restored { record: Record, lost_slot: Slot? = none, is_secure: Bool }
 
-pub type Unrecoverable = no_record | lost_slot(slot: Int, newest_found: Record)
+pub type Unrecoverable = no_record | may_be_stale(newest_found: Record)
 
 // The total comes first, so that a stale record in a slot that failed can't turn the odometer back,
 // whatever its lap.
@@ -60,26 +62,45 @@ pub fn restore(pages: [Record?]) -> Restored {
     }
   }
 
-  // No slot that could hold a later record has gone unread.
-  claim if succeeds {
-    every slot in 0..result.record.slots() {
-      if result.record.rotation.in_service[slot] {
-        is_readable(pages, slot) or is_readable(pages, result.record.slots() + slot)
-      }
-    }
+  // The slot that would have taken the following record hasn't gone unread.
+  claim if succeeds and result.record.rotation.next() is some(next) {
+    is_readable(pages, next.slot) or is_readable(pages, result.record.slots() + next.slot)
   }
 
   newest = find_newest(pages) else fail Unrecoverable.no_record
-  for slot, is_in_service in newest.rotation.in_service {
-    [first, second] = pages_of(slot, newest.slots())
-    if is_in_service and not is_readable(pages, first) and not is_readable(pages, second) {
-      fail Unrecoverable.lost_slot(slot, newest)
-    }
+
+  var lost_slot: Slot? = none
+  for slot in 0..newest.slots() {
+    if not newest.rotation.in_service[slot] or not is_lost(pages, slot, newest.slots()) { continue }
+
+    // If two are lost, they could be a later record and the one that named its slot.
+    if lost_slot is not none { fail Unrecoverable.may_be_stale(newest) }
+    lost_slot = slot
   }
 
+  if newest.rotation.next() is some(next) and is_lost(pages, next.slot, newest.slots()) {
+    fail Unrecoverable.may_be_stale(newest)
+  }
+
+  Restored { record: newest, lost_slot, is_secure: is_secure(newest, pages) }
+}
+
+fn is_lost(pages: [Record?], slot: Int, slots: Int) -> Bool {
+  [main, mirror] = pages_of(slot, slots)
+  not is_readable(pages, main) and not is_readable(pages, mirror)
+}
+
+fn is_secure(newest: Record, pages: [Record?]) -> Bool {
   copies = pages_of(newest.rotation.slot, newest.slots())
   has_both_copies = copies.all(page => pages.get(page) is some(some(found)) and found == newest)
-  Restored { record: newest, has_both_copies }
+  is_first = newest.rotation.lap == 0
+  has_both_copies
+    and (is_first or pages.any(page => page is some(found) and leads_to(found, newest)))
+}
+
+fn leads_to(earlier: Record, later: Record) -> Bool {
+  next = earlier.rotation.next() else return false
+  next.lap == later.rotation.lap and next.slot == later.rotation.slot
 }
 
 spec fn has_greatest_total(record: Record?, pages: [Record?]) -> Bool {

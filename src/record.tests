@@ -59,13 +59,13 @@ test "the newest record is restored, whichever one page is lost" {
   var pages = full_file()
   lost = each(0..6)
   pages[lost] = none
-  expect restore(pages) == Restored { record: nth_record(4, 400), has_both_copies: lost % 3 != 0 }
+  expect restore(pages) == Restored { record: nth_record(4, 400), is_secure: lost % 3 != 0 }
 }
 
 test "of records with the same total, the later one is restored" {
   var pages = full_file()
   pages[1] = nth_record(5, 400)
-  expect restore(pages) == Restored { record: nth_record(5, 400), has_both_copies: false }
+  expect restore(pages) == Restored { record: nth_record(5, 400), is_secure: false }
 }
 
 test "a stale record from a later lap can't turn the odometer back" {
@@ -74,15 +74,30 @@ test "a stale record from a later lap can't turn the odometer back" {
   expect restore(pages).record == nth_record(4, 400)
 }
 
-test "a slot with neither copy stops the restore, unless it's retired" {
+fn without_slots(lost: [Int]) -> List<Record?> {
   var pages = full_file()
-  (pages[1], pages[4]) = (none, none)
-  expect restore(pages) fails Unrecoverable.lost_slot(1, _)
+  for slot in lost { (pages[slot], pages[3 + slot]) = (none, none) }
+  pages
+}
+
+test "if both copies of the newest record are lost, an older one isn't passed off as it" {
+  expect restore(without_slots([0])) fails Unrecoverable.may_be_stale(_)
+  expect restore(without_slots([0, 2])) fails Unrecoverable.may_be_stale(_)
+}
+
+test "a lost slot that can't have been written since doesn't stop the restore" {
+  expect restore(without_slots([2]))
+    == Restored { record: nth_record(4, 400), lost_slot: 2, is_secure: false }
+}
+
+test "a lost slot that's next in turn stops the restore, unless it's retired" {
+  var pages = without_slots([1])
+  expect restore(pages) fails Unrecoverable.may_be_stale(_)
 
   var newest = nth_record(4, 400)
   newest.rotation.retire(1)
   (pages[0], pages[3]) = (newest, newest)
-  expect restore(pages) == Restored { record: newest, has_both_copies: true }
+  expect restore(pages) == Restored { record: newest, is_secure: true }
 }
 
 test "a file with no record isn't taken for a new odometer" {

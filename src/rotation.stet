@@ -78,6 +78,8 @@ pub fn Rotation.next(self) -> Rotation? {
 pub fn Rotation.retire(edit self, slot: Slot) {
   require slot < @in_service.size and slot != @slot
   claim @in_service == (old @in_service).with_item_at(slot, false)
+  claim @slots_in_service()
+    == (old self).slots_in_service() - if old @in_service[slot] { 1 } else { 0 }
   claim @slot == old @slot and @lap == old @lap and @endurance == old @endurance
 
   @in_service[slot] = false
