@@ -1,4 +1,5 @@
 // odometer init FILE --tire-mm MM --pulses-per-turn N
+// odometer run FILE
 // odometer show FILE
 import cli
 import error
@@ -11,12 +12,14 @@ import ./keeper { Keeper }
 import ./ledger { Kilometers, Ledger, Millimeters, PulsesPerTurn }
 import ./record { Record }
 import ./rotation { Endurance, Rotation, SlotCount }
+import ./session { Session }
 import ./slot_file { SlotFile }
 
 // Keeps an odometer, trip meters and service countdowns in storage that wears out.
 type Command =
   | init(file: cli.File, Setup)  // make a new odometer
-  | show(file: cli.File)         // print the saved readings and the storage's wear
+  | run(file: cli.File)  // read events from standard input, and print the display when it changes
+  | show(file: cli.File)  // print the saved readings and the storage's wear
 
 data Setup {
   tire_mm: Millimeters,                    // the tire's rolling circumference
@@ -53,6 +56,12 @@ fn init(path: Path, setup: Setup) -> u8 {
   0
 }
 
+fn run(take restored: Keeper) -> u8 {
+  var drive = Session.new(restored)
+  drive.run()
+  if drive.skipped_lines > 0 { 1 } else { 0 }
+}
+
 fn show(restored: Keeper) -> u8 {
   Console.print(restored.display().line())
   retired = restored.wear.retired().map(slot => "{slot}")
@@ -78,6 +87,7 @@ fn restore(path: Path, cached: grants.Readable) -> Keeper {
 fn perform(command: Command) -> u8 {
   match command {
     :init(file, setup) => init(file.path(), setup)
+    :run(file) => run(restore(file.path(), grants.readable(file.path())))
     :show(file) => show(restore(file.path(), grants.readable(file.path())))
   }
 }
@@ -98,6 +108,7 @@ fn main() -> u8 {
   perform(command) catch e {
     match e {
       record.Unrecoverable(problem) => io.report(3, "odometer: {explain(problem)}")
+      keeper.WornOut(_) => io.report(3, "odometer: the storage is worn out, so the display is held")
       glue.LibraryError(cause) => io.report(3, "odometer: can't bypass the page cache: {cause}")
       io.Error(cause) => io.report(3, "odometer: {cause}")
       error.Error(cause) => io.report(3, "odometer: {cause}")

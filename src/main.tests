@@ -1,7 +1,8 @@
 // These tests run the real main on a simulated machine.
 import grants
 import server/scenarios {
-  CommandResult, check_all_or_nothing, main_host, read_file, run_command, write_file,
+  CommandResult, check_all_or_nothing, check_concurrent, main_host, power_loss, read_file,
+  run_command, start_command, wait, write_file,
 }
 import ./page_cache { PageCache }
 
@@ -57,4 +58,86 @@ test "a missing or foreign file isn't taken for a new odometer" {
 
 test "whatever fails, init makes the whole file or none" {
   on_empty_machine(() => check_all_or_nothing(init_small, reads: ["show car"]))
+}
+
+fn with_small_odometer(scene: fn()) {
+  on_empty_machine(() => {
+    expect run_command(init_small) == CommandResult {}
+    scene()
+  })
+}
+
+fn drive(events: Str) -> CommandResult { run_command("run car", input: events) }
+
+test "a drive prints each change of the display, and the next one goes on from its fraction" {
+  with_small_odometer(() => {
+    first = drive("service oil 1\npulses 60\npulses 60\nreset a\ntire 4000\npulses 35\n")
+    expect first == CommandResult {
+      stdout: """
+        odometer=0.0 trip_a=0.0 trip_b=0.0
+        odometer=0.0 trip_a=0.0 trip_b=0.0 oil=1.0
+        odometer=0.1 trip_a=0.1 trip_b=0.1 oil=0.9
+        odometer=0.1 trip_a=0.0 trip_b=0.1 oil=0.9
+
+        """,
+    }
+
+    power_loss()
+    expect drive("pulses 5\npulses 10\n") == CommandResult {
+      stdout: """
+        odometer=0.1 trip_a=0.0 trip_b=0.1 oil=0.9
+        odometer=0.2 trip_a=0.0 trip_b=0.2 oil=0.8
+        odometer=0.2 trip_a=0.1 trip_b=0.2 oil=0.8
+
+        """,
+    }
+  })
+}
+
+test "bad lines are reported and skipped, and the rest are counted" {
+  with_small_odometer(() => {
+    result = drive("honk\n\n{"x".repeat(5000)}\npulses 100\npulses 900")
+    expect result.exit_code == 1 and result.stdout.ends_with("odometer=0.1 trip_a=0.1 trip_b=0.1\n")
+    expect result.stderr == """
+      odometer: skipped line 1: expected pulses, reset, service or tire
+      odometer: skipped line 3: it's too long to be an event
+      odometer: skipped line 5: it has no newline, so it may have been cut short
+
+      """
+  })
+}
+
+test "worn-out storage holds the display, and stops the run" {
+  on_empty_machine(() => {
+    _ = run_command("{init_small} --step-m 1000 --writes-per-slot 5")
+    result = drive("pulses 1000\n".repeat(20))
+    expect result.exit_code == 3 and result.stdout.ends_with("odometer=12 trip_a=12 trip_b=12\n")
+    expect result.stderr == "odometer: the storage is worn out, so the display is held\n"
+    expect run_command("show car").stdout
+      == "odometer=12 trip_a=12 trip_b=12\nwrites_left=0 reserved=0 slots=3 retired=none\n"
+  })
+}
+
+test "a second keeper is turned away while the first runs" {
+  with_small_odometer(() => {
+    first = start_command("run car")
+    wait(1s)
+    expect run_command(each("run car", "show car"))
+      == refusal(3, "another odometer is using the file")
+    first.close_input()
+    expect first.wait_for_exit(1s) == 0
+  })
+}
+
+test "two drives at once act as if one ran after the other" {
+  with_small_odometer(() => {
+    check_concurrent(
+      "run car",
+      "run car",
+      reads: ["show car"],
+      busy: ["another odometer is using the file"],
+      first_input: "pulses 150\n",
+      second_input: "pulses 260\n",
+    )
+  })
 }
