@@ -6,6 +6,7 @@ import error
 import glue
 import grants
 import io
+import sockets
 import ./budget { Plan }
 import ./display { Display, Step }
 import ./keeper { Keeper }
@@ -56,9 +57,15 @@ fn init(path: Path, setup: Setup) -> u8 {
   0
 }
 
+// How long the last save may take. Being killed during it is no worse than a power cut.
+const shutdown_grace = 10s
+
 fn run(take restored: Keeper) -> u8 {
   var drive = Session.new(restored)
-  drive.run()
+  _ = sockets.until_signal([:term, :int, :hup], shutdown_grace, () => {
+    sockets.receive_signals([:pwr], power_warnings => drive.run(power_warnings))
+  })
+
   if drive.skipped_lines > 0 { 1 } else { 0 }
 }
 

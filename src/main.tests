@@ -1,8 +1,8 @@
 // These tests run the real main on a simulated machine.
 import grants
 import server/scenarios {
-  CommandResult, check_all_or_nothing, check_concurrent, main_host, power_loss, read_file,
-  run_command, start_command, wait, write_file,
+  CommandResult, HostProcess, check_all_or_nothing, check_concurrent, main_host, power_loss,
+  read_file, run_command, start_command, wait, write_file,
 }
 import ./page_cache { PageCache }
 
@@ -139,5 +139,67 @@ test "two drives at once act as if one ran after the other" {
       first_input: "pulses 150\n",
       second_input: "pulses 260\n",
     )
+  })
+}
+
+// Starts a run, and drives 60 m, which is too little to move the display.
+fn start_short_drive() -> HostProcess {
+  process = start_command("run car")
+  process.type_text("pulses 60\n")
+  wait(1s)
+  process
+}
+
+// Whether those 60 m outlast a power cut, so that 40 more make a step.
+fn has_kept_short_drive() -> Bool {
+  power_loss()
+  drive("pulses 40\n").stdout.contains("odometer=0.1")
+}
+
+test "a power cut while the car moves loses the part of a step" {
+  with_small_odometer(() => {
+    _ = start_short_drive()
+    expect not has_kept_short_drive()
+  })
+}
+
+test "a standstill is saved, even if the sensor goes on reporting no pulses" {
+  with_small_odometer(() => {
+    process = start_short_drive()
+    heartbeat = each("", "pulses 0\n")
+    for _ in 0..3 {
+      process.type_text(heartbeat)
+      wait(500ms)
+    }
+
+    expect has_kept_short_drive()
+  })
+}
+
+test "a request to stop saves first" {
+  with_small_odometer(() => {
+    process = start_short_drive()
+    process.signal(each(:term, :int, :hup))
+    expect process.wait_for_exit(500ms) == 0
+    expect has_kept_short_drive()
+  })
+}
+
+test "a power warning saves at once, and the run goes on" {
+  with_small_odometer(() => {
+    process = start_short_drive()
+    process.signal(:pwr)
+    expect process.wait_for_exit(500ms) is none
+    expect has_kept_short_drive()
+  })
+}
+
+test "a display that goes away ends the run, and the distance is saved" {
+  with_small_odometer(() => {
+    process = start_short_drive()
+    process.close_output()
+    process.type_text("service oil 5\n")
+    expect process.wait_for_exit(500ms) == 3
+    expect has_kept_short_drive()
   })
 }

@@ -1,7 +1,10 @@
 // One run of the keeper: events come in on standard input, and each change of the display goes out
 // on standard output.
 import io
+import sockets
 import streams
+import tasks
+import ./budget { Optional }
 import ./display { Display }
 import ./event_line
 import ./keeper { Keeper }
@@ -10,10 +13,14 @@ import ./ledger
 // This is far longer than any event. It keeps noise with no newline from filling memory.
 const max_line_bytes = 1024
 
+// The wheels count as stopped after this long with no pulse.
+const standstill_after = 2s
+
 pub type Session {
   keeper: Keeper,
   lines: streams.LineReader,
   shown: Display? = none,
+  last_pulse: MonotonicTime? = none,  // This is none while the car stands still.
   pub readonly skipped_lines: Int = 0,
 }
 
@@ -21,22 +28,50 @@ pub fn Session.new(take restored: Keeper) -> Session {
   Session { keeper: restored, lines: streams.LineReader.new(max_line_bytes) }
 }
 
-// Runs until the input ends, and then saves what's left if the budget allows.
-pub fn Session.run(edit self) {
-  @follow_input() catch io.Error(e) {
+// Runs until the input ends or the task is canceled, and then saves what's left if the budget
+// allows. A signal in `power_warnings` asks for that save early.
+pub fn Session.run(edit self, power_warnings: sockets.SignalQueue) {
+  @follow_input(power_warnings) catch io.Error(e) {
     // The trouble may be with the input or the display, and the distance can still be kept.
-    @keeper.offer_save(:power_down)
-    fail e
+    if e.reason is not :canceled {
+      @offer_save(:power_down)
+      fail e
+    }
   }
 
-  @keeper.offer_save(:power_down)
-  @refresh_display()
+  @offer_save(:power_down)
+  as_cleanup(() => @refresh_display())
 }
 
-fn Session.follow_input(edit self) {
-  @refresh_display()
-  while io.read_stdin_chunk() is some(chunk) { @handle_input(chunk, is_last: false) }
-  @handle_input([], is_last: true)
+fn Session.follow_input(edit self, power_warnings: sockets.SignalQueue) {
+  while not tasks.is_canceled() {
+    @refresh_display()
+    timeout = @until_standstill()
+    (input, warning) = tasks.race(() => Stdin.read(4096), () => power_warnings.next(timeout))
+    match input {
+      :ok(chunk) => @handle_input(chunk, is_last: false)
+      :closed => return @handle_input([], is_last: true)
+      :timed_out | :canceled => {}
+      :failed(reason) => fail io.error("standard input", reason)
+      :malformed => fail io.error("standard input", :other)
+    }
+
+    if warning is not none { @offer_save(:power_down) }
+    if @until_standstill() == 0s {
+      @last_pulse = none
+      @offer_save(:standstill)
+    }
+  }
+}
+
+fn Session.until_standstill(self) -> Duration {
+  last_pulse = @last_pulse else return forever
+  max(last_pulse + standstill_after - Clock.monotonic(), 0s)
+}
+
+// A signal mustn't interrupt a save, or the write would be spent for nothing.
+fn Session.offer_save(edit self, why: Optional) {
+  tasks.uncanceled(forever, () => @keeper.offer_save(why))
 }
 
 fn Session.handle_input(edit self, take chunk: List<u8>, is_last: Bool) {
@@ -54,7 +89,12 @@ fn Session.handle_input(edit self, take chunk: List<u8>, is_last: Bool) {
 fn Session.handle_line(edit self) {
   parsed = event_line.parse(@lines.line_with_ending()) catch e { return @skip_line(e.message) }
   event = parsed else return
-  @keeper.handle(event) catch ledger.Full(_) { return @skip_line("the total can't go that high") }
+  if event is :pulses(count) and count > 0 { @last_pulse = Clock.monotonic() }
+
+  tasks.uncanceled(forever, () => @keeper.handle(event)) catch ledger.Full(_) {
+    return @skip_line("the total can't go that high")
+  }
+
   @refresh_display()
 }
 
