@@ -67,6 +67,10 @@ pub fn restore(pages: [Record?]) -> Restored {
     is_readable(pages, next.slot) or is_readable(pages, result.record.slots() + next.slot)
   }
 
+  claim if succeeds and result.lost_slot is some(lost) {
+    lost < result.record.slots() and lost != result.record.rotation.slot
+  }
+
   newest = find_newest(pages) else fail Unrecoverable.no_record
 
   var lost_slot: Slot? = none
@@ -75,6 +79,9 @@ pub fn restore(pages: [Record?]) -> Restored {
 
     // If two are lost, they could be a later record and the one that named its slot.
     if lost_slot is not none { fail Unrecoverable.may_be_stale(newest) }
+
+    // If its own slot is lost, this is a stray copy, such as those that fill a new file.
+    if slot == newest.rotation.slot { fail Unrecoverable.may_be_stale(newest) }
     lost_slot = slot
   }
 

@@ -100,6 +100,11 @@ test "a lost slot that's next in turn stops the restore, unless it's retired" {
   expect restore(pages) == Restored { record: newest, is_secure: true }
 }
 
+test "a new file that has lost its last slot is refused" {
+  row: List<Record?> = [nth_record(0, 0), nth_record(0, 0), none]
+  expect restore(row + row) fails Unrecoverable.may_be_stale(_)
+}
+
 test "a file with no record isn't taken for a new odometer" {
   expect restore([]) fails Unrecoverable.no_record
   expect restore([none, none]) fails Unrecoverable.no_record
