@@ -1,4 +1,5 @@
 // These tests run the real main on a simulated machine.
+import glue
 import grants
 import server/scenarios {
   CommandResult, HostProcess, check_all_or_nothing, check_concurrent, main_host, power_loss,
@@ -6,11 +7,17 @@ import server/scenarios {
 }
 import ./page_cache { PageCache }
 
-shared type FakePageCache {}
+shared type FakePageCache { failing_call: Text? = none }
 
 FakePageCache is PageCache {
-  fn attach(self, _file: grants.Readable) {}
-  fn evict(self) { main_host().edit_disk(disk => disk.drop_cache()) }
+  fn attach(self, _file: grants.Readable) {
+    if @failing_call == "attach" { fail glue.LibraryError { message: "no access" } }
+  }
+
+  fn evict(self) {
+    if @failing_call == "evict" { fail glue.LibraryError { message: "no access" } }
+    main_host().edit_disk(disk => disk.drop_cache())
+  }
 }
 
 with scenarios, PageCache = FakePageCache {}
@@ -201,5 +208,45 @@ test "a display that goes away ends the run, and the distance is saved" {
     process.type_text("service oil 5\n")
     expect process.wait_for_exit(500ms) == 3
     expect has_kept_short_drive()
+  })
+}
+
+// The odometer on the last line that was printed, in steps.
+fn last_reading(output: Str) -> Int {
+  line = output.lines().filter(each => each.starts_with("odometer=")).last() else return 0
+  digits = line.cut(' ').0.trim_prefix("odometer=").replace(".", "")
+  digits.to_int() else panic("the reading isn't a number")
+}
+
+test "whatever fails during a drive, no later start shows less" {
+  with_small_odometer(() => {
+    _ = drive("pulses 150\n")
+    driven = simulate(() => drive("pulses 100\nreset a\npulses 100\npulses 20\n"))
+    var shown = max(last_reading(driven.stdout), 1)
+
+    // The first start may find a record that's only in the cache, and the power cut may lose that.
+    for _ in 0..2 {
+      restarted = drive("")
+      expect restarted.exit_code == 0 and shown <= last_reading(restarted.stdout) <= 3
+      shown = last_reading(restarted.stdout)
+      power_loss()
+    }
+  })
+}
+
+test "whatever fails during a start, it shows the saved reading or none" {
+  with_small_odometer(() => {
+    _ = drive("pulses 100\npulses 100\n")
+    restarted = simulate(() => drive(""))
+    expect restarted.stdout == "" or restarted.stdout == "odometer=0.2 trip_a=0.2 trip_b=0.2\n"
+    power_loss()
+    expect drive("").stdout == "odometer=0.2 trip_a=0.2 trip_b=0.2\n"
+  })
+}
+
+test "nothing is shown if the page cache can't be bypassed" {
+  with_small_odometer(() => {
+    PageCache.failing_call = each("attach", "evict")
+    expect drive("pulses 100\n") == refusal(3, "can't bypass the page cache: \"no access\"")
   })
 }

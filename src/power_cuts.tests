@@ -1,0 +1,152 @@
+// Drives a keeper through power cuts and failing slots, beside a plain model of the car.
+import grants
+import system { FakeDisk, FakeLog }
+import ./budget { Plan }
+import ./device { FakeDevice, file_name }
+import ./display { Display }
+import ./keeper { Keeper }
+import ./ledger { Event, Ledger }
+import ./page_cache { PageCache }
+import ./record { Record }
+import ./rotation { Rotation }
+import ./slot_file { SlotFile }
+
+with Fs, Disk, FileInfo, FileControl = FakeDisk.new(),
+  PageCache = FakeDevice {},
+  Log = FakeLog.new()
+
+// With seven pulses to a turn, a pulse is hardly ever a whole number of millimeters. The model
+// counts in sevenths of one, and runs each meter by itself.
+const step_length = 100 * 1000 * 7
+
+data Car { tire: Int = 1999, odometer: Int = 0, trips: [Int; 2] = [0, 0], since_oil: Int? = none }
+
+fn Car.after(self, event: Event) -> Car {
+  var car = copy self
+  match event {
+    :pulses(count) => {
+      distance = Int(count) * @tire
+      car.odometer += distance
+      for edit trip in car.trips { trip += distance }
+      car.since_oil = @since_oil.map(since => since + distance)
+    }
+    :reset(trip) => car.trips[Int(trip)] = 0
+    :serviced(_, _) => car.since_oil = 0
+    :tire(circumference) => car.tire = circumference
+  }
+
+  car
+}
+
+fn Car.display(self) -> Display {
+  Display {
+    step: 100,
+    odometer: @odometer / step_length,
+    trips: [@trips[0] / step_length, @trips[1] / step_length],
+    countdowns: [@since_oil.map(since => 10 - since / step_length), none, none],
+  }
+}
+
+table Action | event: Event {
+  creep      | :pulses(101)
+  drive      | :pulses(400)
+  reset_a    | :reset(:a)
+  reset_b    | :reset(:b)
+  change_oil | :serviced(:oil, 1)
+  big_tire   | :tire(2311)
+  small_tire | :tire(1801)
+}
+
+// A record takes two writes and two syncs, and a failed slot makes that three records.
+type Changes = Int where 0 <= it <= 12
+
+// What goes wrong while an event is handled. The seed chooses how an unsynced write is torn.
+data Mishap { has_failed_sync: Bool, power_cut: PowerCut? }
+data PowerCut { after: Changes, seed: u8 }
+type Story = List<(Action, Mishap)> where it.size <= 24
+
+fn start() -> Keeper {
+  Keeper.restore(SlotFile.open(file_name, grants.readable(file_name)))
+}
+
+fn install() -> Keeper {
+  Fs.garbles_torn_writes = true
+  slot_file.format(file_name, Record {
+    plan: Plan { step: 100, life_km: 5 },
+    ledger: Ledger.new(7, 1999),
+    rotation: Rotation.formatted(5, 1000),
+  })
+
+  start()
+}
+
+// The state that the file holds.
+fn saved_car() -> Car {
+  pages = Fs.files[file_name].chunks(record.page_size).map(page => Record.from_page(page))
+  book = record.restore(pages).record.ledger
+  Car {
+    tire: book.tire_mm,
+    odometer: book.total,
+    trips: [book.total - book.trip_start(:a), book.total - book.trip_start(:b)],
+    since_oil: book.countdown(:oil).map(countdown => book.total - countdown.start),
+  }
+}
+
+// Returns the keeper that's running afterward.
+fn handle_with(mishap: Mishap, take running: Keeper, event: Event) -> Keeper {
+  if mishap.has_failed_sync and running.wear.slots_in_service() > 2 { Fs.failing_syncs = 1 }
+  if mishap.power_cut is some(cut) { Fs.power_loss_after = cut.after }
+  running.handle(event) catch _ { expect mishap.power_cut is not none }
+  Fs.failing_syncs = 0
+
+  cut = mishap.power_cut else return running
+  Disk.restart(Int(cut.seed))
+  start()
+}
+
+test "whatever fails, the display is a state that the car was in, and it never goes back" (
+  story: Story,
+) {
+  var running = install(), car = Car {}
+
+  // The car's states, from the one that's saved onward.
+  var history: List<Car> = [car]
+  for (action, mishap) in story {
+    shown = running.reading()
+    driven_before = car.odometer
+    car = car.after(action.event)
+    history.push(car)
+    running = handle_with(mishap, running, action.event)
+
+    saved = saved_car()
+    expect running.display() == saved.display() and running.reading() >= shown
+    position = history.find(saved) else panic("the car was never in the saved state")
+    history.remove_range(0, position)
+    if mishap.power_cut is none {
+      expect car.odometer - saved.odometer < step_length
+    } else {
+      expect driven_before - saved.odometer < step_length
+      (car, history) = (saved, [saved])
+    }
+  }
+
+  shown = running.display()
+  Disk.restart(0)
+  expect start().display() == shown
+}
+
+fn cut_after(changes: Changes, seed: Int) -> Mishap {
+  Mishap { has_failed_sync: false, power_cut: PowerCut { after: changes, seed: u8(seed) } }
+}
+
+test "a slot that was torn in one copy isn't torn in the other a lap later" {
+  var running = install()
+  seed = each(1..24)
+
+  // The first cut comes before the second copy's sync, and the other before the first copy's.
+  running = handle_with(cut_after(3, seed), running, :pulses(400))
+  while running.wear.slot != 4 { running.handle(:pulses(400)) }
+  shown = running.reading()
+  running = handle_with(cut_after(1, seed), running, :pulses(400))
+  expect running.reading() >= shown and running.wear.retired() == []
+}
