@@ -71,15 +71,18 @@ pub fn SlotFile.write(edit self, saved: Record) -> Bool {
 }
 
 fn SlotFile.write_page(self, page: Int, contents: [u8]) -> Bool {
-  claim before io.File.sync(_) { io.File.write_at(_, page * page_size, contents) returned _ }
-  claim before PageCache.evict() { io.File.sync returned _ }
+  claim before Disk.sync(_, _) { io.File.write_at(_, page * page_size, contents) returned _ }
+  claim before PageCache.evict() { Disk.sync returned :done }
   claim before io.File.read_exact(_, _, _) { PageCache.evict returned _ }
   claim if succeeds and result {
     last io.File.read_exact(_, page * page_size, _) returned some(found) and found == contents
   }
 
   @file.write_at(page * page_size, contents)
-  @file.sync()
+
+  // A full sync would also save the file's time, and so write the file system's journal each time.
+  if Disk.sync(@file.handle, whole: false) is :failed(reason) { fail @file.error(reason) }
+
   PageCache.evict()
   @file.read_exact(page * page_size, page_size) is some(found) and found == contents
 }
