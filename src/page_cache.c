@@ -3,6 +3,7 @@
 #include "stet.h"
 #include <errno.h>
 #include <fcntl.h>
+#include <signal.h>
 #include <string.h>
 #include <unistd.h>
 
@@ -10,6 +11,10 @@
 static int attached = -1;
 
 static StetOutcome page_cache_attach(Text file, StetOutcome ok(void)) {
+  // This code runs in a helper process. A power warning that's sent to the whole service mustn't
+  // kill it just as the keeper starts its last save.
+  if (!stet_shares_process()) signal(SIGPWR, SIG_IGN);
+
   int opened = open(file.data, O_RDONLY | O_CLOEXEC);
   if (opened < 0) return stet_fail("%s", strerror(errno));
   if (attached >= 0) close(attached);

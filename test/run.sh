@@ -9,3 +9,24 @@ expect_equal() {
 "$PROGRAM" init car --tire-mm 1975 --pulses-per-turn 48
 expect_equal "$("$PROGRAM" show car)" "odometer=0.0 trip_a=0.0 trip_b=0.0
 writes_left=31999968 reserved=10000000 slots=32 retired=none"
+
+# A drive, with a tire change partway through a turn of the wheel.
+printf 'service oil 15000\npulses 30000\nreset a\ntire 2010\npulses 12000\n' | "$PROGRAM" run car > out
+expect_equal "$(tail -n 1 out)" "odometer=1.7 trip_a=0.5 trip_b=1.7 oil=14998.3"
+
+# Losing half of the file loses one copy of every record, and nothing else.
+truncate -s $((32 * 4096)) car
+expect_equal "$("$PROGRAM" show car | head -n 1)" "$(tail -n 1 out)"
+
+# A whole life, with a stuck trip button. The display reaches the planned distance on the last write.
+"$PROGRAM" init short --tire-mm 2000 --pulses-per-turn 2 --slots 8 --writes-per-slot 251 --life-km 100
+yes 'pulses 1
+reset a' | head -n 200000 | "$PROGRAM" run short > out
+expect_equal "$("$PROGRAM" show short)" "odometer=100.0 trip_a=0.0 trip_b=100.0
+writes_left=0 reserved=0 slots=8 retired=none"
+
+# The largest settings and pulse counts, for more than a lap of the slots.
+"$PROGRAM" init huge --tire-mm 65535 --pulses-per-turn 65535 --step-m 1000 --slots 256 \
+  --writes-per-slot 4294967295 --life-km 4294967295
+yes 'pulses 4294967295' | head -n 300 | "$PROGRAM" run huge > out
+expect_equal "$(tail -n 1 out)" "odometer=1288490 trip_a=1288490 trip_b=1288490"

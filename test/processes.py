@@ -1,0 +1,109 @@
+#!/usr/bin/env python3
+# Tests the built program, $PROGRAM, with real signals and the real page cache.
+import os
+import random
+import signal
+import subprocess
+
+PROGRAM = os.environ["PROGRAM"]
+
+
+def install(file):
+    """Makes an odometer on which each pulse is one meter."""
+    subprocess.run([PROGRAM, "init", file, "--tire-mm=2000", "--pulses-per-turn=2"], check=True)
+
+
+def start(file):
+    return subprocess.Popen(
+        [PROGRAM, "run", file], stdin=subprocess.PIPE, stdout=subprocess.PIPE, bufsize=0
+    )
+
+
+def reading(line):
+    """The odometer on a line of the display, in steps of 100 m."""
+    return int(line.split()[0].removeprefix(b"odometer=").replace(b".", b""))
+
+
+def reading_after(file, events):
+    done = subprocess.run([PROGRAM, "run", file], input=events, stdout=subprocess.PIPE, check=True)
+    return reading(done.stdout.splitlines()[-1])
+
+
+def wait_until_handled(keeper, events):
+    """Sends the events, and then a bad line, whose report shows that they've been read."""
+    keeper.stdin.write(events + b"mark\n")
+    assert b"skipped line" in keeper.stderr.readline()
+
+
+def kills_never_lower_the_reading():
+    install("killed")
+    rng = random.Random(1)
+    shown = 0
+    for _ in range(40):
+        with start("killed") as keeper:
+            restored = reading(keeper.stdout.readline())
+            assert shown <= restored <= shown + 1, (shown, restored)
+            keeper.stdin.write(b"pulses 100\n" * 200)
+            lines = [keeper.stdout.readline() for _ in range(rng.randint(1, 20))]
+            keeper.kill()
+            shown = reading((lines + keeper.stdout.readlines())[-1])
+
+
+def a_signal_to_every_process_still_saves(kind):
+    file = kind.name
+    install(file)
+    pipes = {"stdin": subprocess.PIPE, "stdout": subprocess.DEVNULL, "stderr": subprocess.PIPE}
+    with subprocess.Popen([PROGRAM, "run", file], bufsize=0, **pipes) as keeper:
+        wait_until_handled(keeper, b"pulses 60\n")
+        with open(f"/proc/{keeper.pid}/task/{keeper.pid}/children") as helpers:
+            for pid in helpers.read().split():
+                os.kill(int(pid), kind)
+
+        keeper.send_signal(kind)
+        if kind == signal.SIGPWR:
+            keeper.stdin.close()
+
+        assert keeper.wait(30) == 1, keeper.stderr.read()  # The 1 is for the bad line.
+
+    assert reading_after(file, b"pulses 40\n") == 1
+
+
+def bytes_from_device(pid):
+    with open(f"/proc/{pid}/io") as counters:
+        return int(dict(line.split(": ") for line in counters)["read_bytes"])
+
+
+def has_device():
+    """Whether this folder's reads can be seen to reach a device, as they can't on tmpfs."""
+    if not os.path.exists("/proc/self/io"):
+        return False
+
+    with open("probe", "w+b", buffering=0) as probe:
+        probe.write(b"x" * 4096)
+        os.fsync(probe.fileno())
+        os.posix_fadvise(probe.fileno(), 0, 0, os.POSIX_FADV_DONTNEED)
+        before = bytes_from_device("self")
+        os.pread(probe.fileno(), 4096, 0)
+        return bytes_from_device("self") > before
+
+
+def each_copy_is_read_back_from_the_device():
+    install("verified")
+    with start("verified") as keeper:
+        keeper.stdout.readline()
+        before = bytes_from_device(keeper.pid)
+        for _ in range(50):
+            keeper.stdin.write(b"pulses 100\n")
+            keeper.stdout.readline()
+
+        assert bytes_from_device(keeper.pid) - before >= 50 * 2 * 4096
+
+
+kills_never_lower_the_reading()
+for kind in [signal.SIGTERM, signal.SIGINT, signal.SIGHUP, signal.SIGPWR]:
+    a_signal_to_every_process_still_saves(kind)
+
+if has_device():
+    each_copy_is_read_back_from_the_device()
+else:
+    print("not checked here: that verification reads the device")
