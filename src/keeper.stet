@@ -20,9 +20,7 @@ pub type Keeper {
   claim @saved.total <= @live.total and @saved.pulses_per_turn == @live.pulses_per_turn
 
   // The display never goes back.
-  claim every method { @reading() >= (old self).reading() }
-
-  claim every method { @plan == old @plan }
+  claim every method { @plan == old @plan and @reading() >= (old self).reading() }
 
   // It moves only to a record that was verified.
   claim every method {
@@ -45,6 +43,12 @@ pub fn Keeper.can_finish_plan(self) -> Bool {
 }
 
 pub fn Keeper.restore(take file: SlotFile) -> Keeper {
+  claim if succeeds {
+    last record.restore(_) returned found
+      and result.saved == found.record.ledger
+      and result.live == found.record.ledger
+  }
+
   restored = record.restore(file.read_all())
   Record { plan, ledger: saved, rotation: wear } = restored.record
   var keeper = Keeper { file, plan, wear, saved, live: saved }
@@ -61,6 +65,11 @@ pub fn Keeper.restore(take file: SlotFile) -> Keeper {
 }
 
 pub fn Keeper.handle(edit self, event: Event) {
+  // Every pulse is counted.
+  claim if succeeds and event is :pulses(count) {
+    @live.total == old (@live.total + Int(count) * @live.tire_mm)
+  }
+
   // A power cut now would lose less than one step.
   claim if succeeds {
     @live.total - @saved.total < @plan.step * 1000 * @live.pulses_per_turn
