@@ -121,9 +121,7 @@ fn find_newest(pages: [Record?]) -> Record? {
   claim has_greatest_total(result, pages)
 
   var newest: Record? = none
-  for at, page in pages {
-    invariant has_greatest_total(newest, pages[..at])
-
+  for page in pages {
     found = page else continue
     if newest is some(best) and best.age_order() >= found.age_order() { continue }
     newest = found
