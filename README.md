@@ -59,6 +59,6 @@ output failed.
 That the reading survives a restart also depends on the file's layout, its checksums and the order of
 its writes. Those are tested with simulated power cuts, torn writes, failed syncs and damaged pages,
 beside a plain model, and with real kills and signals. So are the page cache's C code, the parsing of
-events, the printed text, and that optional saves do happen when there's room. Nothing was tried with
-a real power cut, and the device has to honor a sync. Overflow and ranges are checked at run time
+events, the printed text, and that saves do happen when there's room. Nothing was tried with a
+real power cut, and the device has to honor a sync. Overflow and ranges are checked at run time
 where they aren't proved.

@@ -94,6 +94,7 @@ pub fn Keeper.handle(edit self, event: Event) {
 // Saves any changes, if the budget allows it. Otherwise they wait for the next record.
 pub fn Keeper.offer_save(edit self, why: Optional) {
   claim @live == old @live
+  claim before SlotFile.write(_, _) { old @plan.allows(:optional(why), @wear, @reading()) }
   claim if succeeds
       and (old self).can_finish_plan()
       and @wear.slots_in_service() == (old @wear).slots_in_service() {
