@@ -32,7 +32,9 @@ fn Plan.has_spare_write(self, wear: Rotation, odometer: Int) -> Bool {
   odometer < @life_steps() and wear.writes_left() > @life_steps() - odometer
 }
 
-pub fn Plan.allows(self, reason: Reason, wear: Rotation, odometer: Int) -> Bool {
+pub fn Plan.allows(self, reason: Reason, wear: Rotation, odometer: Size) -> Bool {
+  claim never panics
+
   // A needed write is never dropped while there's a write to be had.
   claim if reason is :needed { result == (wear.writes_left() > 0) }
 
@@ -47,10 +49,30 @@ pub fn Plan.allows(self, reason: Reason, wear: Rotation, odometer: Int) -> Bool 
       < wear.capacity() * odometer * @step
   }
 
+  // Nothing else drops one, short of the planned distance.
+  claim if not result and reason is :optional(save) {
+    odometer * @step >= @life_km * 1000
+      or (odometer + wear.writes_left() - 1) * @step < @life_km * 1000
+      or (wear.capacity() - wear.writes_left() - save.head_start) * @life_km * 1000
+        >= wear.capacity() * odometer * @step
+  }
+
   match reason {
     :needed => wear.writes_left() > 0
     :optional(save) => {
       @has_spare_write(wear, odometer) and @is_within_pace(wear, odometer, save.head_start)
     }
   }
+}
+
+// No save is dropped while a less important one would still be made.
+pub proof fn saves_are_dropped_in_order(plan: Plan, wear: Rotation, odometer: Size) {
+  spec standstill = plan.allows(:optional(:standstill), wear, odometer)
+  spec power_down = plan.allows(:optional(:power_down), wear, odometer)
+  spec trip_reset = plan.allows(:optional(:trip_reset), wear, odometer)
+  spec workshop = plan.allows(:optional(:workshop), wear, odometer)
+  claim if standstill { power_down }
+  claim if power_down { trip_reset }
+  claim if trip_reset { workshop }
+  claim if workshop { plan.allows(:needed, wear, odometer) }
 }

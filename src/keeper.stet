@@ -64,6 +64,15 @@ pub fn Keeper.restore(take file: SlotFile) -> Keeper {
   keeper
 }
 
+// Whether the budget has room for a save that's made only for this event's sake.
+spec fn Keeper.has_room_for(self, event: Event) -> Bool {
+  match event {
+    :pulses(_) => false
+    :reset(_) => @plan.allows(:optional(:trip_reset), @wear, @reading())
+    :serviced(_, _) | :tire(_) => @plan.allows(:optional(:workshop), @wear, @reading())
+  }
+}
+
 pub fn Keeper.handle(edit self, event: Event) {
   // Every pulse is counted.
   claim if succeeds and event is :pulses(count) {
@@ -73,6 +82,13 @@ pub fn Keeper.handle(edit self, event: Event) {
   // A power cut now would lose less than one step.
   claim if succeeds {
     @live.total - @saved.total < @plan.step * 1000 * @live.pulses_per_turn
+  }
+
+  // A reset, a service or a tire change is saved if there's room for it. Otherwise a write is only
+  // made to advance the display.
+  claim if succeeds and (old self).has_room_for(event) { @saved == @live }
+  claim if succeeds and not (old self).has_room_for(event) and @reading() == (old self).reading() {
+    SlotFile.write never called
   }
 
   // However events arrive, only a failing slot can leave the display short of writes.
@@ -95,6 +111,7 @@ pub fn Keeper.handle(edit self, event: Event) {
 pub fn Keeper.offer_save(edit self, why: Optional) {
   claim @live == old @live
   claim before SlotFile.write(_, _) { old @plan.allows(:optional(why), @wear, @reading()) }
+  claim if succeeds and old @plan.allows(:optional(why), @wear, @reading()) { @saved == @live }
   claim if succeeds
       and (old self).can_finish_plan()
       and @wear.slots_in_service() == (old @wear).slots_in_service() {

@@ -211,6 +211,49 @@ test "a display that goes away ends the run, and the distance is saved" {
   })
 }
 
+// What can ask for an optional save, and how many writes a car that has never moved may use before
+// that save is dropped.
+table Occasion  | allowance: Int {
+  standstill    | 10
+  power_warning | 20
+  stop_signal   | 20
+  end_of_input  | 20
+  trip_reset    | 40
+  service       | 80
+  tire_change   | 80
+}
+
+fn Occasion.cause(self, process: HostProcess) {
+  match self {
+    :standstill => wait(1s)
+    :power_warning => process.signal(:pwr)
+    :stop_signal => process.signal(:term)
+    :end_of_input => process.close_input()
+    :trip_reset => process.type_text("reset a\n")
+    :service => process.type_text("service brakes 5\n")
+    :tire_change => process.type_text("tire 2001\n")
+  }
+
+  wait(500ms)
+}
+
+// Uses that many writes without moving the car.
+fn spend_writes(count: Int) {
+  var events = ""
+  for km in 1..=count { events.add("service oil {km}\n") }
+  expect drive(events).stdout.ends_with("oil={count}.0\n")
+}
+
+test "each occasion saves until its own allowance is used, and no longer" {
+  with_small_odometer(() => {
+    occasion = each(Occasion.all)
+    writes_to_spare = each(0, 1)
+    spend_writes(occasion.allowance - writes_to_spare)
+    occasion.cause(start_short_drive())
+    expect has_kept_short_drive() == (writes_to_spare == 1)
+  })
+}
+
 // The odometer on the last line that was printed, in steps.
 fn last_reading(output: Str) -> Int {
   line = output.lines().filter(each => each.starts_with("odometer=")).last() else return 0
