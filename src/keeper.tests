@@ -118,6 +118,14 @@ test "a record that's down to one copy is saved again" {
   expect keeper.reading() == 1 and keeper.wear.slot == 1
 }
 
+test "an I/O error in one copy of the newest record doesn't stop the start" {
+  var keeper = install(3, 100)
+  keeper.handle(:pulses(100))
+  Disk.read_at.answer_next(:failed(:other))
+  keeper = after_power_cut()
+  expect keeper.reading() == 1 and keeper.wear.slot == 1 and keeper.wear.retired() == []
+}
+
 test "an older slot that has lost both copies is retired, and the reading stands" {
   var keeper = install(4, 100)
   for _ in 0..3 { keeper.handle(:pulses(100)) }
@@ -135,4 +143,14 @@ test "the loss of the newest slot is noticed, even just after a retirement" {
   keeper.handle(:pulses(100))
   for page in record.pages_of(keeper.wear.slot, 4) { damage(page) }
   expect after_power_cut() fails record.Unrecoverable.may_be_stale(_)
+}
+
+test "the largest file has the use of its last second copy" {
+  slots = rotation.max_slots
+  var keeper = install(slots, 100)
+  while keeper.reading() < slots { keeper.handle(:pulses(100)) }
+  expect keeper.wear.slot == slots - 1
+  damage(slots - 1)
+  keeper = after_power_cut()
+  expect keeper.reading() == slots and keeper.wear.retired() == []
 }

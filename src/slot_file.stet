@@ -26,11 +26,39 @@ pub fn SlotFile.open(path: Path, cached: grants.Readable) -> SlotFile {
   SlotFile { path, lock, file: io.open_to_write(path, create: false) }
 }
 
+// Whether `found` is what a read of that page gave. A page that the device can't read has no
+// record.
+spec fn was_read(page: Int, found: Record?) -> Bool {
+  (any io.File.read_exact(_, at, size) returned got {
+    at == page * page_size
+      and size == page_size
+      and if got is some(contents) { Record.from_page(contents) == found } else { found is none }
+  }) or (found is none and any io.File.read_exact(_, at, _) failed _ { at == page * page_size })
+}
+
+// Whether a read failed for a reason that isn't the page's. An I/O error has the reason `other`.
+spec fn has_refused_read() -> Bool {
+  any io.File.read_exact(_, _, _) failed problem { problem.reason is not :other }
+}
+
 // Returns the record that the device holds in each page.
 pub fn SlotFile.read_all(self) -> List<Record?> {
   claim before io.File.read_exact(_, _, _) {
     io.File.sync returned _ and io.sync_parent returned _ and PageCache.evict returned _
   }
+
+  // No page is left out, up to the last copy in the largest file.
+  claim if succeeds {
+    last io.File.size(_) returned size
+      and result.size == min(size / page_size, 2 * rotation.max_slots)
+  }
+
+  claim if succeeds {
+    every page, found in result { was_read(page, found) }
+  }
+
+  // Once it has begun reading, an I/O error can't stop it.
+  claim if fails { io.File.read_exact never called or has_refused_read() }
 
   // A run that was killed may have left a record, or even the file's name, only in memory. Showing
   // that reading would let a power cut take it back.
@@ -47,6 +75,9 @@ pub fn SlotFile.read_all(self) -> List<Record?> {
 }
 
 fn SlotFile.read_record(self, page: Int) -> Record? {
+  claim if succeeds { was_read(page, result) }
+  claim fails == has_refused_read()
+
   contents = @file.read_exact(page * page_size, page_size) catch io.Error { reason: :other, .. } {
     return none
   }

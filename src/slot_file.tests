@@ -59,3 +59,16 @@ test "a second keeper can't open the file, and a second format can't replace it"
   expect open_file() fails io.Error { reason: :busy, .. }
   expect format(file_name, second_record()) fails io.Error { reason: :exists, .. }
 }
+
+test "a page that gives an I/O error counts as one damaged copy" {
+  var file = new_file()
+  expect file.write(second_record())
+  Disk.read_at.answer_next(:failed(:other))
+  expect file.read_all() == [none, first_record(), second_record(), first_record()]
+}
+
+test "a read that fails for another reason isn't blamed on the page" {
+  file = new_file()
+  Disk.read_at.answer_next(:failed(:denied))
+  expect file.read_all() fails io.Error { reason: :denied, .. }
+}
