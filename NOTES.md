@@ -22,15 +22,15 @@
 6. Slots wear evenly, none is written past its rating, and a retired one is never written again.
 
 ## Other rules
-- A write that a power cut interrupts isn't counted as wear, and a retirement is forgotten if no later
-  record could be saved.
+- A write that's interrupted by a power cut or a full disk isn't counted as wear, and a retirement is
+  forgotten if no later record could be saved.
 - A save that retires a slot is written twice. A start that finds the newest record half written or
   damaged saves it again, even in `show`. Neither write is optional, so it may take a reserved one.
 - An older slot that has lost both copies is retired at the next start.
 - The last slot in service is never written, so storage with one good slot is worn out.
 - Past the planned distance, every optional save is dropped, and the display goes on while writes last.
 - `init` refuses slots that couldn't last the plan, and never replaces a file.
-- A full or read-only disk retires no slot. It stops the run.
+- A full or read-only disk retires no slot. It stops the run, and no other save is tried.
 - A standstill is two seconds with no pulse.
 - Trip meters and countdowns move when a record is saved, so they can lag by less than a step.
 - A countdown appears once its service has been recorded, and goes below zero when it's overdue.

@@ -154,3 +154,13 @@ test "the largest file has the use of its last second copy" {
   keeper = after_power_cut()
   expect keeper.reading() == slots and keeper.wear.retired() == []
 }
+
+test "a sync that finds the disk full retires no slot, even if another save is tried" {
+  var keeper = install(4, 100)
+  Disk.sync.answer_next(:failed(:full))
+  expect keeper.handle(:pulses(100)) fails io.Error { reason: :full, .. }
+  writes = Disk.write_at.calls.size
+  expect keeper.offer_save(:power_down) fails io.Error { reason: :full, .. }
+  expect keeper.wear.retired() == [] and Disk.write_at.calls.size == writes
+  expect after_power_cut().wear.retired() == []
+}

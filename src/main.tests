@@ -287,6 +287,17 @@ test "whatever fails during a start, it shows the saved reading or none" {
   })
 }
 
+test "a disk that fills up stops the run, and retires no slot" {
+  with_small_odometer(() => {
+    process = start_short_drive()
+    Disk.sync.answer_next(:failed(:full))
+    process.type_text("pulses 40\n")
+    expect process.wait_for_exit(500ms) == 3
+    expect process.stderr() == "odometer: \"car\": the disk is full\n"
+    expect run_command("show car").stdout.ends_with("retired=none\n")
+  })
+}
+
 test "nothing is shown if the page cache can't be bypassed" {
   with_small_odometer(() => {
     PageCache.failing_call = each("attach", "evict")

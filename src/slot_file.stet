@@ -6,8 +6,9 @@ import ./page_cache { PageCache }
 import ./record { Record, page_size }
 import ./rotation
 
-// A handle is useless after a failed sync, so the lock is held on one of its own.
-pub type SlotFile { path: Path, lock: io.File, file: io.File }
+// A handle is useless after a failed sync, so the lock is held on one of its own. `trouble`
+// is a write's failure that wasn't its slot's fault.
+pub type SlotFile { path: Path, lock: io.File, file: io.File, trouble: io.Error? = none }
 
 // Makes the whole file or none of it, and never replaces one. Every page gets the first record, so
 // the file's space is allocated now, and a page with no record is always a damaged one.
@@ -86,16 +87,25 @@ fn SlotFile.read_record(self, page: Int) -> Record? {
 }
 
 // Writes both copies in the record's own slot, and returns whether both were verified. It fails if
-// the trouble isn't that slot's, as when the disk is full or read-only.
+// the trouble isn't that slot's, as when the disk is full or read-only, and then so does every
+// later write. Trying again could wear the slot twice, or blame it for the spoiled handle.
 pub fn SlotFile.write(edit self, saved: Record) -> Bool {
+  claim if old @trouble is not none { fails and io.File.write_at never called }
+
+  if @trouble is some(earlier) { fail earlier }
+
   // The copies are written one at a time, beginning with a damaged one if there is one. So no run
   // of power cuts can leave a slot with neither, which would stop the next restore.
   [main, mirror] = record.pages_of(saved.rotation.slot, saved.slots())
   (first, second) = if @read_record(main) is none { (main, mirror) } else { (mirror, main) }
 
   contents = saved.to_page()
-  (@write_page(first, contents)
-      and @write_page(second, contents)) catch io.Error { reason: :other, .. } {
+  (@write_page(first, contents) and @write_page(second, contents)) catch io.Error(problem) {
+    if problem.reason is not :other {
+      @trouble = problem
+      fail problem
+    }
+
     @file = io.open_to_write(@path, create: false)
     false
   }
