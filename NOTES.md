@@ -24,8 +24,9 @@
 ## Other rules
 - A write that's interrupted by a power cut or a full disk isn't counted as wear, and a retirement is
   forgotten if no later record could be saved.
-- A save that retires a slot is written twice. A start that finds the newest record half written or
-  damaged saves it again, even in `show`. Neither write is optional, so it may take a reserved one.
+- A save that retires a slot is written twice. A start that finds the newest record damaged saves it
+  again, even in `show`, and twice if it's half written. None of those writes is optional, so each may
+  take a reserved one.
 - An older slot that has lost both copies is retired at the next start.
 - The last slot in service is never written, so storage with one good slot is worn out.
 - Past the planned distance, every optional save is dropped, and the display goes on while writes last.

@@ -57,7 +57,7 @@ pub fn Keeper.restore(take file: SlotFile) -> Keeper {
 
   // If nothing can be written, the record is still the right one to show, and the first step that's
   // driven will report the trouble.
-  if restored.lost_slot is not none or not restored.is_secure {
+  for _ in 0..restored.repairs() {
     keeper.save() catch WornOut(_) {}
   }
 

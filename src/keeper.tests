@@ -118,6 +118,20 @@ test "a record that's down to one copy is saved again" {
   expect keeper.reading() == 1 and keeper.wear.slot == 1
 }
 
+test "a half-written record is saved twice more, so that the loss of its repair is noticed" {
+  var keeper = install(5, 100)
+  keeper.handle(:pulses(100))
+  Fs.power_loss_after = 2
+  expect keeper.handle(:pulses(100)) fails io.Error { .. }
+  keeper = after_power_cut()
+  expect keeper.reading() == 2 and keeper.wear.slot == 3
+  expect after_power_cut().wear == keeper.wear
+
+  // These are the half-written record's only copy, and the slot after it.
+  for page in [6, 2, 7] { damage(page) }
+  expect after_power_cut().reading() == 2
+}
+
 test "an I/O error in one copy of the newest record doesn't stop the start" {
   var keeper = install(3, 100)
   keeper.handle(:pulses(100))

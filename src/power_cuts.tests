@@ -60,8 +60,16 @@ table Action | event: Event {
 // A record takes two writes and two syncs, and a failed slot makes that three records.
 type Changes = Int where 0 <= it <= 12
 
-// What goes wrong while an event is handled. The seed chooses how an unsynced write is torn.
-data Mishap { has_failed_sync: Bool, power_cut: PowerCut? }
+type ChangeOfRecord = Int where 0 <= it < 4
+
+// What goes wrong while an event is handled. After a power cut, `second_cut` comes during the start
+// that repairs the file. A seed chooses how an unsynced write is torn.
+data Mishap {
+  io_error: ChangeOfRecord? = none,
+  power_cut: PowerCut? = none,
+  second_cut: PowerCut? = none,
+}
+
 data PowerCut { after: Changes, seed: u8 }
 type Story = List<(Action, Mishap)> where it.size <= 24
 
@@ -80,10 +88,13 @@ fn install() -> Keeper {
   start()
 }
 
+fn saved_pages() -> List<Record?> {
+  Fs.files[file_name].chunks(record.page_size).map(page => Record.from_page(page))
+}
+
 // The state that the file holds.
 fn saved_car() -> Car {
-  pages = Fs.files[file_name].chunks(record.page_size).map(page => Record.from_page(page))
-  book = record.restore(pages).record.ledger
+  book = record.restore(saved_pages()).record.ledger
   Car {
     tire: book.tire_mm,
     odometer: book.total,
@@ -94,14 +105,42 @@ fn saved_car() -> Car {
 
 // Returns the keeper that's running afterward.
 fn handle_with(mishap: Mishap, take running: Keeper, event: Event) -> Keeper {
-  if mishap.has_failed_sync and running.wear.slots_in_service() > 2 { Fs.failing_syncs = 1 }
+  if mishap.io_error is some(change) and running.wear.slots_in_service() > 2 {
+    Fs.failing_changes = [change]
+  }
+
   if mishap.power_cut is some(cut) { Fs.power_loss_after = cut.after }
   running.handle(event) catch _ { expect mishap.power_cut is not none }
-  Fs.failing_syncs = 0
+  Fs.failing_changes = []
 
   cut = mishap.power_cut else return running
   Disk.restart(Int(cut.seed))
+  if mishap.second_cut is some(second) {
+    Fs.power_loss_after = second.after
+    _ = start() catch _ {}
+    Disk.restart(Int(second.seed))
+  }
+
   start()
+}
+
+// Tries every set of pages, and returns one whose loss would have a start show less than `shown`.
+fn find_unnoticed_loss(shown: Int) -> List<Int>? {
+  whole = saved_pages()
+  for choice in 0..(1 << whole.size) {
+    var pages = copy whole, lost = List<Int>()
+    for page in 0..whole.size {
+      if ((choice >> page) & 1) == 1 {
+        pages[page] = none
+        lost.push(page)
+      }
+    }
+
+    restored = record.restore(pages) catch _ { continue }
+    if restored.record.ledger.total / step_length < shown { return lost }
+  }
+
+  none
 }
 
 test "whatever fails, the display is a state that the car was in, and it never goes back" (
@@ -133,10 +172,11 @@ test "whatever fails, the display is a state that the car was in, and it never g
   shown = running.display()
   Disk.restart(0)
   expect start().display() == shown
+  expect find_unnoticed_loss(shown.odometer) is none
 }
 
 fn cut_after(changes: Changes, seed: Int) -> Mishap {
-  Mishap { has_failed_sync: false, power_cut: PowerCut { after: changes, seed: u8(seed) } }
+  Mishap { power_cut: PowerCut { after: changes, seed: u8(seed) } }
 }
 
 test "a slot that was torn in one copy isn't torn in the other a lap later" {
@@ -149,4 +189,17 @@ test "a slot that was torn in one copy isn't torn in the other a lap later" {
   shown = running.reading()
   running = handle_with(cut_after(1, seed), running, :pulses(400))
   expect running.reading() >= shown and running.wear.retired() == []
+}
+
+test "whichever pages are lost after an interrupted save, a start shows no less or refuses" {
+  var running = install()
+  for _ in 0..6 { running.handle(:pulses(400)) }
+  mishap = Mishap {
+    io_error: each(none, some(1), some(3)),
+    power_cut: PowerCut { after: each(1..=8), seed: 0 },
+    second_cut: each(none, some(4), some(6)).map(after => PowerCut { after, seed: 0 }),
+  }
+
+  running = handle_with(mishap, running, :pulses(400))
+  expect find_unnoticed_loss(running.reading()) is none
 }

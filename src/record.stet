@@ -39,10 +39,23 @@ pub fn Record.from_page(page: [u8]) -> Record? {
   bytes.try_decode<Record>(page[2..end])
 }
 
-// `lost_slot` is an older slot of which neither copy can be read. A record `is_secure` if it has
-// both its copies, and the record before it names its slot as the next. Then damage to one copy
-// costs nothing, and the loss of both can't go unnoticed.
-pub data Restored { record: Record, lost_slot: Slot? = none, is_secure: Bool }
+// `lost_slot` is an older slot of which neither copy can be read. A record `is_half_written` if its
+// slot's other page still has an earlier one. It `is_secure` if it has both its copies, and the
+// record before it names its slot as the next and isn't half written. Then damage to one copy costs
+// nothing, and the loss of both can't go unnoticed.
+pub data Restored {
+  record: Record,
+  lost_slot: Slot? = none,
+  is_half_written: Bool = false,
+  is_secure: Bool,
+}
+
+// How many times the record has to be saved again to be secure. A half-written one can't vouch for
+// the next, since its slot would look untouched if its one copy were lost.
+pub fn Restored.repairs(self) -> Int {
+  if @is_half_written { return 2 }
+  if @is_secure and @lost_slot is none { 0 } else { 1 }
+}
 
 pub type Unrecoverable = no_record | may_be_stale(newest_found: Record)
 
@@ -89,7 +102,12 @@ pub fn restore(pages: [Record?]) -> Restored {
     fail Unrecoverable.may_be_stale(newest)
   }
 
-  Restored { record: newest, lost_slot, is_secure: is_secure(newest, pages) }
+  Restored {
+    record: newest,
+    lost_slot,
+    is_half_written: is_half_written(newest, pages),
+    is_secure: is_secure(newest, pages),
+  }
 }
 
 fn is_lost(pages: [Record?], slot: Int, slots: Int) -> Bool {
@@ -97,12 +115,20 @@ fn is_lost(pages: [Record?], slot: Int, slots: Int) -> Bool {
   not is_readable(pages, main) and not is_readable(pages, mirror)
 }
 
+fn is_half_written(record: Record, pages: [Record?]) -> Bool {
+  copies = pages_of(record.rotation.slot, record.slots())
+  copies.any(page => pages.get(page) is some(some(found)) and found != record)
+}
+
 fn is_secure(newest: Record, pages: [Record?]) -> Bool {
   copies = pages_of(newest.rotation.slot, newest.slots())
   has_both_copies = copies.all(page => pages.get(page) is some(some(found)) and found == newest)
   is_first = newest.rotation.lap == 0
-  has_both_copies
-    and (is_first or pages.any(page => page is some(found) and leads_to(found, newest)))
+  is_vouched_for = pages.any(page => {
+    page is some(found) and leads_to(found, newest) and not is_half_written(found, pages)
+  })
+
+  has_both_copies and (is_first or is_vouched_for)
 }
 
 fn leads_to(earlier: Record, later: Record) -> Bool {

@@ -65,7 +65,15 @@ test "the newest record is restored, whichever one page is lost" {
 test "of records with the same total, the later one is restored" {
   var pages = full_file()
   pages[1] = nth_record(5, 400)
-  expect restore(pages) == Restored { record: nth_record(5, 400), is_secure: false }
+  expect restore(pages)
+    == Restored { record: nth_record(5, 400), is_half_written: true, is_secure: false }
+}
+
+test "a record isn't secure while the one before it is half written" {
+  var pages = full_file()
+  pages[4] = nth_record(5, 500)
+  (pages[2], pages[5]) = (nth_record(6, 500), nth_record(6, 500))
+  expect restore(pages) == Restored { record: nth_record(6, 500), is_secure: false }
 }
 
 test "a stale record from a later lap can't turn the odometer back" {
