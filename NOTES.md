@@ -27,7 +27,7 @@
 - A save that retires a slot is written twice. A start that finds the newest record damaged saves it
   again, even in `show`, and twice if it's half written. None of those writes is optional, so each may
   take a reserved one.
-- An older slot that has lost both copies is retired at the next start.
+- An older slot that has lost both copies is retired at the next start, or when its turn comes.
 - The last slot in service is never written, so storage with one good slot is worn out.
 - Past the planned distance, every optional save is dropped, and the display goes on while writes last.
 - `init` refuses slots that couldn't last the plan, and never replaces a file.

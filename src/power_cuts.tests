@@ -203,3 +203,12 @@ test "whichever pages are lost after an interrupted save, a start shows no less 
   running = handle_with(mishap, running, :pulses(400))
   expect find_unnoticed_loss(running.reading()) is none
 }
+
+test "a slot's last good copy isn't torn because it failed to read" {
+  var running = install()
+  seed = each(182, 1, 2, 3, 4, 5, 6, 7)
+  running = handle_with(cut_after(1, seed), running, :pulses(400))
+  shown = running.reading()
+  running = handle_with(Mishap { ..cut_after(0, seed), io_error: 0 }, running, :pulses(400))
+  expect running.reading() >= shown and running.wear.retired() == []
+}

@@ -94,10 +94,12 @@ pub fn SlotFile.write(edit self, saved: Record) -> Bool {
 
   if @trouble is some(earlier) { fail earlier }
 
-  // The copies are written one at a time, beginning with a damaged one if there is one. So no run
-  // of power cuts can leave a slot with neither, which would stop the next restore.
+  // A copy is only written while the other is known to be good. So no run of power cuts can leave a
+  // slot with neither, which would stop the next restore.
   [main, mirror] = record.pages_of(saved.rotation.slot, saved.slots())
-  (first, second) = if @read_record(main) is none { (main, mirror) } else { (mirror, main) }
+  is_main_good = @read_record(main) is not none
+  if not is_main_good and @read_record(mirror) is none { return false }
+  (first, second) = if is_main_good { (mirror, main) } else { (main, mirror) }
 
   contents = saved.to_page()
   (@write_page(first, contents) and @write_page(second, contents)) catch io.Error(problem) {

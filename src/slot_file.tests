@@ -48,6 +48,15 @@ test "after a failed sync, its record isn't read back, and the file can be writt
   expect file.write(second_record())
 }
 
+test "a slot isn't written if neither of its copies can be read" {
+  var file = new_file()
+  Fs.files[file_name][2 * page_size] ^= 1
+  before = copy Fs.files[file_name]
+  Disk.read_at.answer_next(:failed(:other))
+  expect not file.write(second_record())
+  expect Fs.files[file_name] == before
+}
+
 test "a read-only disk isn't blamed on the slot" {
   var file = new_file()
   Disk.write_at.answer_next(:failed(:read_only))
