@@ -22,11 +22,15 @@ pub fn pages_of(slot: Int, slots: Int) -> [Int; 2] { [slot, slots + slot] }
 
 // A page has the record's size, the record, a checksum of both, and then zeros.
 pub fn Record.to_page(self) -> List<u8> {
+  claim result.size == page_size
+  claim Record.from_page(result) == self
+
   body = bytes.encode(self)
   var page = List<u8>()
   page.put_le16(u16(body.size))
   page.extend(body)
   page.put_le32(crc.crc32c(0, page))
+  if page.size > page_size { panic("the record would spill into another slot's page") }
   page.grow_to(page_size, 0)
   page
 }

@@ -86,10 +86,39 @@ fn SlotFile.read_record(self, page: Int) -> Record? {
   Record.from_page(try contents)
 }
 
+// Whether that page was written with the record, and then read back from the device.
+spec fn was_verified(page: Int, saved: Record) -> Bool {
+  any SlotFile.write_page(_, written, contents) returned true {
+    written == page and Record.from_page(contents) == saved
+  }
+}
+
 // Writes both copies in the record's own slot, and returns whether both were verified. It fails if
 // the trouble isn't that slot's, as when the disk is full or read-only, and then so does every
 // later write. Trying again could wear the slot twice, or blame it for the spoiled handle.
 pub fn SlotFile.write(edit self, saved: Record) -> Bool {
+  spec copies = record.pages_of(saved.rotation.slot, saved.slots())
+
+  // A save that's reported as verified has left both copies.
+  claim if succeeds and result {
+    every page in copies { was_verified(page, saved) }
+  }
+
+  // Nothing is written but this record, in a whole page of its own slot.
+  claim before io.File.write_at(_, at, contents) {
+    contents.size == page_size
+      and Record.from_page(contents) == saved
+      and (at == copies[0] * page_size or at == copies[1] * page_size)
+  }
+
+  // A copy is only written once the other has been read as a record.
+  claim before SlotFile.write_page(_, page, _) {
+    other = if page == copies[0] { copies[1] } else { copies[0] }
+    any io.File.read_exact(_, at, _) returned some(found) {
+      at == other * page_size and Record.from_page(found) is not none
+    }
+  }
+
   claim if old @trouble is not none { fails and io.File.write_at never called }
 
   if @trouble is some(earlier) { fail earlier }
