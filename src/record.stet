@@ -67,6 +67,18 @@ pub type Unrecoverable = no_record | may_be_stale(newest_found: Record)
 // whatever its lap.
 fn Record.age_order(self) -> (Int, Int, Int) { (@ledger.total, @rotation.lap, @rotation.slot) }
 
+// Whether it has less distance than `other`, or as much and an earlier turn in the rotation.
+pub spec fn Record.is_older_than(self, other: Record) -> Bool {
+  @ledger.total < other.ledger.total
+    or (@ledger.total == other.ledger.total and @rotation.turn() < other.rotation.turn())
+}
+
+// Whether either of that slot's pages can be read.
+spec fn has_copy(pages: [Record?], slot: Int, slots: Int) -> Bool {
+  (slot < pages.size and pages[slot] is not none)
+    or (slots + slot < pages.size and pages[slots + slot] is not none)
+}
+
 fn is_readable(pages: [Record?], page: Int) -> Bool { pages.get(page) is some(some(_)) }
 
 // Picks the record to go on from. `pages` has what could be read from each of the file's pages.
@@ -76,6 +88,37 @@ pub fn restore(pages: [Record?]) -> Restored {
   claim if succeeds {
     every page in pages {
       if page is some(other) { other.ledger.total <= result.record.ledger.total }
+    }
+  }
+
+  // Nor was one with the same total saved later, so a start undoes no reset and forgets no wear.
+  claim if succeeds {
+    every page in pages {
+      if page is some(other) { not result.record.is_older_than(other) }
+    }
+  }
+
+  // It only refuses a file that has no record, or a slot in service that has lost both copies.
+  claim if fails {
+    (every page in pages { page is none }) or any page in pages {
+      page is some(found) and any slot, is_in_service in found.rotation.in_service {
+        is_in_service and not has_copy(pages, slot, found.slots())
+      }
+    }
+  }
+
+  // If it goes on, at most one is lost, and it says which.
+  claim if succeeds {
+    every slot, is_in_service in result.record.rotation.in_service {
+      (result.lost_slot == slot)
+        == (is_in_service and not has_copy(pages, slot, result.record.slots()))
+    }
+  }
+
+  // A record that isn't to be saved again has both its copies.
+  claim if succeeds and result.repairs() == 0 {
+    every page in pages_of(result.record.rotation.slot, result.record.slots()) {
+      pages.get(page) == some(some(result.record))
     }
   }
 
@@ -92,6 +135,12 @@ pub fn restore(pages: [Record?]) -> Restored {
 
   var lost_slot: Slot? = none
   for slot in 0..newest.slots() {
+    invariant if lost_slot is some(lost) { lost < slot }
+    invariant every earlier in 0..slot {
+      (lost_slot == earlier)
+        == (newest.rotation.in_service[earlier] and not has_copy(pages, earlier, newest.slots()))
+    }
+
     if not newest.rotation.in_service[slot] or not is_lost(pages, slot, newest.slots()) { continue }
 
     // If two are lost, they could be a later record and the one that named its slot.
@@ -140,15 +189,15 @@ fn leads_to(earlier: Record, later: Record) -> Bool {
   next.lap == later.rotation.lap and next.slot == later.rotation.slot
 }
 
-spec fn has_greatest_total(record: Record?, pages: [Record?]) -> Bool {
+spec fn is_newest(record: Record?, pages: [Record?]) -> Bool {
   best = record else return every page in pages { page is none }
   pages.has(record) and every page in pages {
-    if page is some(other) { other.ledger.total <= best.ledger.total }
+    if page is some(other) { not best.is_older_than(other) }
   }
 }
 
 fn find_newest(pages: [Record?]) -> Record? {
-  claim has_greatest_total(result, pages)
+  claim is_newest(result, pages)
 
   var newest: Record? = none
   for page in pages {

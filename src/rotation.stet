@@ -36,6 +36,9 @@ pub spec fn Rotation.writes_to(self, slot: Int) -> Int {
   @lap + if slot <= @slot { 1 } else { 0 }
 }
 
+// A number that rises with every write.
+pub spec fn Rotation.turn(self) -> Int { @lap * max_slots + @slot }
+
 fn count_in_service(slots: [Bool]) -> Int { slots.count(is_in_service => is_in_service) }
 
 pub fn Rotation.slots_in_service(self) -> Int { count_in_service(@in_service) }
