@@ -22,14 +22,21 @@ pub type Keeper {
   // The display never goes back.
   claim every method { @plan == old @plan and @reading() >= (old self).reading() }
 
-  // It moves only to a record that was verified.
+  // Nor does the wear.
+  claim every method { @wear.follows(old @wear) }
+
+  // The display moves only to a record that was verified.
   claim every method {
     @saved == old @saved
       or any SlotFile.write(_, written) returned true { written.ledger == @saved }
   }
 
 // The odometer as it's displayed, in steps.
-pub fn Keeper.reading(self) -> Int { display.odometer(@saved, @plan.step) }
+pub fn Keeper.reading(self) -> Int {
+  claim result == @display().odometer
+
+  display.odometer(@saved, @plan.step)
+}
 
 pub fn Keeper.display(self) -> Display {
   claim result == Display.of(@saved, @plan.step)
@@ -43,10 +50,24 @@ pub fn Keeper.can_finish_plan(self) -> Bool {
 }
 
 pub fn Keeper.restore(take file: SlotFile) -> Keeper {
+  // It takes up the distance, the plan and the wear of the record that's picked from the file.
   claim if succeeds {
-    last record.restore(_) returned found
+    last SlotFile.read_all(_) returned pages
+      and last record.restore(pages) returned found
       and result.saved == found.record.ledger
       and result.live == found.record.ledger
+      and result.plan == found.record.plan
+      and result.wear.follows(found.record.rotation)
+  }
+
+  // A record that needs no repair costs no write. One that does is saved again, if that's possible.
+  claim if succeeds {
+    last record.restore(_) returned found
+      and if found.repairs() == 0 {
+        result.wear == found.record.rotation and SlotFile.write never called
+      } else {
+        SlotFile.write returned true or result.wear.writes_left() == 0
+      }
   }
 
   restored = record.restore(file.read_all())
@@ -57,7 +78,10 @@ pub fn Keeper.restore(take file: SlotFile) -> Keeper {
 
   // If nothing can be written, the record is still the right one to show, and the first step that's
   // driven will report the trouble.
-  for _ in 0..restored.repairs() {
+  for done in 0..restored.repairs() {
+    invariant keeper.saved == saved and keeper.live == saved and keeper.wear.follows(wear)
+    invariant done == 0 or SlotFile.write returned true or keeper.wear.writes_left() == 0
+
     keeper.save() catch WornOut(_) {}
   }
 
@@ -123,7 +147,8 @@ pub fn Keeper.offer_save(edit self, why: Optional) {
 
 fn Keeper.save(edit self) {
   claim @live == old @live
-  claim if succeeds { @saved == @live }
+  claim if succeeds { @saved == @live and SlotFile.write returned true }
+  claim if fails WornOut { @wear.writes_left() == 0 }
 
   // It takes one write, unless a slot fails.
   claim if succeeds and @wear.slots_in_service() == (old @wear).slots_in_service() {
@@ -148,8 +173,11 @@ fn Keeper.write_record(edit self) {
   claim @live == old @live
   claim @saved == if succeeds { @live } else { old @saved }
   claim if succeeds {
-    last SlotFile.write(_, written) returned true and written.ledger == @saved
+    last SlotFile.write(_, written) returned true
+      and written == Record { plan: @plan, ledger: @saved, rotation: @wear }
   }
+
+  claim if fails WornOut { @wear.writes_left() == 0 }
 
   // Neither the newest record nor a retired slot is written over.
   claim before SlotFile.write(_, written) {

@@ -39,6 +39,14 @@ pub spec fn Rotation.writes_to(self, slot: Int) -> Int {
 // A number that rises with every write.
 pub spec fn Rotation.turn(self) -> Int { @lap * max_slots + @slot }
 
+// Whether it has all of that one's wear: no write is forgotten, and no retired slot is back.
+pub spec fn Rotation.follows(self, earlier: Rotation) -> Bool {
+  @endurance == earlier.endurance
+    and @turn() >= earlier.turn()
+    and @in_service.size == earlier.in_service.size
+    and every slot, is_in_service in @in_service { earlier.in_service[slot] or not is_in_service }
+}
+
 fn count_in_service(slots: [Bool]) -> Int { slots.count(is_in_service => is_in_service) }
 
 pub fn Rotation.slots_in_service(self) -> Int { count_in_service(@in_service) }
@@ -59,6 +67,7 @@ pub fn Rotation.next(self) -> Rotation? {
     next.in_service == @in_service and next.endurance == @endurance and next.slot != @slot
   }
 
+  claim if result is some(next) { next.turn() > @turn() }
   claim if result is some(next) { next.writes_left() == @writes_left() - 1 }
 
   // The write is counted against the slot that takes it, and against no other.
