@@ -1,6 +1,7 @@
 // Decides when to save, and holds the display to what has been saved.
 import ./budget { Optional, Plan }
 import ./display { Display }
+import ./durability { keeps }
 import ./ledger { Event, Ledger }
 import ./record { Record }
 import ./rotation { Rotation, Slot }
@@ -18,6 +19,13 @@ pub type Keeper {
   live: Ledger,
 }
   claim @saved.total <= @live.total and @saved.pulses_per_turn == @live.pulses_per_turn
+
+  // What's on display is the record that the file has to keep.
+  claim @file.newest is some(kept)
+    and kept.plan == @plan
+    and kept.ledger == @saved
+    and @wear.follows(kept.rotation)
+    and @wear.turn() == kept.rotation.turn()
 
   // The display never goes back.
   claim every method { @plan == old @plan and @reading() >= (old self).reading() }
@@ -50,6 +58,13 @@ pub fn Keeper.can_finish_plan(self) -> Bool {
 }
 
 pub fn Keeper.restore(take file: SlotFile) -> Keeper {
+  // It shows no less than any record that the file has kept.
+  claim if succeeds {
+    last SlotFile.read_all(_) returned pages and every kept: Record {
+      if keeps(pages, kept) { result.reading() >= kept.reading() }
+    }
+  }
+
   // It takes up the distance, the plan and the wear of the record that's picked from the file.
   claim if succeeds {
     last SlotFile.read_all(_) returned pages
@@ -70,7 +85,7 @@ pub fn Keeper.restore(take file: SlotFile) -> Keeper {
       }
   }
 
-  restored = record.restore(file.read_all())
+  restored = file.restore()
   Record { plan, ledger: saved, rotation: wear } = restored.record
   var keeper = Keeper { file, plan, wear, saved, live: saved }
 

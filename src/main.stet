@@ -103,8 +103,7 @@ fn explain(problem: record.Unrecoverable) -> LogLine {
   match problem {
     :no_record => "the file has no odometer record"
     :may_be_stale(newest) => {
-      reading =
-        display.kilometers(display.odometer(newest.ledger, newest.plan.step), newest.plan.step)
+      reading = display.kilometers(newest.reading(), newest.plan.step)
       "the newest record may have been lost, and the best that's left reads {reading} km"
     }
   }

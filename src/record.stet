@@ -5,6 +5,7 @@
 import bytes { Bytes }
 import crc
 import ./budget { Plan }
+import ./display
 import ./ledger { Ledger }
 import ./rotation { Rotation, Slot }
 
@@ -16,6 +17,9 @@ pub Record is Bytes { is_saved = true }
 pub const page_size = 4096
 
 pub fn Record.slots(self) -> Int { @rotation.in_service.size }
+
+// The odometer that it shows, in steps.
+pub fn Record.reading(self) -> Int { display.odometer(@ledger, @plan.step) }
 
 // The two pages that hold a slot's copies.
 pub fn pages_of(slot: Int, slots: Int) -> [Int; 2] { [slot, slots + slot] }

@@ -2,20 +2,41 @@
 // device.
 import grants
 import io
+import ./durability { can_follow, is_first, is_safe_pick, is_safe_write }
 import ./page_cache { PageCache }
-import ./record { Record, page_size }
+import ./record { Record, Restored, page_size }
 import ./rotation
 
 // A handle is useless after a failed sync, so the lock is held on one of its own. `trouble`
-// is a write's failure that wasn't its slot's fault.
-pub type SlotFile { path: Path, lock: io.File, file: io.File, trouble: io.Error? = none }
+// is a write's failure that wasn't its slot's fault. `newest` is the record that was last restored
+// or verified, which the file has to keep (see durability.stet).
+pub type SlotFile {
+  path: Path,
+  lock: io.File,
+  file: io.File,
+  trouble: io.Error? = none,
+  pub readonly newest: ProofOnly<Record?> = proof_only(none),
+}
 
 // Makes the whole file or none of it, and never replaces one. Every page gets the first record, so
 // the file's space is allocated now, and a page with no record is always a damaged one.
 pub fn format(path: Path, first: Record) {
+  proved require is_first(first)
+  claim before io.save_new(_, saved, _) {
+    saved.size == 2 * first.slots() * page_size and every at in 0..2 * first.slots() {
+      Record.from_page(saved[at * page_size..(at + 1) * page_size]) == first
+    }
+  }
+
   page = first.to_page()
   var contents = List<u8>()
-  for _ in 0..2 * first.slots() { contents.extend(page) }
+  for done in 0..2 * first.slots() {
+    invariant contents.size == done * page_size
+    invariant every at in 0..done { contents[at * page_size..(at + 1) * page_size] == page }
+
+    contents.extend(page)
+  }
+
   io.save_new(path, contents)
 }
 
@@ -25,6 +46,23 @@ pub fn SlotFile.open(path: Path, cached: grants.Readable) -> SlotFile {
   lock.lock(0s)
   PageCache.attach(cached)
   SlotFile { path, lock, file: io.open_to_write(path, create: false) }
+}
+
+// Picks the record to go on from.
+pub fn SlotFile.restore(edit self) -> Restored {
+  claim if succeeds { @newest == result.record }
+  claim if succeeds {
+    last SlotFile.read_all(_) returned pages
+      and last record.restore(pages) returned found
+      and found == result
+      and is_safe_pick(pages, result.record)
+  }
+
+  pages = @read_all()
+  restored = record.restore(pages)
+  proof durability.newest_is_safe(pages, restored.record)
+  @newest = proof_only(restored.record)
+  restored
 }
 
 // Whether `found` is what a read of that page gave. A page that the device can't read has no
@@ -43,7 +81,7 @@ spec fn has_refused_read() -> Bool {
 }
 
 // Returns the record that the device holds in each page.
-pub fn SlotFile.read_all(self) -> List<Record?> {
+fn SlotFile.read_all(self) -> List<Record?> {
   claim before io.File.read_exact(_, _, _) {
     io.File.sync returned _ and io.sync_parent returned _ and PageCache.evict returned _
   }
@@ -97,6 +135,14 @@ spec fn was_verified(page: Int, saved: Record) -> Bool {
 // the trouble isn't that slot's, as when the disk is full or read-only, and then so does every
 // later write. Trying again could wear the slot twice, or blame it for the spoiled handle.
 pub fn SlotFile.write(edit self, saved: Record) -> Bool {
+  proved require @newest is some(kept) and can_follow(saved, kept)
+  claim @newest == if succeeds and result { some(saved) } else { old @newest }
+
+  // Wherever the power is cut, the file still keeps the newest record.
+  claim before io.File.write_at(_, at, _) {
+    old @newest is some(kept) and is_safe_write(at / page_size, saved, kept)
+  }
+
   spec copies = record.pages_of(saved.rotation.slot, saved.slots())
 
   // A save that's reported as verified has left both copies.
@@ -131,7 +177,12 @@ pub fn SlotFile.write(edit self, saved: Record) -> Bool {
   (first, second) = if is_main_good { (mirror, main) } else { (main, mirror) }
 
   contents = saved.to_page()
-  (@write_page(first, contents) and @write_page(second, contents)) catch io.Error(problem) {
+  proof {
+    if @newest is some(kept) { durability.own_pages_are_safe(saved, kept) }
+  }
+
+  is_verified = (@write_page(first, contents)
+      and @write_page(second, contents)) catch io.Error(problem) {
     if problem.reason is not :other {
       @trouble = problem
       fail problem
@@ -140,6 +191,9 @@ pub fn SlotFile.write(edit self, saved: Record) -> Bool {
     @file = io.open_to_write(@path, create: false)
     false
   }
+
+  if is_verified { @newest = proof_only(saved) }
+  is_verified
 }
 
 fn SlotFile.write_page(self, page: Int, contents: [u8]) -> Bool {
