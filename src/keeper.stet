@@ -113,6 +113,13 @@ spec fn Keeper.has_room_for(self, event: Event) -> Bool {
 }
 
 pub fn Keeper.handle(edit self, event: Event) {
+  // Every event is entered in the ledger, once.
+  claim Ledger.apply.calls.size == 1
+  claim before Ledger.apply(book, entered) { book == old @live and entered == event }
+  claim if succeeds {
+    any Ledger.apply(book, _) returned _ { book == @live }
+  }
+
   // Every pulse is counted.
   claim if succeeds and event is :pulses(count) {
     @live.total == old (@live.total + Int(count) * @live.tire_mm)

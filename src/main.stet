@@ -16,6 +16,18 @@ import ./rotation { Endurance, Rotation, SlotCount }
 import ./session { Session }
 import ./slot_file { SlotFile }
 
+// The proofs in durability.stet cover every way in which the file is changed.
+claim never uses files except [
+  files.read,
+  slot_file.format,
+  SlotFile.open,
+  SlotFile.restore,
+  SlotFile.write,
+]
+
+// Apart from the help, only two functions print, and each claims that its reading is the keeper's.
+claim never uses Stdout except [cli.read, cli.report, show, Session.refresh_display]
+
 // Keeps an odometer, trip meters and service countdowns in storage that wears out.
 type Command =
   | init(file: cli.File, Setup)  // make a new odometer
@@ -70,6 +82,8 @@ fn run(take restored: Keeper) -> u8 {
 }
 
 fn show(restored: Keeper) -> u8 {
+  claim before Console.print(line) { Console.print called or line == restored.display().line() }
+
   Console.print(restored.display().line())
   retired = restored.wear.retired().map(slot => "{slot}")
   Console.print(

@@ -105,6 +105,11 @@ fn Session.skip_line(edit self, why: LogLine) {
 }
 
 fn Session.refresh_display(edit self) {
+  claim never uses Stdout except [io.write_stdout]
+  claim before io.write_stdout(line) { line == "{(old @keeper).display().line()}\n".bytes }
+  claim if succeeds { @shown == @keeper.display() }
+  claim if succeeds and old @shown != @shown { io.write_stdout returned _ }
+
   current = @keeper.display()
   if @shown == current { return }
   io.write_stdout("{current.line()}\n")

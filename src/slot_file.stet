@@ -22,6 +22,7 @@ pub type SlotFile {
 // the file's space is allocated now, and a page with no record is always a damaged one.
 pub fn format(path: Path, first: Record) {
   proved require is_first(first)
+  claim never uses files except [io.save_new]
   claim before io.save_new(_, saved, _) {
     saved.size == 2 * first.slots() * page_size and every at in 0..2 * first.slots() {
       Record.from_page(saved[at * page_size..(at + 1) * page_size]) == first
@@ -42,6 +43,8 @@ pub fn format(path: Path, first: Record) {
 
 // Fails with `busy` if another keeper has the file. `cached` has to be the same file as `path`.
 pub fn SlotFile.open(path: Path, cached: grants.Readable) -> SlotFile {
+  claim never uses files except [files.read, io.open_to_write, io.File.lock]
+
   lock = io.open_to_write(path, create: false)
   lock.lock(0s)
   PageCache.attach(cached)
@@ -50,6 +53,7 @@ pub fn SlotFile.open(path: Path, cached: grants.Readable) -> SlotFile {
 
 // Picks the record to go on from.
 pub fn SlotFile.restore(edit self) -> Restored {
+  claim never uses files except [files.read, io.File.sync, io.sync_parent]
   claim if succeeds { @newest == result.record }
   claim if succeeds {
     last SlotFile.read_all(_) returned pages
@@ -136,6 +140,7 @@ spec fn was_verified(page: Int, saved: Record) -> Bool {
 // later write. Trying again could wear the slot twice, or blame it for the spoiled handle.
 pub fn SlotFile.write(edit self, saved: Record) -> Bool {
   proved require @newest is some(kept) and can_follow(saved, kept)
+  claim never uses files except [files.read, io.open_to_write, io.File.write_at, Disk.sync]
   claim @newest == if succeeds and result { some(saved) } else { old @newest }
 
   // Wherever the power is cut, the file still keeps the newest record.
