@@ -7,9 +7,9 @@ import ./page_cache { PageCache }
 import ./record { Record, Restored, page_size }
 import ./rotation
 
-// A handle is useless after a failed sync, so the lock is held on one of its own. `trouble`
-// is a write's failure that wasn't its slot's fault. `newest` is the record that was last restored
-// or verified, which the file has to keep (see durability.stet).
+// A handle is useless after a failed sync, so the lock is held on one of its own. `trouble` is a
+// write's failure that wasn't its slot's fault. `newest` is the record that was last restored or
+// verified, which the file has to keep (see durability.stet).
 pub type SlotFile {
   path: Path,
   lock: io.File,
@@ -142,52 +142,24 @@ pub fn SlotFile.write(edit self, saved: Record) -> Bool {
   proved require @newest is some(kept) and can_follow(saved, kept)
   claim never uses files except [files.read, io.open_to_write, io.File.write_at, Disk.sync]
   claim @newest == if succeeds and result { some(saved) } else { old @newest }
+  claim if old @trouble is not none { fails and io.File.write_at never called }
 
   // Wherever the power is cut, the file still keeps the newest record.
   claim before io.File.write_at(_, at, _) {
     old @newest is some(kept) and is_safe_write(at / page_size, saved, kept)
   }
 
-  spec copies = record.pages_of(saved.rotation.slot, saved.slots())
-
   // A save that's reported as verified has left both copies.
   claim if succeeds and result {
-    every page in copies { was_verified(page, saved) }
+    every page in record.pages_of(saved.rotation.slot, saved.slots()) { was_verified(page, saved) }
   }
-
-  // Nothing is written but this record, in a whole page of its own slot.
-  claim before io.File.write_at(_, at, contents) {
-    contents.size == page_size
-      and Record.from_page(contents) == saved
-      and (at == copies[0] * page_size or at == copies[1] * page_size)
-  }
-
-  // A copy is only written once the other has been read as a record.
-  claim before SlotFile.write_page(_, page, _) {
-    other = if page == copies[0] { copies[1] } else { copies[0] }
-    any io.File.read_exact(_, at, _) returned some(found) {
-      at == other * page_size and Record.from_page(found) is not none
-    }
-  }
-
-  claim if old @trouble is not none { fails and io.File.write_at never called }
 
   if @trouble is some(earlier) { fail earlier }
-
-  // A copy is only written while the other is known to be good. So no run of power cuts can leave a
-  // slot with neither, which would stop the next restore.
-  [main, mirror] = record.pages_of(saved.rotation.slot, saved.slots())
-  is_main_good = @read_record(main) is not none
-  if not is_main_good and @read_record(mirror) is none { return false }
-  (first, second) = if is_main_good { (mirror, main) } else { (main, mirror) }
-
-  contents = saved.to_page()
   proof {
     if @newest is some(kept) { durability.own_pages_are_safe(saved, kept) }
   }
 
-  is_verified = (@write_page(first, contents)
-      and @write_page(second, contents)) catch io.Error(problem) {
+  is_verified = @write_copies(saved) catch io.Error(problem) {
     if problem.reason is not :other {
       @trouble = problem
       fail problem
@@ -201,7 +173,39 @@ pub fn SlotFile.write(edit self, saved: Record) -> Bool {
   is_verified
 }
 
+fn SlotFile.write_copies(self, saved: Record) -> Bool {
+  spec copies = record.pages_of(saved.rotation.slot, saved.slots())
+
+  // Nothing is written but this record, in a whole page of its own slot.
+  claim before io.File.write_at(_, at, contents) {
+    contents.size == page_size
+      and Record.from_page(contents) == saved
+      and (at == copies[0] * page_size or at == copies[1] * page_size)
+  }
+
+  // A copy is only written once the other has been read as a record. So no run of power cuts can
+  // leave a slot with neither, which would stop the next restore.
+  claim before SlotFile.write_page(_, page, _) {
+    other = if page == copies[0] { copies[1] } else { copies[0] }
+    any io.File.read_exact(_, at, _) returned some(found) {
+      at == other * page_size and Record.from_page(found) is not none
+    }
+  }
+
+  // And each is worn by one write at most.
+  claim before SlotFile.write_page(_, page, _) { SlotFile.write_page(page: page) never called }
+
+  [main, mirror] = record.pages_of(saved.rotation.slot, saved.slots())
+  is_main_good = @read_record(main) is not none
+  if not is_main_good and @read_record(mirror) is none { return false }
+  (first, second) = if is_main_good { (mirror, main) } else { (main, mirror) }
+
+  contents = saved.to_page()
+  @write_page(first, contents) and @write_page(second, contents)
+}
+
 fn SlotFile.write_page(self, page: Int, contents: [u8]) -> Bool {
+  claim io.File.write_at.calls.size <= 1
   claim before Disk.sync(_, _) { io.File.write_at(_, page * page_size, contents) returned _ }
   claim before PageCache.evict() { Disk.sync returned :done }
   claim before io.File.read_exact(_, _, _) { PageCache.evict returned _ }
