@@ -33,6 +33,13 @@ pub type Keeper {
   // Nor does the wear.
   claim every method { @wear.follows(old @wear) }
 
+  // A slot that fails verification is retired.
+  claim every method {
+    every SlotFile.write(_, written) returned is_verified {
+      is_verified or @wear.in_service.get(written.rotation.slot) == false
+    }
+  }
+
   // The display moves only to a record that was verified.
   claim every method {
     @saved == old @saved
@@ -75,6 +82,11 @@ pub fn Keeper.restore(take file: SlotFile) -> Keeper {
       and result.wear.follows(found.record.rotation)
   }
 
+  claim if succeeds {
+    last record.restore(_) returned found
+      and if found.lost_slot is some(lost) { not result.wear.in_service[lost] }
+  }
+
   // A record that needs no repair costs no write. One that does is saved again, if that's possible.
   claim if succeeds {
     last record.restore(_) returned found
@@ -101,6 +113,10 @@ pub fn Keeper.restore(take file: SlotFile) -> Keeper {
   }
 
   keeper
+}
+
+spec fn retires_only_on_failure(before: Rotation, after: Rotation) -> Bool {
+  after.in_service == before.in_service or SlotFile.write returned false
 }
 
 // Whether the budget has room for a save that's made only for this event's sake.
@@ -138,6 +154,7 @@ pub fn Keeper.handle(edit self, event: Event) {
   }
 
   // However events arrive, only a failing slot can leave the display short of writes.
+  claim retires_only_on_failure(old @wear, @wear)
   claim if succeeds
       and (old self).can_finish_plan()
       and @wear.slots_in_service() == (old @wear).slots_in_service() {
@@ -158,6 +175,7 @@ pub fn Keeper.offer_save(edit self, why: Optional) {
   claim @live == old @live
   claim before SlotFile.write(_, _) { old @plan.allows(:optional(why), @wear, @reading()) }
   claim if succeeds and old @plan.allows(:optional(why), @wear, @reading()) { @saved == @live }
+  claim retires_only_on_failure(old @wear, @wear)
   claim if succeeds
       and (old self).can_finish_plan()
       and @wear.slots_in_service() == (old @wear).slots_in_service() {
@@ -171,6 +189,7 @@ fn Keeper.save(edit self) {
   claim @live == old @live
   claim if succeeds { @saved == @live and SlotFile.write returned true }
   claim if fails WornOut { @wear.writes_left() == 0 }
+  claim retires_only_on_failure(old @wear, @wear)
 
   // It takes one write, unless a slot fails.
   claim if succeeds and @wear.slots_in_service() == (old @wear).slots_in_service() {
@@ -181,6 +200,7 @@ fn Keeper.save(edit self) {
   // couldn't be noticed (see `record.Restored`). Writing it once more mends that.
   loop {
     invariant @wear == old @wear or @wear.slots_in_service() < (old @wear).slots_in_service()
+    invariant retires_only_on_failure(old @wear, @wear)
 
     slots_before = @wear.slots_in_service()
     @write_record()
@@ -200,6 +220,7 @@ fn Keeper.write_record(edit self) {
   }
 
   claim if fails WornOut { @wear.writes_left() == 0 }
+  claim retires_only_on_failure(old @wear, @wear)
 
   // Neither the newest record nor a retired slot is written over.
   claim before SlotFile.write(_, written) {
@@ -213,6 +234,7 @@ fn Keeper.write_record(edit self) {
 
   while @wear.next() is some(next) {
     invariant @wear == old @wear or @wear.slots_in_service() < (old @wear).slots_in_service()
+    invariant retires_only_on_failure(old @wear, @wear)
 
     if @file.write(Record { plan: @plan, ledger: @live, rotation: next }) {
       (@wear, @saved) = (next, @live)
