@@ -178,3 +178,35 @@ test "a sync that finds the disk full retires no slot, even if another save is t
   expect keeper.wear.retired() == [] and Disk.write_at.calls.size == writes
   expect after_power_cut().wear.retired() == []
 }
+
+test "worn-out storage still shows a record that it can't repair" {
+  var keeper = install(2, 2)
+  for _ in 0..2 { keeper.handle(:pulses(100)) }
+  damage(each(1, 3))
+  keeper = after_power_cut()
+  expect keeper.reading() == 2
+  expect keeper.handle(:pulses(100)) fails WornOut {}
+}
+
+test "a step that takes the last write after a retirement is shown" {
+  var keeper = install(3, 2)
+  keeper.handle(:pulses(100))
+  Fs.failing_syncs = 1
+  keeper.handle(:pulses(100))
+  expect keeper.reading() == 2 and keeper.wear.writes_left() == 0
+  expect after_power_cut().reading() == 2
+}
+
+test "over a whole life with restarts, each page of the file gets exactly its rated writes" {
+  var keeper = install(4, 8)
+  formatting = Disk.write_at.calls.size
+  while keeper.wear.writes_left() > 0 {
+    keeper.handle(:pulses(100))
+    keeper.handle(:reset(:a))
+    keeper = after_power_cut()
+  }
+
+  var writes = [1; 8]
+  for call in Disk.write_at.calls[formatting..] { writes[call.args.at / page_size] += 1 }
+  expect writes == [8; 8]
+}

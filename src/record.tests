@@ -1,3 +1,4 @@
+import codec
 import ./ledger { Service }
 
 // The record that a three-slot file gets at its nth write, with that many meters driven.
@@ -30,6 +31,19 @@ test "the largest record fits in one sector" {
 
   // A later lap takes up to eight more bytes.
   expect record.to_page()[512 - 8..].all(byte => byte == 0)
+}
+
+// Files that are already in cars have to stay readable.
+test "a page that was saved by an earlier version reads back" {
+  saved = "4c0083f360d970f0f2848a28e437e960e7e40200430100011864827c184bdd0a186485ad352d96a2e1"
+    + "44e7d5ee63e0821644f4611930751a801a06e01a801a06ea0200000000801a060019e80301471b0ffc"
+  var page = codec.from_hex(saved) else panic("it's hex")
+  page.grow_to(page_size, 0)
+  var expected = nth_record(4, 400)
+  expected.rotation.retire(1)
+  expected.ledger.apply(:reset(:b))
+  expected.ledger.apply(:serviced(:brakes, 30_000))
+  expect Record.from_page(page) == expected
 }
 
 test "any flipped bit in a record is noticed" {
@@ -74,6 +88,19 @@ test "a record isn't secure while the one before it is half written" {
   pages[4] = nth_record(5, 500)
   (pages[2], pages[5]) = (nth_record(6, 500), nth_record(6, 500))
   expect restore(pages) == Restored { record: nth_record(6, 500), is_secure: false }
+}
+
+test "a record that skipped a failed slot isn't secure, even on the first lap" {
+  var skipping = nth_record(3, 300)
+  skipping.rotation.retire(1)
+  row: List<Record?> = [nth_record(1, 100), nth_record(0, 0), skipping]
+  expect restore(row + row) == Restored { record: skipping, is_secure: false }
+}
+
+test "a record that had no writes left vouches for no other" {
+  var spent = nth_record(1, 100)
+  for slot in [1, 2] { spent.rotation.retire(slot) }
+  expect not leads_to(spent, nth_record(2, 200))
 }
 
 test "a stale record from a later lap can't turn the odometer back" {

@@ -34,6 +34,13 @@ test "a write changes the two pages of its slot, and survives a power cut" {
   expect open_file().read_all() == row + row
 }
 
+test "a write syncs only the data, so the file system's journal isn't worn" {
+  var file = new_file()
+  earlier = Disk.sync.calls.size
+  expect file.write(second_record())
+  expect Disk.sync.calls[earlier..].map(call => call.args.whole) == [false, false]
+}
+
 test "a worn page fails verification" {
   var file = new_file()
   PageCache.worn_pages = [each(0, 2)]
