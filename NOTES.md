@@ -35,6 +35,7 @@
 - A standstill is two seconds with no pulse.
 - Trip meters and countdowns move when a record is saved, so they can lag by less than a step.
 - A countdown appears once its service has been recorded, and goes below zero when it's overdue.
-- A bad line is reported and skipped. So is one of over 1,024 bytes, and a last line with no newline.
+- A bad line is reported and skipped. So is one of over 1,024 bytes with its newline, and a last line
+  that has none.
 - Input that's still unread at a power cut or a stop is lost. None is read while the output is blocked.
 - Only one command can use a file at a time, so `show` is refused during a `run`.

@@ -3,7 +3,7 @@ import glue
 import grants
 import server/scenarios {
   CommandResult, HostProcess, check_all_or_nothing, check_concurrent, main_host, power_loss,
-  read_file, run_command, start_command, wait, write_file,
+  read_file, read_file_bytes, set_disk_fault, run_command, start_command, wait, write_file,
 }
 import ./page_cache { PageCache }
 
@@ -51,6 +51,9 @@ test "init refuses storage that couldn't last, and settings that make no sense" 
     expect run_command("init car --tire-mm 0 --pulses-per-turn 1").exit_code == 2
     expect run_command("init car --tire-mm 9 --pulses-per-turn 1 --slots 1").exit_code == 2
     expect read_file("car") is none
+    expect run_command(
+      "init car --tire-mm 9 --pulses-per-turn 1 --slots 2 --life-km 1 --writes-per-slot 6"
+    ) == CommandResult {}
   })
 }
 
@@ -111,6 +114,62 @@ test "bad lines are reported and skipped, and the rest are counted" {
       odometer: skipped line 5: it has no newline, so it may have been cut short
 
       """
+  })
+}
+
+test "a line may have 1,024 bytes with its newline, and no more" {
+  with_small_odometer(() => {
+    size = each(1024, 1025)
+    result = drive("{"pulses 100".pad_end(size - 1)}\n")
+    expect (result.exit_code, last_reading(result.stdout))
+      == if size == 1024 { (0, 1) } else { (1, 0) }
+  })
+}
+
+test "pulses that the total can't hold are reported, and the reading stands" {
+  on_empty_machine(() => {
+    var book = Ledger.new(1, 0xffff)
+    for _ in 0..32_768 { book.apply(:pulses(0xffff_ffff)) }
+    full = Record {
+      plan: Plan { step: 100, life_km: 1 },
+      ledger: book,
+      rotation: Rotation.formatted(2, 100),
+    }
+
+    write_file("car", concat([full.to_page(), full.to_page(), full.to_page(), full.to_page()]))
+    result = drive("pulses 4294967295\n")
+    expect result.exit_code == 1 and last_reading(result.stdout) == full.reading()
+    expect result.stderr == "odometer: skipped line 1: the total can't go that high\n"
+  })
+}
+
+fn damage(pages: [Int]) {
+  var contents = read_file_bytes("car") else panic("init made the file")
+  for page in pages { contents[page * record.page_size + 5] ^= 1 }
+  write_file("car", contents)
+}
+
+test "a start that may have lost the newest record refuses, and says what's left" {
+  with_small_odometer(() => {
+    _ = drive("pulses 100\npulses 100\n")
+    damage([1, 4])
+    expect run_command(each("run car", "show car"))
+      == refusal(3, "the newest record may have been lost, and the best that's left reads 0.1 km")
+  })
+}
+
+test "a retired slot is reported, and show lists it" {
+  with_small_odometer(() => {
+    _ = drive("pulses 100\npulses 100\n")
+    damage([0, 3])
+    expect run_command("show car") == CommandResult {
+      stdout: """
+        odometer=0.2 trip_a=0.2 trip_b=0.2
+        writes_left=1999996 reserved=98 slots=3 retired=0
+
+        """,
+      stderr: "odometer: slot 0 failed verification\n",
+    }
   })
 }
 
@@ -183,6 +242,46 @@ test "a standstill is saved, even if the sensor goes on reporting no pulses" {
   })
 }
 
+test "a standstill comes two seconds after the latest pulse" {
+  with_small_odometer(() => {
+    process = start_command("run car")
+    for _ in 0..3 {
+      process.type_text("pulses 20\n")
+      wait(900ms)
+    }
+
+    is_late = each(false, true)
+    wait(if is_late { 1150ms } else { 1050ms })
+    expect has_kept_short_drive() == is_late
+  })
+}
+
+test "a save that no event asked for is shown at once" {
+  with_small_odometer(() => {
+    _ = drive("pulses 50\nreset a\npulses 60\n")
+    process = start_short_drive()
+    expect process.stdout() == "odometer=0.1 trip_a=0.0 trip_b=0.1\n"
+    each(Occasion.standstill, :power_warning).cause(process)
+    expect process.stdout().ends_with("odometer=0.1 trip_a=0.1 trip_b=0.1\n")
+  })
+}
+
+test "a request to stop saves first, even if the disk is slow or a slot fails" {
+  with_small_odometer(() => {
+    process = start_short_drive()
+    if each(false, true) {
+      set_disk_fault(:slow(1s))
+    } else {
+      Disk.sync.answer_next(:failed(:other))
+    }
+
+    process.signal(:term)
+    expect process.wait_for_exit(20s) == 0
+    set_disk_fault(:ok)
+    expect has_kept_short_drive()
+  })
+}
+
 test "a request to stop saves first" {
   with_small_odometer(() => {
     process = start_short_drive()
@@ -218,6 +317,7 @@ table Occasion  | allowance: Int {
   power_warning | 20
   stop_signal   | 20
   end_of_input  | 20
+  failed_input  | 20
   trip_reset    | 40
   service       | 80
   tire_change   | 80
@@ -229,6 +329,11 @@ fn Occasion.cause(self, process: HostProcess) {
     :power_warning => process.signal(:pwr)
     :stop_signal => process.signal(:term)
     :end_of_input => process.close_input()
+    :failed_input => {
+      Stdin.read.answer_next(:failed(:other))
+      process.type_text("\n")
+      expect process.wait_for_exit(500ms) == 3
+    }
     :trip_reset => process.type_text("reset a\n")
     :service => process.type_text("service brakes 5\n")
     :tire_change => process.type_text("tire 2001\n")
