@@ -90,7 +90,11 @@ pub proof fn damage_spares(kept: Record, before: [Record?], after: [Record?]) {
 // Whether going on from `picked` takes back nothing that the file has kept.
 pub spec fn is_safe_pick(pages: [Record?], picked: Record) -> Bool {
   every kept: Record {
-    if keeps(pages, kept) { keeps(pages, picked) and picked.reading() >= kept.reading() }
+    if keeps(pages, kept) {
+      keeps(pages, picked)
+        and picked.reading() >= kept.reading()
+        and (is_first(kept) or not picked.is_older_than(kept))
+    }
   }
 }
 
