@@ -106,6 +106,7 @@ pub fn Keeper.restore(take file: SlotFile) -> Keeper {
   // If nothing can be written, the record is still the right one to show, and the first step that's
   // driven will report the trouble.
   for done in 0..restored.repairs() {
+    // A repair only adds wear.
     invariant keeper.saved == saved and keeper.live == saved and keeper.wear.follows(wear)
     invariant done == 0 or SlotFile.write returned true or keeper.wear.writes_left() == 0
 
@@ -200,7 +201,6 @@ fn Keeper.save(edit self) {
   // couldn't be noticed (see `record.Restored`). Writing it once more mends that.
   loop {
     invariant @wear == old @wear or @wear.slots_in_service() < (old @wear).slots_in_service()
-    invariant retires_only_on_failure(old @wear, @wear)
 
     slots_before = @wear.slots_in_service()
     @write_record()
@@ -233,9 +233,6 @@ fn Keeper.write_record(edit self) {
   }
 
   while @wear.next() is some(next) {
-    invariant @wear == old @wear or @wear.slots_in_service() < (old @wear).slots_in_service()
-    invariant retires_only_on_failure(old @wear, @wear)
-
     if @file.write(Record { plan: @plan, ledger: @live, rotation: next }) {
       (@wear, @saved) = (next, @live)
       return

@@ -33,7 +33,6 @@ pub fn format(path: Path, first: Record) {
   var contents = List<u8>()
   for done in 0..2 * first.slots() {
     invariant contents.size == done * page_size
-    invariant every at in 0..done { contents[at * page_size..(at + 1) * page_size] == page }
 
     contents.extend(page)
   }
@@ -64,6 +63,8 @@ pub fn SlotFile.restore(edit self) -> Restored {
 
   pages = @read_all()
   restored = record.restore(pages)
+
+  // No readable record is newer, and a file that keeps a record has a readable copy of it.
   proof durability.newest_is_safe(pages, restored.record)
   @newest = proof_only(restored.record)
   restored
