@@ -7,7 +7,8 @@
 - **What if the newest record may have been destroyed?** Every slot has two copies. If both are lost
   from the slot that follows the newest readable record, or from two slots in service, the keeper
   refuses to start, since it might show a lower reading. There's no command to override that. Such a
-  loss can go unnoticed only if the storage wore out while that record was being saved.
+  loss can go unnoticed only if the storage wore out while that record was being saved or repaired.
+  Then the keeper shows it anyway, even from one copy.
 - **Is a trip reset, a service or a tire change an optional save?** Here it is, since none of them
   advances the odometer, and a stuck button could otherwise wear out the storage. A change whose
   save is dropped goes out with the next record, and doesn't show until then.

@@ -44,21 +44,52 @@ output failed.
   that fails, the slot is retired and the next takes the record.
 
 ## What's proved
+**A restart never shows less than was shown,** wherever the power was cut, as long as one copy of the
+record that was saved or restored last can still be read. src/durability.stet lays the argument out.
+- A save that's reported as verified has written, synced and read back both copies, and a page reads
+  back as the record that was put in it.
+- A write covers one page of its own slot, which is never the newest record's. It's only made once
+  the slot's other copy has been read. Nothing else changes the file after `init`.
+- A start reads every page, and counts an I/O error as one damaged copy. It takes up the distance, the
+  plan and the wear of the newest record there. It only refuses the records that it has read if
+  there are none, or if a slot in service has lost both copies.
+- It does refuse if both are lost from the slot that's next in turn, or from two slots in service.
+
+That proof stops at the device. It assumes that a page holds what was read back from it, that a write
+harms no other page, that a torn or damaged page fails its checksum, and that nobody else writes the
+file. Each step of the induction is a claim on the code, but no one claim spans two runs.
+
+**The display**
 - While the keeper runs, its odometer never goes back. All its meters come from one saved total, which
-  moves only to a record whose write was reported as verified.
-- Once an event has been handled, less than one step of distance is unsaved.
+  moves only to a record whose write was verified. `run` and `show` print the keeper's display and no
+  other reading.
+- Once the keeper has handled an event, less than one step of distance is unsaved.
 - Pulses add their exact distance on the tire that's fitted. Nothing is rounded until it's displayed,
   and then the distance driven is rounded down.
+
+**The writes**
 - If there are enough writes left to finish the plan, no event or optional save changes that, unless
-  a slot fails. An optional save is allowed only within the pace.
-- The rotation counts no slot past its rating. A save never picks a retired slot, or the slot of the
-  newest record.
-- A restart goes on from the greatest total among the records that it read.
+  a slot fails verification. A start's repairs are outside this.
+- An optional save is made if there's a spare write and the pace allows it, and otherwise it isn't.
+  Resets, services and tire changes each ask for one, and the kinds are dropped in the order above.
+- The rotation counts no slot past its rating, and a save writes each page of its slot at most once.
+  A slot that fails is retired, and isn't picked again in that run, or in one that starts from a
+  record of its retirement. Writes that are interrupted or fail aren't counted.
+
+## What's checked at run time
+That a record fits in its page is checked on every save. So are overflow and ranges, where they
+aren't proved.
 
 ## What's only tested
-That the reading survives a restart also depends on the file's layout, its checksums and the order of
-its writes. Those are tested with simulated power cuts, torn writes, failed syncs and damaged pages,
-beside a plain model, and with real kills and signals. So are the page cache's C code, the parsing of
-events, the printed text, and that saves do happen when there's room. Nothing was tried with a
-real power cut, and the device has to honor a sync. Overflow and ranges are checked at run time
-where they aren't proved.
+- That a start shows no less, or refuses, when *both* copies of the newest record are lost. The test
+  tries the loss of every set of pages in a five-slot file, after power cuts and I/O errors. NOTES.md
+  has the one exception.
+- That a save succeeds on a working disk, and that a start succeeds after a power cut. Those are tried
+  with simulated power cuts, torn writes, failed syncs and damaged pages, beside a plain model, and
+  with real kills and signals.
+- That a standstill, a signal and the end of the input ask for a save, and with which rank.
+- That each line of input reaches the keeper as the right event, and how the display is put in words.
+- That the counted wear is the file's real wear over a whole life, and that a full disk retires no slot.
+- The lock on the file, and the page cache's C code.
+
+Nothing was tried with a real power cut, and the device has to honor a sync.
