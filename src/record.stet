@@ -105,9 +105,11 @@ pub fn restore(pages: [Record?]) -> Restored {
   // It only refuses a file that has no record, or a slot in service that has lost both copies.
   claim if fails {
     (every page in pages { page is none }) or any page in pages {
-      page is some(found) and any slot, is_in_service in found.rotation.in_service {
-        is_in_service and not has_copy(pages, slot, found.slots())
-      }
+      page is some(found)
+        and is_newest(page, pages)
+        and any slot, is_in_service in found.rotation.in_service {
+          is_in_service and not has_copy(pages, slot, found.slots())
+        }
     }
   }
 
