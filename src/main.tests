@@ -409,3 +409,28 @@ test "nothing is shown if the page cache can't be bypassed" {
     expect drive("pulses 100\n") == refusal(3, "can't bypass the page cache: \"no access\"")
   })
 }
+
+test "a stop doesn't drop the pulses that have already been read" {
+  with_small_odometer(() => {
+    process = start_command("run car")
+    wait(1s)
+    set_disk_fault(:slow(10ms))
+    process.type_text("pulses 100\n".repeat(20))
+    wait(25ms)
+    process.signal(:term)
+    expect process.wait_for_exit(20s) == 0
+    set_disk_fault(:ok)
+    expect last_reading(drive("").stdout) == 20
+  })
+}
+
+test "a display that goes away doesn't drop the pulses that have already been read" {
+  with_small_odometer(() => {
+    process = start_command("run car")
+    wait(1s)
+    process.close_output()
+    process.type_text("pulses 100\n".repeat(20))
+    expect process.wait_for_exit(1s) == 3
+    expect last_reading(drive("").stdout) == 20
+  })
+}
