@@ -75,18 +75,28 @@ fn Session.offer_save(edit self, why: Optional) {
 }
 
 fn Session.handle_input(edit self, take chunk: List<u8>, is_last: Bool) {
+  // Nobody can read this input again, so only a save that fails may leave any of it unhandled.
+  claim last Session.next_line returned false
+    or any Keeper.handle(_, _) failed problem { problem is not ledger.Full(_) }
+
+  while @next_line(edit chunk, is_last) { @handle_line() }
+}
+
+// Returns false once the chunk has no more whole lines.
+fn Session.next_line(edit self, edit chunk: List<u8>, is_last: Bool) -> Bool {
   loop {
-    has_line = @lines.next_from_buffer(edit chunk, is_last) catch _ {
+    return @lines.next_from_buffer(edit chunk, is_last) catch _ {
       @skip_line("it's too long to be an event")
       continue
     }
-
-    if not has_line { return }
-    @handle_line()
   }
 }
 
 fn Session.handle_line(edit self) {
+  // The keeper gets the line's event, once.
+  claim after event_line.parse(_) returned some(found) { Keeper.handle(_, found) called }
+  claim Keeper.handle.calls.size <= 1
+
   parsed = event_line.parse(@lines.line_with_ending()) catch e { return @skip_line(e.message) }
   event = parsed else return
   if event is :pulses(count) and count > 0 { @last_pulse = Clock.monotonic() }
