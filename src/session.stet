@@ -79,7 +79,16 @@ fn Session.handle_input(edit self, take chunk: List<u8>, is_last: Bool) {
   claim last Session.next_line returned false
     or any Keeper.handle(_, _) failed problem { problem is not ledger.Full(_) }
 
-  while @next_line(edit chunk, is_last) { @handle_line() }
+  // Printing fails if the display has gone, and also once the run has been asked to stop.
+  var display_trouble: io.Error? = none
+  while @next_line(edit chunk, is_last) {
+    @handle_line()
+    if display_trouble is none {
+      @refresh_display() catch problem { display_trouble = problem }
+    }
+  }
+
+  if display_trouble is some(problem) { fail problem }
 }
 
 // Returns false once the chunk has no more whole lines.
@@ -102,10 +111,8 @@ fn Session.handle_line(edit self) {
   if event is :pulses(count) and count > 0 { @last_pulse = Clock.monotonic() }
 
   tasks.uncanceled(forever, () => @keeper.handle(event)) catch ledger.Full(_) {
-    return @skip_line("the total can't go that high")
+    @skip_line("the total can't go that high")
   }
-
-  @refresh_display()
 }
 
 // One garbled line is no reason to stop counting.
