@@ -434,3 +434,12 @@ test "a display that goes away doesn't drop the pulses that have already been re
     expect last_reading(drive("").stdout) == 20
   })
 }
+
+test "a stop whose last save fails exits with 3, and not as if it had stopped cleanly" {
+  with_small_odometer(() => {
+    process = start_short_drive()
+    Disk.sync.answer_next(:failed(:full))
+    process.signal(:term)
+    expect process.wait_for_exit(1s) == 3
+  })
+}

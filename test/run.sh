@@ -14,6 +14,10 @@ writes_left=31999968 reserved=10000000 slots=32 retired=none"
 printf 'service oil 15000\npulses 30000\nreset a\ntire 2010\npulses 12000\n' | "$PROGRAM" run car > out
 expect_equal "$(tail -n 1 out)" "odometer=1.7 trip_a=0.5 trip_b=1.7 oil=14998.3"
 
+# A reading that can't be printed is a failed output, and not a crash.
+"$PROGRAM" show car > /dev/full 2> errors && code=0 || code=$?
+expect_equal "$code $(cat errors)" '3 odometer: "standard output": the disk is full'
+
 # Losing half of the file loses one copy of every record, and nothing else.
 truncate -s $((32 * 4096)) car
 expect_equal "$("$PROGRAM" show car | head -n 1)" "$(tail -n 1 out)"
