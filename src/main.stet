@@ -82,6 +82,8 @@ fn run(take restored: Keeper) -> u8 {
 }
 
 fn show(restored: Keeper) -> u8 {
+  // Any other way to print would end the program with a code of its own if it failed.
+  claim never uses Stdout except [io.write_stdout]
   claim before Console.print(line) { Console.print called or line == restored.display().line() }
 
   Console.print(restored.display().line())

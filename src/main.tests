@@ -443,3 +443,21 @@ test "a stop whose last save fails exits with 3, and not as if it had stopped cl
     expect process.wait_for_exit(1s) == 3
   })
 }
+
+type Breakdown = full_disk | failing_disk | lost_display
+
+test "whatever asks for a save, a failure of the storage or the output exits with 3" {
+  with_small_odometer(() => {
+    // The short drive will then move trip A, so there's something to print.
+    _ = drive("pulses 50\nreset a\npulses 60\n")
+    process = start_short_drive()
+    match each(Breakdown.all) {
+      :full_disk => Disk.sync.answer_next(:failed(:full))
+      :failing_disk => set_disk_fault(:error)
+      :lost_display => process.close_output()
+    }
+
+    each(Occasion.all).cause(process)
+    expect process.wait_for_exit(1s) == 3
+  })
+}
