@@ -74,29 +74,36 @@ const shutdown_grace = 10s
 
 fn run(take restored: Keeper) -> u8 {
   var drive = Session.new(restored)
-  _ = sockets.until_signal([:term, :int, :hup], shutdown_grace, () => {
-    sockets.receive_signals([:pwr], power_warnings => drive.run(power_warnings))
+  (exit_code, _) = sockets.until_signal([:term, :int, :hup], shutdown_grace, () => {
+    // A failure that got out of here would end the program by the signal, like a clean stop.
+    report_failure(() => {
+      sockets.receive_signals([:pwr], power_warnings => drive.run(power_warnings))
+      if drive.skipped_lines > 0 { 1 } else { 0 }
+    })
   })
 
-  if drive.skipped_lines > 0 { 1 } else { 0 }
+  exit_code
 }
 
 fn show(restored: Keeper) -> u8 {
   // Any other way to print would end the program with a code of its own if it failed.
   claim never uses Stdout except [io.write_stdout]
-  claim before Console.print(line) { Console.print called or line == restored.display().line() }
+  claim before io.write_stdout(lines) {
+    lines == "{restored.display().line()}\n{wear_line(restored)}\n".bytes
+  }
 
-  Console.print(restored.display().line())
-  retired = restored.wear.retired().map(slot => "{slot}")
-  Console.print(
-    [
-      "writes_left={restored.wear.writes_left()}",
-      "reserved={max(restored.plan.life_steps() - restored.reading(), 0)}",
-      "slots={restored.wear.in_service.size}",
-      "retired={if retired.is_empty() { "none" } else { retired.join(",") }}",
-    ].join(" ")
-  )
+  io.write_stdout("{restored.display().line()}\n{wear_line(restored)}\n")
   0
+}
+
+fn wear_line(restored: Keeper) -> Text {
+  retired = restored.wear.retired().map(slot => "{slot}")
+  [
+    "writes_left={restored.wear.writes_left()}",
+    "reserved={max(restored.plan.life_steps() - restored.reading(), 0)}",
+    "slots={restored.wear.in_service.size}",
+    "retired={if retired.is_empty() { "none" } else { retired.join(",") }}",
+  ].join(" ")
 }
 
 fn restore(path: Path, cached: grants.Readable) -> Keeper {
@@ -125,9 +132,11 @@ fn explain(problem: record.Unrecoverable) -> LogLine {
   }
 }
 
-fn main() -> u8 {
-  command = cli.read<Command>("odometer") catch e { return cli.report(e) }
-  perform(command) catch e {
+// Returns the work's exit code, or 3 if it fails.
+fn report_failure(
+  work: fn() -> u8 fails record.Unrecoverable | keeper.WornOut | glue.LibraryError | io.Error | error.Error,
+) -> u8 {
+  work() catch e {
     match e {
       record.Unrecoverable(problem) => io.report(3, "odometer: {explain(problem)}")
       keeper.WornOut(_) => io.report(3, "odometer: the storage is worn out, so the display is held")
@@ -136,4 +145,9 @@ fn main() -> u8 {
       error.Error(cause) => io.report(3, "odometer: {cause}")
     }
   }
+}
+
+fn main() -> u8 {
+  command = cli.read<Command>("odometer") catch e { return cli.report(e) }
+  report_failure(() => perform(command))
 }

@@ -448,8 +448,8 @@ type Breakdown = full_disk | failing_disk | lost_display
 
 test "whatever asks for a save, a failure of the storage or the output exits with 3" {
   with_small_odometer(() => {
-    // The short drive will then move trip A, so there's something to print.
-    _ = drive("pulses 50\nreset a\npulses 60\n")
+    // The short drive will then move trip B, so there's something to print.
+    _ = drive("pulses 50\nreset b\npulses 60\n")
     process = start_short_drive()
     match each(Breakdown.all) {
       :full_disk => Disk.sync.answer_next(:failed(:full))
