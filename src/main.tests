@@ -461,3 +461,13 @@ test "whatever asks for a save, a failure of the storage or the output exits wit
     expect process.wait_for_exit(1s) == 3
   })
 }
+
+test "a power warning during the start doesn't end the run" {
+  with_small_odometer(() => {
+    set_disk_fault(:slow(100ms))
+    process = start_command("run car")
+    wait(50ms)
+    process.signal(:pwr)
+    expect process.wait_for_exit(5s) is none
+  })
+}
