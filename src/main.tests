@@ -5,6 +5,7 @@ import server/scenarios {
   CommandResult, HostProcess, check_all_or_nothing, check_concurrent, main_host, power_loss,
   read_file, read_file_bytes, set_disk_fault, run_command, start_command, wait, write_file,
 }
+import unix
 import ./page_cache { PageCache }
 
 shared type FakePageCache { failing_call: Text? = none }
@@ -469,5 +470,24 @@ test "a power warning during the start doesn't end the run" {
     wait(50ms)
     process.signal(:pwr)
     expect process.wait_for_exit(5s) is none
+  })
+}
+
+test "a signal at any point of a start spoils no save, and only a request to stop ends the run" {
+  with_small_odometer(() => {
+    _ = drive("pulses 100\n")
+    damage([0])
+    before = read_file_bytes("car") else panic("init made the file")
+    undisturbed = drive("")
+    repaired = read_file_bytes("car")
+    write_file("car", before)
+
+    set_disk_fault(:slow(100ms))
+    process = start_command("run car")
+    wait(50ms + 100ms * each(0..8))
+    signal = each(unix.SignalKind.term, :int, :hup, :pwr)
+    process.signal(signal)
+    expect process.wait_for_exit(5s) == if signal == :pwr { none } else { some(0) }
+    expect process.stdout() == undisturbed.stdout and read_file_bytes("car") == repaired
   })
 }
