@@ -7,6 +7,7 @@ import glue
 import grants
 import io
 import sockets
+import tasks
 import ./budget { Plan }
 import ./display { Display, Step }
 import ./keeper { Keeper }
@@ -72,14 +73,15 @@ fn init(path: Path, setup: Setup) -> u8 {
 // How long the last save may take. Being killed during it is no worse than a power cut.
 const shutdown_grace = 10s
 
-fn run(take restored: Keeper) -> u8 {
-  var drive = Session.new(restored)
+fn run(path: Path) -> u8 {
   (exit_code, _) = sockets.until_signal([:term, :int, :hup], shutdown_grace, () => {
     // A failure that got out of here would end the program by the signal, like a clean stop.
-    report_failure(() => {
-      sockets.receive_signals([:pwr], power_warnings => drive.run(power_warnings))
+    report_failure(() => sockets.receive_signals([:pwr], power_warnings => {
+      // A start may have to save, so no signal may interrupt it either.
+      var drive = Session.new(tasks.uncanceled(forever, () => restore(path)))
+      drive.run(power_warnings)
       if drive.skipped_lines > 0 { 1 } else { 0 }
-    })
+    }))
   })
 
   exit_code
@@ -106,8 +108,8 @@ fn wear_line(restored: Keeper) -> Text {
   ].join(" ")
 }
 
-fn restore(path: Path, cached: grants.Readable) -> Keeper {
-  file = SlotFile.open(path, cached) catch io.Error { reason: :busy, .. } {
+fn restore(path: Path) -> Keeper {
+  file = SlotFile.open(path, grants.readable(path)) catch io.Error { reason: :busy, .. } {
     fail error.other("another odometer is using the file")
   }
 
@@ -117,8 +119,8 @@ fn restore(path: Path, cached: grants.Readable) -> Keeper {
 fn perform(command: Command) -> u8 {
   match command {
     :init(file, setup) => init(file.path(), setup)
-    :run(file) => run(restore(file.path(), grants.readable(file.path())))
-    :show(file) => show(restore(file.path(), grants.readable(file.path())))
+    :run(file) => run(file.path())
+    :show(file) => show(restore(file.path()))
   }
 }
 
