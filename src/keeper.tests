@@ -210,3 +210,12 @@ test "over a whole life with restarts, each page of the file gets exactly its ra
   for call in Disk.write_at.calls[formatting..] { writes[call.args.at / page_size] += 1 }
   expect writes == [8; 8]
 }
+
+test "if the file can't be opened again after an I/O error, no other save is tried" {
+  var keeper = install(4, 100)
+  (Fs.failing_syncs, Fs.denied) = (1, [file_name])
+  expect keeper.handle(:pulses(100)) fails io.Error { reason: :denied, .. }
+  writes = Disk.write_at.calls.size
+  expect keeper.offer_save(:power_down) fails io.Error { reason: :denied, .. }
+  expect Disk.write_at.calls.size == writes
+}
