@@ -143,6 +143,7 @@ pub fn SlotFile.write(edit self, saved: Record) -> Bool {
   proved require @newest is some(kept) and can_follow(saved, kept)
   claim never uses files except [files.read, io.open_to_write, io.File.write_at, Disk.sync]
   claim @newest == if succeeds and result { some(saved) } else { old @newest }
+  claim if fails io.Error { @trouble is not none }
   claim if old @trouble is not none { fails and io.File.write_at never called }
 
   // Wherever the power is cut, the file still keeps the newest record.
