@@ -161,18 +161,21 @@ pub fn SlotFile.write(edit self, saved: Record) -> Bool {
     if @newest is some(kept) { durability.own_pages_are_safe(saved, kept) }
   }
 
-  is_verified = @write_copies(saved) catch io.Error(problem) {
-    if problem.reason is not :other {
-      @trouble = problem
-      fail problem
-    }
-
-    @file = io.open_to_write(@path, create: false)
-    false
+  is_verified = @write_or_reopen(saved) catch io.Error(problem) {
+    @trouble = problem
+    fail problem
   }
 
   if is_verified { @newest = proof_only(saved) }
   is_verified
+}
+
+// An I/O error is the slot's fault, so it only fails the verification.
+fn SlotFile.write_or_reopen(edit self, saved: Record) -> Bool {
+  @write_copies(saved) catch io.Error { reason: :other, .. } {
+    @file = io.open_to_write(@path, create: false)
+    false
+  }
 }
 
 fn SlotFile.write_copies(self, saved: Record) -> Bool {
