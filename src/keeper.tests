@@ -197,6 +197,25 @@ test "a step that takes the last write after a retirement is shown" {
   expect after_power_cut().reading() == 2
 }
 
+test "the loss of the last write is noticed, even just after a retirement" {
+  var keeper = install(3, 2)
+  keeper.handle(:pulses(100))
+  Fs.failing_syncs = 1
+  keeper.handle(:pulses(100))
+  for page in record.pages_of(keeper.wear.slot, 3) { damage(page) }
+  expect after_power_cut() fails record.Unrecoverable.may_be_stale(_)
+}
+
+test "a half-written record that can't be saved again isn't shown" {
+  var keeper = install(2, 2)
+  keeper.handle(:pulses(100))
+  Fs.power_loss_after = 2
+  expect keeper.handle(:pulses(100)) fails io.Error { .. }
+
+  // If this showed 2, the loss of one page would turn that back to 1.
+  expect after_power_cut() fails
+}
+
 test "over a whole life with restarts, each page of the file gets exactly its rated writes" {
   var keeper = install(4, 8)
   formatting = Disk.write_at.calls.size
