@@ -77,12 +77,12 @@ fn start() -> Keeper {
   Keeper.restore(SlotFile.open(file_name, grants.readable(file_name)))
 }
 
-fn install() -> Keeper {
+fn install(slots: rotation.SlotCount = 5, endurance: rotation.Endurance = 1000) -> Keeper {
   Fs.garbles_torn_writes = true
   slot_file.format(file_name, Record {
     plan: Plan { step: 100, life_km: 5 },
     ledger: Ledger.new(7, 1999),
-    rotation: Rotation.formatted(5, 1000),
+    rotation: Rotation.formatted(slots, endurance),
   })
 
   start()
@@ -211,4 +211,49 @@ test "a slot's last good copy isn't torn because it failed to read" {
   shown = running.reading()
   running = handle_with(Mishap { ..cut_after(0, seed), io_error: 0 }, running, :pulses(400))
   expect running.reading() >= shown and running.wear.retired() == []
+}
+
+// Each entry lets that many writes and syncs through, and then fails one.
+type IoErrors = List<ChangeOfRecord> where it.size <= 3
+
+// One step of the odometer, and the start that follows if the run ends there.
+data Leg { errors: IoErrors, power_cut: PowerCut?, errors_at_start: IoErrors }
+type Life = List<Leg> where it.size <= 8
+type FewSlots = Int where 2 <= it <= 4
+type FewWrites = Int where 2 <= it <= 3
+
+test "to the end of the storage's life, no loss of pages lowers the reading unnoticed" (
+  slots: FewSlots,
+  endurance: FewWrites,
+  life: Life,
+) {
+  var running = install(slots, endurance), shown = 0
+  for leg in life {
+    Fs.failing_changes = leg.errors.map(change => change)
+    if leg.power_cut is some(cut) { Fs.power_loss_after = cut.after }
+    var has_ended = leg.power_cut is not none
+    {
+      running.handle(:pulses(400))
+      shown = running.reading()
+    } catch _ {
+      has_ended = true
+    }
+
+    if has_ended {
+      Disk.restart(Int(leg.power_cut?.seed else 0))
+      Fs.failing_changes = leg.errors_at_start.map(change => change)
+      running = start() catch _ {
+        // No page was lost, so all that it may refuse is a reading that nobody has seen.
+        Disk.drop_cache()
+        expect record.restore(saved_pages()).record.reading() > shown
+        return
+      }
+
+      expect running.reading() >= shown
+      shown = running.reading()
+    }
+
+    Disk.drop_cache()
+    expect find_unnoticed_loss(shown) is none
+  }
 }
