@@ -198,7 +198,8 @@ fn Keeper.save(edit self) {
   }
 
   // A record that skipped a failed slot isn't where the one before it said it would be, so its loss
-  // couldn't be noticed (see `record.Restored`). Writing it once more mends that.
+  // couldn't be noticed (see `record.Restored`). Writing it once more mends that. The
+  // storage's last write needn't be repeated, since a start always notices the loss of its slot.
   loop {
     invariant @wear == old @wear or @wear.slots_in_service() < (old @wear).slots_in_service()
 

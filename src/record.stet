@@ -154,6 +154,9 @@ pub fn restore(pages: [Record?]) -> Restored {
 
     // If its own slot is lost, this is a stray copy, such as those that fill a new file.
     if slot == newest.rotation.slot { fail Unrecoverable.may_be_stale(newest) }
+
+    // The last write of all can't be repeated, so it may have come here by skipping a failed slot.
+    if newest.rotation.ends_with(slot) { fail Unrecoverable.may_be_stale(newest) }
     lost_slot = slot
   }
 

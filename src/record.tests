@@ -135,6 +135,13 @@ test "a lost slot that's next in turn stops the restore, unless it's retired" {
   expect restore(pages) == Restored { record: newest, is_secure: true }
 }
 
+test "a lost slot that would take the last write stops the restore, but only on the last lap" {
+  lap = each(98, 99)
+  row: List<Record?> = [nth_record(3 * lap - 2, 200), nth_record(3 * lap - 4, 100), none]
+  is_refused = (restore(row + row).lost_slot != 2) catch _ { true }
+  expect is_refused == (lap == 99)
+}
+
 test "a new file that has lost its last slot is refused" {
   row: List<Record?> = [nth_record(0, 0), nth_record(0, 0), none]
   expect restore(row + row) fails Unrecoverable.may_be_stale(_)

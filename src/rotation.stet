@@ -87,6 +87,11 @@ pub fn Rotation.next(self) -> Rotation? {
   Rotation { ..self, lap: @lap + 1, slot: try @in_service[..@slot].find(true) }
 }
 
+// Whether the storage is on its last lap, and that lap ends with this slot.
+pub fn Rotation.ends_with(self, slot: Slot) -> Bool {
+  @lap + 1 == @endurance and @in_service.find_last_where(is_in_service => is_in_service) == slot
+}
+
 pub fn Rotation.retire(edit self, slot: Slot) {
   require slot < @in_service.size and slot != @slot
   claim @in_service == (old @in_service).with_item_at(slot, false)
