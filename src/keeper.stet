@@ -10,6 +10,9 @@ import ./slot_file { SlotFile }
 // A record had to be written, and every slot was spent or failed.
 pub data WornOut {}
 
+// The newest record had to be saved again before it was safe to show, and no slot could take it.
+pub data Unfinished { record: Record }
+
 // `live` has every event so far, and `saved` is the ledger in the newest verified record.
 pub type Keeper {
   file: SlotFile,
@@ -97,20 +100,35 @@ pub fn Keeper.restore(take file: SlotFile) -> Keeper {
       }
   }
 
+  // A reading that could go back is only shown once all its repairs are made. No other is held
+  // back.
+  claim if succeeds {
+    last record.restore(_) returned found
+      and if found.could_go_back {
+        Keeper.save.calls.size == found.repairs() and not Keeper.save failed _
+      }
+  }
+
+  claim if fails Unfinished(_) {
+    last record.restore(_) returned found and found.could_go_back
+  }
+
   restored = file.restore()
   Record { plan, ledger: saved, rotation: wear } = restored.record
   var keeper = Keeper { file, plan, wear, saved, live: saved }
 
   if restored.lost_slot is some(slot) { keeper.retire(slot) }
 
-  // If nothing can be written, the record is still the right one to show, and the first step that's
-  // driven will report the trouble.
   for done in 0..restored.repairs() {
     // A repair only adds wear.
     invariant keeper.saved == saved and keeper.live == saved and keeper.wear.follows(wear)
     invariant done == 0 or SlotFile.write returned true or keeper.wear.writes_left() == 0
 
-    keeper.save() catch WornOut(_) {}
+    // If nothing can be written, a reading that can't go back is still the right one to show, and
+    // the first step that's driven will report the trouble.
+    keeper.save() catch WornOut(_) {
+      if restored.could_go_back { fail Unfinished { record: restored.record } }
+    }
   }
 
   keeper

@@ -213,7 +213,7 @@ test "a half-written record that can't be saved again isn't shown" {
   expect keeper.handle(:pulses(100)) fails io.Error { .. }
 
   // If this showed 2, the loss of one page would turn that back to 1.
-  expect after_power_cut() fails
+  expect after_power_cut() fails Unfinished { .. }
 }
 
 test "over a whole life with restarts, each page of the file gets exactly its rated writes" {

@@ -124,11 +124,13 @@ fn perform(command: Command) -> u8 {
   }
 }
 
+fn kilometers_in(saved: Record) -> Text { display.kilometers(saved.reading(), saved.plan.step) }
+
 fn explain(problem: record.Unrecoverable) -> LogLine {
   match problem {
     :no_record => "the file has no odometer record"
     :may_be_stale(newest) => {
-      reading = display.kilometers(newest.reading(), newest.plan.step)
+      reading = kilometers_in(newest)
       "the newest record may have been lost, and the best that's left reads {reading} km"
     }
   }
@@ -136,12 +138,16 @@ fn explain(problem: record.Unrecoverable) -> LogLine {
 
 // Returns the work's exit code, or 3 if it fails.
 fn report_failure(
-  work: fn() -> u8 fails record.Unrecoverable | keeper.WornOut | glue.LibraryError | io.Error | error.Error,
+  work: fn() -> u8 fails record.Unrecoverable | keeper.WornOut | keeper.Unfinished | glue.LibraryError | io.Error | error.Error,
 ) -> u8 {
   work() catch e {
     match e {
       record.Unrecoverable(problem) => io.report(3, "odometer: {explain(problem)}")
       keeper.WornOut(_) => io.report(3, "odometer: the storage is worn out, so the display is held")
+      keeper.Unfinished(last) => {
+        reading = kilometers_in(last.record)
+        io.report(3, "odometer: the storage is worn out, and can't finish saving {reading} km")
+      }
       glue.LibraryError(cause) => io.report(3, "odometer: can't bypass the page cache: {cause}")
       io.Error(cause) => io.report(3, "odometer: {cause}")
       error.Error(cause) => io.report(3, "odometer: {cause}")

@@ -185,6 +185,28 @@ test "worn-out storage holds the display, and stops the run" {
   })
 }
 
+test "a record that can't be finished isn't shown until the storage works again" {
+  with_small_odometer(() => {
+    before = read_file_bytes("car") else panic("init made the file")
+    _ = drive("pulses 100\n")
+    after = read_file_bytes("car") else panic("init made the file")
+    write_file("car", concat([before[..record.page_size], after[record.page_size..]]))
+
+    for _ in 0..2 { Disk.write_at.answer_next(:failed(:other)) }
+    expect run_command(each("run car", "show car")) == CommandResult {
+      exit_code: 3,
+      stderr: """
+        odometer: slot 1 failed verification
+        odometer: slot 2 failed verification
+        odometer: the storage is worn out, and can't finish saving 0.1 km
+
+        """,
+    }
+
+    expect last_reading(drive("").stdout) == 1
+  })
+}
+
 test "a second keeper is turned away while the first runs" {
   with_small_odometer(() => {
     first = start_command("run car")

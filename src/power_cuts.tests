@@ -1,5 +1,6 @@
 // Drives a keeper through power cuts and failing slots, beside a plain model of the car.
 import grants
+import io
 import system { FakeDisk, FakeLog }
 import ./budget { Plan }
 import ./device { FakeDevice, file_name }
@@ -213,14 +214,25 @@ test "a slot's last good copy isn't torn because it failed to read" {
   expect running.reading() >= shown and running.wear.retired() == []
 }
 
-// Each entry lets that many writes and syncs through, and then fails one.
-type IoErrors = List<ChangeOfRecord> where it.size <= 3
+// Each entry lets that many writes and syncs through, and then fails one. A start makes two syncs,
+// and then a record takes four changes.
+type IoErrors = List<Gap> where it.size <= 3
+type Gap = Int where 0 <= it < 6
 
 // One step of the odometer, and the start that follows if the run ends there.
 data Leg { errors: IoErrors, power_cut: PowerCut?, errors_at_start: IoErrors }
 type Life = List<Leg> where it.size <= 8
 type FewSlots = Int where 2 <= it <= 4
 type FewWrites = Int where 2 <= it <= 3
+
+// A start gives up if it can't sync the file before it reads, and the next one then has to work.
+fn start_with(errors: IoErrors) -> Keeper {
+  Fs.failing_changes = errors.map(gap => gap)
+  start() catch io.Error(_) {
+    expect errors.first() is some(0 | 1)
+    start_with([])
+  }
+}
 
 test "to the end of the storage's life, no loss of pages lowers the reading unnoticed" (
   slots: FewSlots,
@@ -229,7 +241,7 @@ test "to the end of the storage's life, no loss of pages lowers the reading unno
 ) {
   var running = install(slots, endurance), shown = 0
   for leg in life {
-    Fs.failing_changes = leg.errors.map(change => change)
+    Fs.failing_changes = leg.errors.map(gap => gap)
     if leg.power_cut is some(cut) { Fs.power_loss_after = cut.after }
     var has_ended = leg.power_cut is not none
     {
@@ -241,8 +253,7 @@ test "to the end of the storage's life, no loss of pages lowers the reading unno
 
     if has_ended {
       Disk.restart(Int(leg.power_cut?.seed else 0))
-      Fs.failing_changes = leg.errors_at_start.map(change => change)
-      running = start() catch _ {
+      running = start_with(leg.errors_at_start) catch _ {
         // No page was lost, so all that it may refuse is a reading that nobody has seen.
         Disk.drop_cache()
         expect record.restore(saved_pages()).record.reading() > shown
@@ -256,4 +267,14 @@ test "to the end of the storage's life, no loss of pages lowers the reading unno
     Disk.drop_cache()
     expect find_unnoticed_loss(shown) is none
   }
+}
+
+test "the last write isn't enough to repair a half-written record" {
+  var running = install(3, 3)
+  running.handle(:pulses(400))
+
+  // Slot 1 fails, and the power is cut while its record is being written for the second time.
+  mishap = Mishap { ..cut_after(7, 0), io_error: 0 }
+  expect handle_with(mishap, running, :pulses(400)) fails keeper.Unfinished { .. }
+  expect start() fails keeper.Unfinished { .. }
 }

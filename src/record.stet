@@ -50,12 +50,14 @@ pub fn Record.from_page(page: [u8]) -> Record? {
 // `lost_slot` is an older slot of which neither copy can be read. A record `is_half_written` if its
 // slot's other page still has an earlier one. It `is_secure` if it has both its copies, and the
 // record before it names its slot as the next and isn't half written. Then damage to one copy costs
-// nothing, and the loss of both can't go unnoticed.
+// nothing, and the loss of both can't go unnoticed. Its reading `could_go_back` if there are pages
+// whose loss would have a later start show less, and not refuse.
 pub data Restored {
   record: Record,
   lost_slot: Slot? = none,
   is_half_written: Bool = false,
   is_secure: Bool,
+  could_go_back: Bool = false,
 }
 
 // How many times the record has to be saved again to be secure. A half-written one can't vouch for
@@ -138,7 +140,17 @@ pub fn restore(pages: [Record?]) -> Restored {
   }
 
   newest = find_newest(pages) else fail Unrecoverable.no_record
+  Restored {
+    record: newest,
+    lost_slot: find_lost_slot(newest, pages),
+    is_half_written: is_half_written(newest, pages),
+    is_secure: is_secure(newest, pages),
+    could_go_back: could_go_back(newest, pages),
+  }
+}
 
+// Fails if a slot that has lost both copies may have held a later record than `newest`.
+fn find_lost_slot(newest: Record, pages: [Record?]) -> Slot? {
   var lost_slot: Slot? = none
   for slot in 0..newest.slots() {
     invariant if lost_slot is some(lost) { lost < slot }
@@ -164,12 +176,23 @@ pub fn restore(pages: [Record?]) -> Restored {
     fail Unrecoverable.may_be_stale(newest)
   }
 
-  Restored {
-    record: newest,
-    lost_slot,
-    is_half_written: is_half_written(newest, pages),
-    is_secure: is_secure(newest, pages),
-  }
+  lost_slot
+}
+
+fn could_go_back(newest: Record, pages: [Record?]) -> Bool {
+  pages.any(page => {
+    page is some(older) and older.reading() < newest.reading() and could_start_from(older, pages)
+  })
+}
+
+// Whether a start would go on from `older` if every later record were lost.
+fn could_start_from(older: Record, pages: [Record?]) -> Bool {
+  left = pages.map(page => {
+    if page is some(found) and found.age_order() <= older.age_order() { page } else { none }
+  })
+
+  _ = find_lost_slot(older, left) catch _ { return false }
+  true
 }
 
 fn is_lost(pages: [Record?], slot: Int, slots: Int) -> Bool {

@@ -87,14 +87,15 @@ test "a record isn't secure while the one before it is half written" {
   var pages = full_file()
   pages[4] = nth_record(5, 500)
   (pages[2], pages[5]) = (nth_record(6, 500), nth_record(6, 500))
-  expect restore(pages) == Restored { record: nth_record(6, 500), is_secure: false }
+  expect restore(pages)
+    == Restored { record: nth_record(6, 500), is_secure: false, could_go_back: true }
 }
 
 test "a record that skipped a failed slot isn't secure, even on the first lap" {
   var skipping = nth_record(3, 300)
   skipping.rotation.retire(1)
   row: List<Record?> = [nth_record(1, 100), nth_record(0, 0), skipping]
-  expect restore(row + row) == Restored { record: skipping, is_secure: false }
+  expect restore(row + row) == Restored { record: skipping, is_secure: false, could_go_back: true }
 }
 
 test "a record that had no writes left vouches for no other" {
