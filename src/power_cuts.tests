@@ -205,6 +205,29 @@ test "whichever pages are lost after an interrupted save, a start shows no less 
   expect find_unnoticed_loss(running.reading()) is none
 }
 
+// Starts while that page can't be read. Unless the start writes it, it then recovers.
+fn start_without(page: Int) -> Keeper {
+  at = page * record.page_size
+  whole = Fs.files[file_name][at + 5]
+  Fs.files[file_name][at + 5] = ~whole
+  earlier_writes = Disk.write_at.calls.size
+  running = start()
+  if not Disk.write_at.calls[earlier_writes..].any(call => call.args.at == at) {
+    Fs.files[file_name][at + 5] = whole
+  }
+
+  running
+}
+
+test "a half-written record isn't trusted because its other page failed to read" {
+  var running = install()
+  running.handle(:pulses(400))
+  Fs.power_loss_after = 2
+  expect running.handle(:pulses(400)) fails io.Error { .. }
+  Disk.restart(0)
+  expect find_unnoticed_loss(start_without(1).reading()) is none
+}
+
 test "a slot's last good copy isn't torn because it failed to read" {
   var running = install()
   seed = each(182, 1, 2, 3, 4, 5, 6, 7)
