@@ -228,6 +228,25 @@ test "a half-written record isn't trusted because its other page failed to read"
   expect find_unnoticed_loss(start_without(1).reading()) is none
 }
 
+test "whichever page fails to read after an interrupted save, no later loss goes unnoticed" {
+  var running = install()
+  running.handle(:pulses(400))
+  Fs.failing_changes = each<List<Int>>([], [1], [3])
+  Fs.power_loss_after = each(1..=8)
+  running.handle(:pulses(400)) catch io.Error(_) {}
+  Fs.failing_changes = []
+  Disk.restart(0)
+
+  // Another start may have got through the first record of its repair.
+  if each(false, true) {
+    Fs.power_loss_after = 6
+    _ = start() catch io.Error(_) {}
+    Disk.restart(0)
+  }
+
+  expect find_unnoticed_loss(start_without(each(0..10)).reading()) is none
+}
+
 test "a slot's last good copy isn't torn because it failed to read" {
   var running = install()
   seed = each(182, 1, 2, 3, 4, 5, 6, 7)
