@@ -110,12 +110,12 @@ fn damage(page: Int) {
   file.sync()
 }
 
-test "a record that's down to one copy is saved again" {
+test "a record that's down to one copy is saved twice more" {
   var keeper = install(3, 100)
   keeper.handle(:pulses(100))
   damage(each(0, 3))
   keeper = after_power_cut()
-  expect keeper.reading() == 1 and keeper.wear.slot == 1
+  expect keeper.reading() == 1 and keeper.wear.slot == 2
 }
 
 test "a half-written record is saved twice more, so that the loss of its repair is noticed" {
@@ -137,7 +137,7 @@ test "an I/O error in one copy of the newest record doesn't stop the start" {
   keeper.handle(:pulses(100))
   Disk.read_at.answer_next(:failed(:other))
   keeper = after_power_cut()
-  expect keeper.reading() == 1 and keeper.wear.slot == 1 and keeper.wear.retired() == []
+  expect keeper.reading() == 1 and keeper.wear.slot == 2 and keeper.wear.retired() == []
 }
 
 test "an older slot that has lost both copies is retired, and the reading stands" {

@@ -47,23 +47,23 @@ pub fn Record.from_page(page: [u8]) -> Record? {
   bytes.try_decode<Record>(page[2..end])
 }
 
-// `lost_slot` is an older slot of which neither copy can be read. A record `is_half_written` if its
-// slot's other page still has an earlier one. It `is_secure` if it has both its copies, and the
-// record before it names its slot as the next and isn't half written. Then damage to one copy costs
-// nothing, and the loss of both can't go unnoticed. Its reading `could_go_back` if there are pages
-// whose loss would have a later start show less, and not refuse.
+// `lost_slot` is an older slot of which neither copy can be read. A record `is_secure` if it has
+// both its copies, and so has the record before it, which names its slot as the next. Then damage
+// to one copy costs nothing, and the loss of both can't go unnoticed. Its reading `could_go_back`
+// if there are pages whose loss would have a later start show less, and not refuse.
 pub data Restored {
   record: Record,
   lost_slot: Slot? = none,
-  is_half_written: Bool = false,
+  has_both_copies: Bool = true,
   is_secure: Bool,
   could_go_back: Bool = false,
 }
 
-// How many times the record has to be saved again to be secure. A half-written one can't vouch for
-// the next, since its slot would look untouched if its one copy were lost.
+// How many times the record has to be saved again to be secure. One that lacks a copy can't vouch
+// for the next. Its other page may hold an earlier record, even if that can't be read just now, and
+// then its slot would look untouched if its one copy were lost.
 pub fn Restored.repairs(self) -> Int {
-  if @is_half_written { return 2 }
+  if not @has_both_copies { return 2 }
   if @is_secure and @lost_slot is none { 0 } else { 1 }
 }
 
@@ -143,7 +143,7 @@ pub fn restore(pages: [Record?]) -> Restored {
   Restored {
     record: newest,
     lost_slot: find_lost_slot(newest, pages),
-    is_half_written: is_half_written(newest, pages),
+    has_both_copies: has_both_copies(newest, pages),
     is_secure: is_secure(newest, pages),
     could_go_back: could_go_back(newest, pages),
   }
@@ -200,20 +200,18 @@ fn is_lost(pages: [Record?], slot: Int, slots: Int) -> Bool {
   not is_readable(pages, main) and not is_readable(pages, mirror)
 }
 
-fn is_half_written(record: Record, pages: [Record?]) -> Bool {
+fn has_both_copies(record: Record, pages: [Record?]) -> Bool {
   copies = pages_of(record.rotation.slot, record.slots())
-  copies.any(page => pages.get(page) is some(some(found)) and found != record)
+  copies.all(page => pages.get(page) is some(some(found)) and found == record)
 }
 
 fn is_secure(newest: Record, pages: [Record?]) -> Bool {
-  copies = pages_of(newest.rotation.slot, newest.slots())
-  has_both_copies = copies.all(page => pages.get(page) is some(some(found)) and found == newest)
   is_first = newest.rotation.lap == 0
   is_vouched_for = pages.any(page => {
-    page is some(found) and leads_to(found, newest) and not is_half_written(found, pages)
+    page is some(found) and leads_to(found, newest) and has_both_copies(found, pages)
   })
 
-  has_both_copies and (is_first or is_vouched_for)
+  has_both_copies(newest, pages) and (is_first or is_vouched_for)
 }
 
 fn leads_to(earlier: Record, later: Record) -> Bool {

@@ -73,14 +73,18 @@ test "the newest record is restored, whichever one page is lost" {
   var pages = full_file()
   lost = each(0..6)
   pages[lost] = none
-  expect restore(pages) == Restored { record: nth_record(4, 400), is_secure: lost % 3 != 0 }
+  expect restore(pages) == Restored {
+    record: nth_record(4, 400),
+    has_both_copies: lost % 3 != 0,
+    is_secure: lost % 3 == 1,
+  }
 }
 
 test "of records with the same total, the later one is restored" {
   var pages = full_file()
   pages[1] = nth_record(5, 400)
   expect restore(pages)
-    == Restored { record: nth_record(5, 400), is_half_written: true, is_secure: false }
+    == Restored { record: nth_record(5, 400), has_both_copies: false, is_secure: false }
 }
 
 test "a record isn't secure while the one before it is half written" {
