@@ -247,6 +247,27 @@ test "whichever page fails to read after an interrupted save, no later loss goes
   expect find_unnoticed_loss(start_without(each(0..10)).reading()) is none
 }
 
+// Leaves a record in slot 1 that the keeper has never seen, and has it retire that slot.
+fn overlook_a_record() -> Keeper {
+  var running = install()
+  running.handle(:pulses(400))
+  Fs.power_loss_after = 2
+  expect running.handle(:pulses(400)) fails io.Error { .. }
+  Disk.restart(0)
+
+  running = start_without(6)
+  Disk.write_at.answer_next(:failed(:other))
+  running.handle(:serviced(:oil, 1))
+  expect running.reading() == 1 and running.wear.retired() == [1]
+  running
+}
+
+test "a record that a start overlooked doesn't hide the loss of a later one" {
+  var running = overlook_a_record()
+  running.handle(:pulses(800))
+  expect find_unnoticed_loss(running.reading()) is none
+}
+
 test "a slot's last good copy isn't torn because it failed to read" {
   var running = install()
   seed = each(182, 1, 2, 3, 4, 5, 6, 7)
