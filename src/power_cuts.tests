@@ -268,6 +268,16 @@ test "a record that a start overlooked doesn't hide the loss of a later one" {
   expect find_unnoticed_loss(running.reading()) is none
 }
 
+type Actions = List<Action> where it.size <= 8
+
+test "whatever follows a record that a start overlooked, no loss goes unnoticed" (
+  actions: Actions,
+) {
+  var running = overlook_a_record()
+  for action in actions { running.handle(action.event) }
+  expect find_unnoticed_loss(running.reading()) is none
+}
+
 test "a slot's last good copy isn't torn because it failed to read" {
   var running = install()
   seed = each(182, 1, 2, 3, 4, 5, 6, 7)
