@@ -172,11 +172,22 @@ fn find_lost_slot(newest: Record, pages: [Record?]) -> Slot? {
     lost_slot = slot
   }
 
-  if newest.rotation.next() is some(next) and is_lost(pages, next.slot, newest.slots()) {
+  if lost_slot is some(lost) and was_due_after(newest, lost, pages) {
     fail Unrecoverable.may_be_stale(newest)
   }
 
   lost_slot
+}
+
+// Whether a record names that slot for a later turn than `newest` had. It's usually `newest` that
+// does, but that may be one that an earlier start couldn't read, and went on without.
+fn was_due_after(newest: Record, slot: Slot, pages: [Record?]) -> Bool {
+  pages.any(page => {
+    page is some(found)
+      and found.rotation.next() is some(next)
+      and next.slot == slot
+      and (next.lap, next.slot) > (newest.rotation.lap, newest.rotation.slot)
+  })
 }
 
 fn could_go_back(newest: Record, pages: [Record?]) -> Bool {
