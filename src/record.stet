@@ -19,7 +19,11 @@ pub const page_size = 4096
 pub fn Record.slots(self) -> Int { @rotation.in_service.size }
 
 // The odometer that it shows, in steps.
-pub fn Record.reading(self) -> Int { display.odometer(@ledger, @plan.step) }
+pub fn Record.reading(self) -> Int {
+  claim result == display.Display.of(@ledger, @plan.step).odometer
+
+  display.odometer(@ledger, @plan.step)
+}
 
 // The two pages that hold a slot's copies.
 pub fn pages_of(slot: Int, slots: Int) -> [Int; 2] { [slot, slots + slot] }

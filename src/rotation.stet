@@ -28,6 +28,9 @@ pub Rotation is Bytes
 pub fn Rotation.formatted(slots: SlotCount, endurance: Endurance) -> Rotation {
   claim every slot in 0..slots { result.writes_to(slot) == 1 }
 
+  // The pace starts from no writes used.
+  claim result.capacity() == result.writes_left()
+
   Rotation { endurance, in_service: List.filled(slots, true), lap: 0, slot: slots - 1 }
 }
 
@@ -68,7 +71,9 @@ pub fn Rotation.next(self) -> Rotation? {
   }
 
   claim if result is some(next) { next.turn() > @turn() }
-  claim if result is some(next) { next.writes_left() == @writes_left() - 1 }
+  claim if result is some(next) {
+    next.writes_left() == @writes_left() - 1 and next.capacity() == @capacity()
+  }
 
   // The write is counted against the slot that takes it, and against no other.
   claim if result is some(next) {

@@ -78,6 +78,7 @@ fn Session.handle_input(edit self, take chunk: List<u8>, is_last: Bool) {
   // Nobody can read this input again, so only a save that fails may leave any of it unhandled.
   claim last Session.next_line returned false
     or any Keeper.handle(_, _) failed problem { problem is not ledger.Full(_) }
+  claim after Session.next_line returned true { Session.handle_line called }
 
   // Printing fails if the display has gone, and also once the run has been asked to stop.
   var display_trouble: io.Error? = none
