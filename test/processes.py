@@ -68,6 +68,17 @@ def a_signal_to_every_process_still_saves(kind):
     assert reading_after(file, b"pulses 40\n") == 1
 
 
+def a_stop_counts_all_that_was_read():
+    install("busy")
+    with start("busy") as keeper:
+        keeper.stdout.readline()
+        keeper.stdin.write(b"pulses 100\n" * 100)  # This is small enough to be read at once.
+        keeper.stdout.readline()
+        keeper.terminate()
+        assert reading(keeper.stdout.readlines()[-1]) == 100
+        assert keeper.wait(30) == 0
+
+
 def bytes_from_device(pid):
     with open(f"/proc/{pid}/io") as counters:
         return int(dict(line.split(": ") for line in counters)["read_bytes"])
@@ -100,6 +111,7 @@ def each_copy_is_read_back_from_the_device():
 
 
 kills_never_lower_the_reading()
+a_stop_counts_all_that_was_read()
 for kind in [signal.SIGTERM, signal.SIGINT, signal.SIGHUP, signal.SIGPWR]:
     a_signal_to_every_process_still_saves(kind)
 
