@@ -5,13 +5,31 @@
   verify today and forget tomorrow, so the budget is a hard limit. The keeper holds the last reading
   and stops with an error.
 - **What if the newest record may have been destroyed?** Every slot has two copies. If both are lost
-  from the slot that follows the newest readable record, or from two slots in service, the keeper
-  refuses to start, since it might show a lower reading. There's no command to override that. Such a
-  loss can go unnoticed only if the storage wore out while that record was being saved or repaired.
-  Then the keeper shows it anyway, even from one copy.
+  from a slot that may have held a later record, or from two slots in service, the keeper refuses to
+  start, since it might show a lower reading. There's no command to override that.
+- **Is no reading better than one that could go back?** Here it is. If a save was left unfinished, and
+  the storage is too worn to repair it, a start gives that reading only in an error. A power cut in
+  the storage's last few writes can do that for good. Showing it would let one lost page lower it.
+- **Can a page fail to read at one start, and recover later?** If it holds a record that was never
+  shown, and then isn't overwritten, a later start may take that record up, until the car has driven
+  past it. That undoes the resets, services, tire changes and retirements that were saved meanwhile.
+  Such a page can also keep a start from noticing that the newest record has been lost, but only if
+  writes have failed too or are spent. The alternative is to refuse to start after any read error.
+- **Should a fault of the whole device retire slots?** Here any I/O error retires its slot for good,
+  and the next is tried at once. So 30 failed syncs in a row leave 2 of 32 slots, and a fifth of the
+  plan. The alternative is to stop after a few failures in a row, and retire none of them.
 - **Is a trip reset, a service or a tire change an optional save?** Here it is, since none of them
   advances the odometer, and a stuck button could otherwise wear out the storage. A change whose
-  save is dropped goes out with the next record, and doesn't show until then.
+  save is dropped goes out with the next record, and doesn't show until then. If the run ends first,
+  it's lost without a word, and after a lost tire change all later distance is measured on the old
+  tire. Past the planned distance every such save is dropped. The alternative is to let a tire
+  change take a reserved write.
+- **Should the keeper go on counting while the display is blocked?** Here it prints every change, so
+  it reads nothing meanwhile, and a power cut or a stop loses all the input that's waiting. The
+  alternative is to count on, and skip the readings that the display missed.
+- **Does the rating leave a margin?** A write that's interrupted by a power cut or a full disk isn't
+  counted as wear, so a page can go past its rating by one write for each of those. The file system's
+  own writes, as for the file's times, aren't counted either.
 
 ## Rules that must always hold
 1. The odometer never shows less than it has shown, wherever the power is cut.
@@ -23,20 +41,23 @@
 6. Slots wear evenly, none is written past its rating, and a retired one is never written again.
 
 ## Other rules
-- A write that's interrupted by a power cut or a full disk isn't counted as wear, and a retirement is
-  forgotten if no later record could be saved.
-- A save that retires a slot is written twice. A start that finds the newest record damaged saves it
-  again, even in `show`, and twice if it's half written. None of those writes is optional, so each may
-  take a reserved one.
+- A retirement is forgotten if no later record reached the device.
+- A save that retires a slot is written twice. A start saves the newest record twice more if it lacks
+  a copy, and once more if the one before it does, even in `show`. None of those writes is optional,
+  so each may take a reserved one.
 - An older slot that has lost both copies is retired at the next start, or when its turn comes.
 - The last slot in service is never written, so storage with one good slot is worn out.
 - Past the planned distance, every optional save is dropped, and the display goes on while writes last.
 - `init` refuses slots that couldn't last the plan, and never replaces a file.
-- A full or read-only disk retires no slot. It stops the run, and no other save is tried.
+- A full or read-only disk retires no slot. It stops the run, and no other save is tried. `show`
+  needs to be able to write the file too.
 - A standstill is two seconds with no pulse.
 - Trip meters and countdowns move when a record is saved, so they can lag by less than a step.
 - A countdown appears once its service has been recorded, and goes below zero when it's overdue.
 - A bad line is reported and skipped. So is one of over 1,024 bytes with its newline, and a last line
   that has none.
-- Input that's still unread at a power cut or a stop is lost. None is read while the output is blocked.
+- A stop, or a display that has gone, still counts the lines that have been read, but not those that
+  are waiting. A stop that takes over ten seconds ends the program by its signal.
+- A signal in the first few milliseconds, while the program is being loaded, ends it.
 - Only one command can use a file at a time, so `show` is refused during a `run`.
+- `run` and `show` can't use a file whose path isn't UTF-8.

@@ -52,7 +52,8 @@ record that was saved or restored last can still be read. src/durability.stet la
   the slot's other copy has been read. Nothing else changes the file after `init`.
 - A start reads every page, and counts an I/O error as one damaged copy. It takes up the distance, the
   plan and the wear of the newest record there. It only refuses the records that it has read if
-  there are none, or if a slot in service has lost both copies.
+  there are none, if a slot in service has lost both copies, or if it can't repair a record whose
+  reading it has found could go back. Finding that out is only tested.
 - It does refuse if both are lost from the slot that's next in turn, or from two slots in service.
 
 That proof stops at the device. It assumes that a page holds what was read back from it, that a write
@@ -61,8 +62,10 @@ file. Each step of the induction is a claim on the code, but no one claim spans 
 
 **The display**
 - While the keeper runs, its odometer never goes back. All its meters come from one saved total, which
-  moves only to a record whose write was verified. `run` and `show` print the keeper's display and no
-  other reading.
+  moves only to a record whose write was verified. `run` and `show` print the keeper's display as it
+  is, and `show` adds only its line on the wear.
+- Once input has been read, each of its lines is handled unless a save fails, whatever becomes of the
+  display.
 - Once the keeper has handled an event, less than one step of distance is unsaved.
 - Pulses add their exact distance on the tire that's fitted. Nothing is rounded until it's displayed,
   and then the distance driven is rounded down.
@@ -81,13 +84,15 @@ That a record fits in its page is checked on every save. So are overflow and ran
 aren't proved.
 
 ## What's only tested
-- That a start shows no less, or refuses, when *both* copies of the newest record are lost. The test
-  tries the loss of every set of pages in a five-slot file, after power cuts and I/O errors. NOTES.md
-  has the one exception.
+- That a start shows no less, or refuses, when *both* copies of the newest record are lost. The tests
+  try the loss of every set of pages in files of up to five slots, after power cuts and I/O errors,
+  and down to the storage's last write. NOTES.md has the one exception, which takes a page that fails
+  to read and then recovers.
 - That a save succeeds on a working disk, and that a start succeeds after a power cut. Those are tried
   with simulated power cuts, torn writes, failed syncs and damaged pages, beside a plain model, and
   with real kills and signals.
-- That a standstill, a signal and the end of the input ask for a save, and with which rank.
+- That a standstill, a signal and the end of the input ask for a save, and with which rank, and the
+  exit codes.
 - That each line of input reaches the keeper as the right event, and how the display is put in words.
 - That the counted wear is the file's real wear over a whole life, and that a full disk retires no slot.
 - The lock on the file, and the page cache's C code.

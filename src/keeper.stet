@@ -228,8 +228,8 @@ fn Keeper.save(edit self) {
 }
 
 // Once a slot has failed, even an optional save goes on to the next without asking the budget, or a
-// restart would put the bad slot back in service. If they all fail, no retirement is recorded,
-// which is right if the trouble was the whole device's.
+// restart would put the bad slot back in service. If they all fail, the retirements are forgotten,
+// unless one of those writes reached the device after all.
 fn Keeper.write_record(edit self) {
   claim @live == old @live
   claim @saved == if succeeds { @live } else { old @saved }
