@@ -513,3 +513,43 @@ test "a signal at any point of a start spoils no save, and only a request to sto
     expect process.stdout() == undisturbed.stdout and read_file_bytes("car") == repaired
   })
 }
+
+// Each pulse is one meter, until the tire is changed.
+const init_car = "init car --tire-mm 2000 --pulses-per-turn 2"
+
+test "a tire change at the plan's end isn't lost" {
+  on_empty_machine(() => {
+    _ = run_command("{init_car} --life-km 100")
+    for events in ["pulses 100000\n", "tire 2200\n", "pulses 100000\n"] {
+      expect drive(events).exit_code == 0
+    }
+
+    expect last_reading(run_command("show car").stdout) == 2100
+  })
+}
+
+test "a run names the changes that it couldn't save, and exits with 1" {
+  on_empty_machine(() => {
+    _ = run_command("{init_car} --life-km 1 --slots 2 --writes-per-slot 6")
+    expect drive("pulses 100\ntire 2200\n") == CommandResult {
+      exit_code: 1,
+      stdout: "odometer=0.0 trip_a=0.0 trip_b=0.0\nodometer=0.1 trip_a=0.1 trip_b=0.1\n",
+      stderr: "odometer: not saved: tire\n",
+    }
+
+    expect drive("service oil 5000\npulses 100\ntire 2200\ntire 2000\npulses 50\n")
+      == CommandResult {
+        stdout: """
+          odometer=0.1 trip_a=0.1 trip_b=0.1
+          odometer=0.2 trip_a=0.2 trip_b=0.2 oil=4999.9
+
+          """,
+      }
+
+    expect drive("service brakes 30000\nreset b\n") == CommandResult {
+      exit_code: 1,
+      stdout: "odometer=0.2 trip_a=0.2 trip_b=0.2 oil=4999.9\n",
+      stderr: "odometer: not saved: trip_b, brakes\n",
+    }
+  })
+}
