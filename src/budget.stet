@@ -32,7 +32,13 @@ fn Plan.has_spare_write(self, wear: Rotation, odometer: Int) -> Bool {
   odometer < @life_steps() and wear.writes_left() > @life_steps() - odometer
 }
 
+// The first multiple of `life_km` above that reading, in meters.
+spec fn Plan.end_in_meters(self, odometer: Int) -> Int {
+  (odometer * @step / (@life_km * 1000) + 1) * @life_km * 1000
+}
+
 pub fn Plan.allows(self, reason: Reason, wear: Rotation, odometer: Size) -> Bool {
+  spec end = @end_in_meters(odometer)
   claim never panics
 
   // A needed write is never dropped while there's a write to be had.
@@ -40,20 +46,19 @@ pub fn Plan.allows(self, reason: Reason, wear: Rotation, odometer: Size) -> Bool
 
   // After an optional one, there's still a write for every step to the end of the plan.
   claim if result and reason is :optional(_) {
-    wear.writes_left() > 1 and (odometer + wear.writes_left() - 1) * @step >= @life_km * 1000
+    wear.writes_left() > 1 and (odometer + wear.writes_left() - 1) * @step >= end
   }
 
   // And the share of the writes that's used hasn't run ahead of the share of the distance.
   claim if result and reason is :optional(save) {
-    (wear.capacity() - wear.writes_left() - save.head_start) * @life_km * 1000
+    (wear.capacity() - wear.writes_left() - save.head_start) * end
       < wear.capacity() * odometer * @step
   }
 
-  // Nothing else drops one, short of the planned distance.
+  // Nothing else drops one, however far the car has gone.
   claim if not result and reason is :optional(save) {
-    odometer * @step >= @life_km * 1000
-      or (odometer + wear.writes_left() - 1) * @step < @life_km * 1000
-      or (wear.capacity() - wear.writes_left() - save.head_start) * @life_km * 1000
+    (odometer + wear.writes_left() - 1) * @step < end
+      or (wear.capacity() - wear.writes_left() - save.head_start) * end
         >= wear.capacity() * odometer * @step
   }
 

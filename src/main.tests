@@ -6,6 +6,7 @@ import server/scenarios {
   read_file, read_file_bytes, set_disk_fault, run_command, start_command, wait, write_file,
 }
 import unix
+import ./event_line
 import ./page_cache { PageCache }
 
 shared type FakePageCache { failing_call: Text? = none }
@@ -550,6 +551,63 @@ test "a run names the changes that it couldn't save, and exits with 1" {
       exit_code: 1,
       stdout: "odometer=0.2 trip_a=0.2 trip_b=0.2 oil=4999.9\n",
       stderr: "odometer: not saved: trip_b, brakes\n",
+    }
+  })
+}
+
+table Line    | text: Str {
+  creep       | "pulses 30\n"
+  drive       | "pulses 400\n"
+  reset_a     | "reset a\n"
+  reset_b     | "reset b\n"
+  oil         | "service oil 5\n"
+  brakes      | "service brakes 5\n"
+  inspection  | "service inspection 5\n"
+  first_tire  | "tire 2000\n"
+  second_tire | "tire 2200\n"
+}
+
+type Lines = List<Line> where it.size <= 12
+type Runs = List<Lines> where it.size <= 3
+
+fn saved_ledger() -> Ledger {
+  contents = read_file_bytes("car") else panic("init made the file")
+  pages = contents.chunks(record.page_size).map(page => Record.from_page(page))
+  record.restore(pages).record.ledger
+}
+
+test "a run names just the changes that aren't in the file, and exits with 0 only if there are none" (
+  runs: Runs,
+) {
+  on_empty_machine(() => {
+    _ = run_command("{init_car} --life-km 1 --slots 2 --writes-per-slot 6")
+    for lines in runs {
+      var sent = saved_ledger(), input = ""
+      for line in lines {
+        input.add(line.text)
+        sent.apply(event_line.parse(line.text) else panic("no line is blank"))
+      }
+
+      result = drive(input)
+      saved = saved_ledger()
+      if display.odometer(saved, 100) < display.odometer(sent, 100) {
+        expect result.exit_code == 3 and run_command("show car").stdout.contains("writes_left=0 ")
+        return
+      }
+
+      var lost = List<Text>()
+      if saved.tire_mm != sent.tire_mm { lost.push("tire") }
+      for at, name in ["trip_a", "trip_b"] {
+        if saved.trip_starts[at] != sent.trip_starts[at] { lost.push(name) }
+      }
+
+      for at, name in ["oil", "brakes", "inspection"] {
+        if saved.countdowns[at] != sent.countdowns[at] { lost.push(name) }
+      }
+
+      expect result.exit_code == if lost.is_empty() { 0 } else { 1 }
+      expect result.stderr
+        == if lost.is_empty() { "" } else { "odometer: not saved: {lost.join(", ")}\n" }
     }
   })
 }
