@@ -22,7 +22,7 @@
   advances the odometer, and a stuck button could otherwise wear out the storage. A change whose
   save is dropped goes out with the next record, and doesn't show until then. If the run ends first,
   it's lost without a word, and after a lost tire change all later distance is measured on the old
-  tire. Past the planned distance every such save is dropped. The alternative is to let a tire
+  tire. The alternative is to let a tire
   change take a reserved write.
 - **Should the keeper go on counting while the display is blocked?** Here it prints every change, so
   it reads nothing meanwhile, and a power cut or a stop loses all the input that's waiting. The
@@ -47,7 +47,6 @@
   so each may take a reserved one.
 - An older slot that has lost both copies is retired at the next start, or when its turn comes.
 - The last slot in service is never written, so storage with one good slot is worn out.
-- Past the planned distance, every optional save is dropped, and the display goes on while writes last.
 - `init` refuses slots that couldn't last the plan, and never replaces a file.
 - A full or read-only disk retires no slot. It stops the run, and no other save is tried. `show`
   needs to be able to write the file too.

@@ -35,7 +35,8 @@ output failed.
 
 ## How it saves
 - **Each step of the odometer is written before it's shown.** A write is reserved for every step that's
-  left in the plan.
+  left in the plan. The plan ends at the first multiple of `--life-km` above the reading, so it grows
+  whenever the odometer reaches its end.
 - **Other saves are optional.** They're dropped if they'd take a reserved write, or if the wear is
   running ahead of the distance. Standstills go first, then shutdowns, then trip resets, and then
   services and tire changes.
@@ -71,8 +72,8 @@ file. Each step of the induction is a claim on the code, but no one claim spans 
   and then the distance driven is rounded down.
 
 **The writes**
-- If there are enough writes left to finish the plan, no event or optional save changes that, unless
-  a slot fails verification. A start's repairs are outside this.
+- If there are enough writes left to reach the plan's current end, no event or optional save changes
+  that, unless a slot fails verification. A start's repairs are outside this.
 - An optional save is made if there's a spare write and the pace allows it, and otherwise it isn't.
   Resets, services and tire changes each ask for one, and the kinds are dropped in the order above.
 - The rotation counts no slot past its rating, and a save writes each page of its slot at most once.

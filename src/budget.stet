@@ -3,10 +3,27 @@ import ./display { Step }
 import ./ledger { Kilometers }
 import ./rotation { Rotation }
 
-// The display has to be able to advance by every step for `life_km`.
+// The display has to be able to advance by every step for `life_km`. Whenever it gets there, the
+// plan grows by as much again.
 pub data Plan { step: Step, life_km: Kilometers }
 
 pub fn Plan.life_steps(self) -> Int { display.steps_in(@life_km, @step) }
+
+// The first multiple of `life_km` above that reading, in meters.
+spec fn Plan.end_in_meters(self, odometer: Int) -> Int {
+  (odometer * @step / (@life_km * 1000) + 1) * @life_km * 1000
+}
+
+// Where the plan ends while the odometer has that reading, in steps.
+pub fn Plan.end(self, odometer: Size) -> Int {
+  claim result * @step == @end_in_meters(odometer)
+  claim odometer < result <= odometer + @life_steps()
+
+  (odometer / @life_steps() + 1) * @life_steps()
+}
+
+// The writes that the display needs to get there.
+pub fn Plan.reserved(self, odometer: Size) -> Int { @end(odometer) - odometer }
 
 // The saves that can be dropped. `head_start` is how many writes ahead of the pace each may go, so
 // when writes are scarce, those at the top are dropped first.
@@ -21,20 +38,14 @@ pub type Reason = needed | optional(Optional)
 
 // The pace spreads the storage's writes evenly over the planned distance. It's worked out from the
 // wear and the odometer alone, so a restart earns no new writes.
-fn Plan.is_within_pace(self, wear: Rotation, odometer: Int, head_start: Int) -> Bool {
+fn Plan.is_within_pace(self, wear: Rotation, odometer: Size, head_start: Int) -> Bool {
   used = wear.capacity() - wear.writes_left()
-  i128(used - head_start) * @life_steps() < i128(wear.capacity()) * odometer
+  i128(used - head_start) * @end(odometer) < i128(wear.capacity()) * odometer
 }
 
-// Whether the writes that are left would still cover the display without this one. Past the planned
-// distance nobody knows how far the car will go, so the display may need them all.
-fn Plan.has_spare_write(self, wear: Rotation, odometer: Int) -> Bool {
-  odometer < @life_steps() and wear.writes_left() > @life_steps() - odometer
-}
-
-// The first multiple of `life_km` above that reading, in meters.
-spec fn Plan.end_in_meters(self, odometer: Int) -> Int {
-  (odometer * @step / (@life_km * 1000) + 1) * @life_km * 1000
+// Whether the writes that are left would still cover the display without this one.
+fn Plan.has_spare_write(self, wear: Rotation, odometer: Size) -> Bool {
+  wear.writes_left() > @reserved(odometer)
 }
 
 pub fn Plan.allows(self, reason: Reason, wear: Rotation, odometer: Size) -> Bool {

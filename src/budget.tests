@@ -38,10 +38,22 @@ test "retiring a slot can leave nothing for optional saves" {
   expect hundred_steps.allows(:needed, wear, 0)
 }
 
-test "past the planned distance, every write is kept for the display" {
-  wear = Rotation.formatted(4, 251)
-  expect hundred_steps.allows(:optional(:workshop), wear, 99)
-  expect not hundred_steps.allows(:optional(each(Optional.all)), wear, each(100, 5000))
+test "the plan ends at the first multiple of its distance above the reading" {
+  expect [0, 99, 100, 199, 5000].map(odometer => hundred_steps.end(odometer))
+    == [100, 100, 200, 200, 5100]
+}
+
+test "the reserve follows the plan as it grows" {
+  var wear = Rotation.formatted(2, 52)
+  expect spend(hundred_steps, :optional(:workshop), edit wear, 100) == 2
+  expect spend(hundred_steps, :optional(:workshop), edit wear, 105) == 5
+  expect spend(hundred_steps, :optional(:workshop), edit wear, 200) == 0
+}
+
+test "the pace follows the plan as it grows" {
+  var wear = Rotation.formatted(4, 251)
+  expect spend(hundred_steps, :optional(:standstill), edit wear, 100) == 510
+  expect spend(hundred_steps, :optional(:standstill), edit wear, 300) == 250
 }
 
 test "the largest plan and storage don't overflow" {

@@ -62,10 +62,10 @@ pub fn Keeper.display(self) -> Display {
   Display.of(@saved, @plan.step)
 }
 
-// Whether the writes that are left will take the display to the end of the plan.
-pub fn Keeper.can_finish_plan(self) -> Bool {
-  @wear.writes_left() >= @plan.life_steps() - @reading()
-}
+spec fn Keeper.plan_end(self) -> Int { @plan.end(@reading()) }
+
+// Whether the writes that are left will take the display to that reading.
+spec fn Keeper.can_reach(self, end: Int) -> Bool { @wear.writes_left() >= end - @reading() }
 
 pub fn Keeper.restore(take file: SlotFile) -> Keeper {
   // It shows no less than any record that the file has kept.
@@ -175,9 +175,9 @@ pub fn Keeper.handle(edit self, event: Event) {
   // However events arrive, only a failing slot can leave the display short of writes.
   claim retires_only_on_failure(old @wear, @wear)
   claim if succeeds
-      and (old self).can_finish_plan()
+      and (old self).can_reach((old self).plan_end())
       and @wear.slots_in_service() == (old @wear).slots_in_service() {
-    @can_finish_plan()
+    @can_reach((old self).plan_end())
   }
 
   @live.apply(event)
@@ -196,9 +196,9 @@ pub fn Keeper.offer_save(edit self, why: Optional) {
   claim if succeeds and old @plan.allows(:optional(why), @wear, @reading()) { @saved == @live }
   claim retires_only_on_failure(old @wear, @wear)
   claim if succeeds
-      and (old self).can_finish_plan()
+      and (old self).can_reach((old self).plan_end())
       and @wear.slots_in_service() == (old @wear).slots_in_service() {
-    @can_finish_plan()
+    @can_reach((old self).plan_end())
   }
 
   if @live != @saved and @plan.allows(:optional(why), @wear, @reading()) { @save() }

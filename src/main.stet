@@ -102,7 +102,7 @@ fn wear_line(restored: Keeper) -> Text {
   retired = restored.wear.retired().map(slot => "{slot}")
   [
     "writes_left={restored.wear.writes_left()}",
-    "reserved={max(restored.plan.life_steps() - restored.reading(), 0)}",
+    "reserved={restored.plan.reserved(restored.reading())}",
     "slots={restored.wear.in_service.size}",
     "retired={if retired.is_empty() { "none" } else { retired.join(",") }}",
   ].join(" ")

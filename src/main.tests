@@ -182,7 +182,7 @@ test "worn-out storage holds the display, and stops the run" {
     expect result.exit_code == 3 and result.stdout.ends_with("odometer=12 trip_a=12 trip_b=12\n")
     expect result.stderr == "odometer: the storage is worn out, so the display is held\n"
     expect run_command("show car").stdout
-      == "odometer=12 trip_a=12 trip_b=12\nwrites_left=0 reserved=0 slots=3 retired=none\n"
+      == "odometer=12 trip_a=12 trip_b=12\nwrites_left=0 reserved=8 slots=3 retired=none\n"
   })
 }
 
@@ -608,6 +608,37 @@ test "a run names just the changes that aren't in the file, and exits with 0 onl
       expect result.exit_code == if lost.is_empty() { 0 } else { 1 }
       expect result.stderr
         == if lost.is_empty() { "" } else { "odometer: not saved: {lost.join(", ")}\n" }
+    }
+  })
+}
+
+test "past the planned distance, changes are saved at once, and show has the new reserve" {
+  on_empty_machine(() => {
+    _ = run_command("{init_car} --life-km 100")
+    expect drive("pulses 100000\ntire 2200\nservice oil 15000\nreset a\n") == CommandResult {
+      stdout: """
+        odometer=0.0 trip_a=0.0 trip_b=0.0
+        odometer=100.0 trip_a=100.0 trip_b=100.0
+        odometer=100.0 trip_a=100.0 trip_b=100.0 oil=15000.0
+        odometer=100.0 trip_a=0.0 trip_b=100.0 oil=15000.0
+
+        """,
+    }
+
+    expect drive("pulses 100000\n") == CommandResult {
+      stdout: """
+        odometer=100.0 trip_a=0.0 trip_b=100.0 oil=15000.0
+        odometer=210.0 trip_a=110.0 trip_b=210.0 oil=14890.0
+
+        """,
+    }
+
+    expect run_command("show car") == CommandResult {
+      stdout: """
+        odometer=210.0 trip_a=110.0 trip_b=210.0 oil=14890.0
+        writes_left=31999963 reserved=900 slots=32 retired=none
+
+        """,
     }
   })
 }

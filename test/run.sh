@@ -27,7 +27,7 @@ expect_equal "$("$PROGRAM" show car | head -n 1)" "$(tail -n 1 out)"
 yes 'pulses 1
 reset a' | head -n 200000 | "$PROGRAM" run short > out
 expect_equal "$("$PROGRAM" show short)" "odometer=100.0 trip_a=0.0 trip_b=100.0
-writes_left=0 reserved=0 slots=8 retired=none"
+writes_left=0 reserved=1000 slots=8 retired=none"
 
 # The largest settings and pulse counts, for more than a lap of the slots.
 "$PROGRAM" init huge --tire-mm 65535 --pulses-per-turn 65535 --step-m 1000 --slots 256 \
