@@ -18,12 +18,6 @@
 - **Should a fault of the whole device retire slots?** Here any I/O error retires its slot for good,
   and the next is tried at once. So 30 failed syncs in a row leave 2 of 32 slots, and a fifth of the
   plan. The alternative is to stop after a few failures in a row, and retire none of them.
-- **Is a trip reset, a service or a tire change an optional save?** Here it is, since none of them
-  advances the odometer, and a stuck button could otherwise wear out the storage. A change whose
-  save is dropped goes out with the next record, and doesn't show until then. If the run ends first,
-  it's lost without a word, and after a lost tire change all later distance is measured on the old
-  tire. The alternative is to let a tire
-  change take a reserved write.
 - **Should the keeper go on counting while the display is blocked?** Here it prints every change, so
   it reads nothing meanwhile, and a power cut or a stop loses all the input that's waiting. The
   alternative is to count on, and skip the readings that the display missed.
@@ -50,6 +44,8 @@
 - `init` refuses slots that couldn't last the plan, and never replaces a file.
 - A full or read-only disk retires no slot. It stops the run, and no other save is tried. `show`
   needs to be able to write the file too.
+- A change whose save is dropped goes out with the next record, and doesn't show until then.
+- `not saved` covers the events that were handled, and not any that follow a failed save.
 - A standstill is two seconds with no pulse.
 - Trip meters and countdowns move when a record is saved, so they can lag by less than a step.
 - A countdown appears once its service has been recorded, and goes below zero when it's overdue.

@@ -30,8 +30,8 @@ the display, in kilometers, whenever that changes.
 | `tire MM` | Later pulses come from a tire of this circumference |
 
 SIGTERM, SIGINT, SIGHUP and the end of the input save and stop. SIGPWR saves and carries on. The exit
-code is 1 if a line was skipped, 2 for a bad command line, and 3 if the storage, the input or the
-output failed.
+code is 1 if a line was skipped or a change wasn't saved, 2 for a bad command line, and 3 if the
+storage, the input or the output failed.
 
 ## How it saves
 - **Each step of the odometer is written before it's shown.** A write is reserved for every step that's
@@ -39,7 +39,8 @@ output failed.
   whenever the odometer reaches its end.
 - **Other saves are optional.** They're dropped if they'd take a reserved write, or if the wear is
   running ahead of the distance. Standstills go first, then shutdowns, then trip resets, and then
-  services and tire changes.
+  services and tire changes. A run that ends with a reset, a service or a tire change unsaved says so,
+  as in `odometer: not saved: tire, trip_a, oil`.
 - **A record is about 100 bytes, and each slot has two copies,** in pages of their own in the two
   halves of the file. Each copy is written, synced, dropped from the page cache and read back. If
   that fails, the slot is retired and the next takes the record.
@@ -76,6 +77,8 @@ file. Each step of the induction is a claim on the code, but no one claim spans 
   that, unless a slot fails verification. A start's repairs are outside this.
 - An optional save is made if there's a spare write and the pace allows it, and otherwise it isn't.
   Resets, services and tire changes each ask for one, and the kinds are dropped in the order above.
+- A run only exits with 0 if the tire, the trips' resets and the services that the keeper was given
+  are those in its newest verified record. Which names it prints otherwise is only tested.
 - The rotation counts no slot past its rating, and a save writes each page of its slot at most once.
   A slot that fails is retired, and isn't picked again in that run, or in one that starts from a
   record of its retirement. Writes that are interrupted or fail aren't counted.

@@ -62,6 +62,13 @@ pub fn Keeper.display(self) -> Display {
   Display.of(@saved, @plan.step)
 }
 
+// Names the resets, services and tire changes that a restart would lose.
+pub fn Keeper.unsaved(self) -> List<Text> {
+  claim result.is_empty() == @live.has_settings_of(@saved)
+
+  @live.changes_from(@saved)
+}
+
 spec fn Keeper.plan_end(self) -> Int { @plan.end(@reading()) }
 
 // Whether the writes that are left will take the display to that reading.

@@ -81,3 +81,27 @@ pub fn Ledger.trip_start(self, trip: Trip) -> Ticks { @trip_starts[Int(trip)] }
 pub fn Ledger.countdown(self, service: Service) -> Countdown? { @countdowns[Int(service)] }
 
 pub fn Ledger.ticks_per_meter(self) -> Int { 1000 * @pulses_per_turn }
+
+// Whether the two are the same, apart from the distance.
+pub spec fn Ledger.has_settings_of(self, other: Ledger) -> Bool {
+  @tire_mm == other.tire_mm
+    and @trip_starts == other.trip_starts
+    and @countdowns == other.countdowns
+}
+
+// Names the settings in which the two differ: the tire, and then the rest in the display's order.
+pub fn Ledger.changes_from(self, other: Ledger) -> List<Text> {
+  claim result.is_empty() == @has_settings_of(other)
+
+  var names = List<Text>()
+  if @tire_mm != other.tire_mm { names.push("tire") }
+  for trip in Trip.all {
+    if @trip_start(trip) != other.trip_start(trip) { names.push("trip_{trip.name}") }
+  }
+
+  for service in Service.all {
+    if @countdown(service) != other.countdown(service) { names.push(service.name) }
+  }
+
+  names
+}

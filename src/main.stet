@@ -7,6 +7,7 @@ import glue
 import grants
 import io
 import sockets
+import system
 import tasks
 import ./budget { Plan }
 import ./display { Display, Step }
@@ -78,13 +79,31 @@ fn run(path: Path) -> u8 {
     // A failure that got out of here would end the program by the signal, like a clean stop.
     report_failure(() => sockets.receive_signals([:pwr], power_warnings => {
       // A start may have to save, so no signal may interrupt it either.
-      var drive = Session.new(tasks.uncanceled(forever, () => restore(path)))
-      drive.run(power_warnings)
-      if drive.skipped_lines > 0 { 1 } else { 0 }
+      follow_events(tasks.uncanceled(forever, () => restore(path)), power_warnings)
     }))
   })
 
   exit_code
+}
+
+fn follow_events(take restored: Keeper, power_warnings: sockets.SignalQueue) -> u8 {
+  // An exit code of 0 means that every reset, service and tire change was saved in the end.
+  claim if result == 0 {
+    Session.run returned _
+      and after Session.run(_, _) returned _ {
+        last Keeper.unsaved(_) returned names and names.is_empty()
+      }
+  }
+
+  var drive = Session.new(restored)
+  exit_code = report_failure(() => {
+    drive.run(power_warnings)
+    if drive.skipped_lines > 0 { 1 } else { 0 }
+  })
+
+  unsaved = drive.keeper.unsaved()
+  if unsaved.is_empty() { return exit_code }
+  io.report(max(exit_code, 1), "odometer: not saved: {system.unquoted_line(unsaved.join(", "))}")
 }
 
 fn show(restored: Keeper) -> u8 {

@@ -470,17 +470,20 @@ test "a stop whose last save fails exits with 3, and not as if it had stopped cl
 
 type Breakdown = full_disk | failing_disk | lost_display
 
+fn Breakdown.cause(self, process: HostProcess) {
+  match self {
+    :full_disk => Disk.sync.answer_next(:failed(:full))
+    :failing_disk => set_disk_fault(:error)
+    :lost_display => process.close_output()
+  }
+}
+
 test "whatever asks for a save, a failure of the storage or the output exits with 3" {
   with_small_odometer(() => {
     // The short drive will then move trip B, so there's something to print.
     _ = drive("pulses 50\nreset b\npulses 60\n")
     process = start_short_drive()
-    match each(Breakdown.all) {
-      :full_disk => Disk.sync.answer_next(:failed(:full))
-      :failing_disk => set_disk_fault(:error)
-      :lost_display => process.close_output()
-    }
-
+    each(Breakdown.all).cause(process)
     each(Occasion.all).cause(process)
     expect process.wait_for_exit(1s) == 3
   })
@@ -640,5 +643,25 @@ test "past the planned distance, changes are saved at once, and show has the new
 
         """,
     }
+  })
+}
+
+test "however a run ends, it names what wasn't saved, and a failure still exits with 3" {
+  on_empty_machine(() => {
+    _ = run_command("{init_car} --life-km 1 --slots 2 --writes-per-slot 6")
+    process = start_short_drive()
+    process.type_text("service inspection 9\nreset b\nservice oil 5\nreset a\ntire 2001\n")
+    wait(100ms)
+    breakdown = each(none, some(Breakdown.full_disk), some(Breakdown.failing_disk))
+    if breakdown is some(kind) {
+      kind.cause(process)
+      process.type_text("pulses 100\n")
+    } else {
+      each(Occasion.stop_signal, :end_of_input).cause(process)
+    }
+
+    expect process.wait_for_exit(1s) == if breakdown is none { 1 } else { 3 }
+    expect process.stderr()
+      .ends_with("odometer: not saved: tire, trip_a, trip_b, oil, inspection\n")
   })
 }

@@ -17,7 +17,7 @@ const max_line_bytes = 1024
 const standstill_after = 2s
 
 pub type Session {
-  keeper: Keeper,
+  pub readonly keeper: Keeper,
   lines: streams.LineReader,
   shown: Display? = none,
   last_pulse: MonotonicTime? = none,  // This is none while the car stands still.
