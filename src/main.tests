@@ -665,3 +665,14 @@ test "however a run ends, it names what wasn't saved, and a failure still exits 
       .ends_with("odometer: not saved: tire, trip_a, trip_b, oil, inspection\n")
   })
 }
+
+test "a stop doesn't drop the pulses that were already sent" {
+  with_small_odometer(() => {
+    process = start_command("run car")
+    wait(1s)
+    process.type_text("pulses 10\n".repeat(1000))
+    process.signal(:term)
+    expect process.wait_for_exit(20s) == 0
+    expect last_reading(drive("").stdout) == 100
+  })
+}
