@@ -676,3 +676,32 @@ test "a stop doesn't drop the pulses that were already sent" {
     expect last_reading(drive("").stdout) == 100
   })
 }
+
+type Hundredths = Int where 0 <= it <= 20
+
+test "whenever a stop comes, it leaves what the end of the input would have, and doesn't wait" (
+  lines: Lines,
+  is_cut_short: Bool,
+  send_after: Hundredths,
+  stop_after: Hundredths,
+) {
+  with_small_odometer(() => {
+    // The blanks spread the events over several reads.
+    var input = lines.map(line => line.text.pad_start(1000)).join("")
+    if is_cut_short { input.add("tire 21") }
+    before = read_file_bytes("car") else panic("init made the file")
+    ended = drive(input)
+    after = read_file_bytes("car")
+    write_file("car", before)
+
+    set_disk_fault(:slow(10ms))
+    process = start_command("run car")
+    wait(5ms + 10ms * send_after)
+    process.type_text(input)
+    wait(10ms * stop_after)
+    process.signal(:term)
+    expect process.wait_for_exit(2s) == ended.exit_code
+    expect (process.stdout(), process.stderr()) == (ended.stdout, ended.stderr)
+    expect read_file_bytes("car") == after
+  })
+}
