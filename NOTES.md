@@ -51,8 +51,10 @@
 - A countdown appears once its service has been recorded, and goes below zero when it's overdue.
 - A bad line is reported and skipped. So is one of over 1,024 bytes with its newline, and a last line
   that has none.
-- A stop, or a display that has gone, still counts the lines that have been read, but not those that
-  are waiting. A stop that takes over ten seconds ends the program by its signal.
+- A stop ends the input, so a line that has only partly arrived is reported and skipped.
+- A display that has gone still counts the lines that have been read, but not those that are waiting,
+  unless the run has also been told to stop.
+- A stop that takes over ten seconds ends the program by its signal.
 - A signal in the first few milliseconds, while the program is being loaded, ends it.
 - Only one command can use a file at a time, so `show` is refused during a `run`.
 - `run` and `show` can't use a file whose path isn't UTF-8.

@@ -29,8 +29,10 @@ the display, in kilometers, whenever that changes.
 | `service NAME KM` | The `oil`, `brakes` or `inspection` service was done, and is next due in KM |
 | `tire MM` | Later pulses come from a tire of this circumference |
 
-SIGTERM, SIGINT, SIGHUP and the end of the input save and stop. SIGPWR saves and carries on. The exit
-code is 1 if a line was skipped or a change wasn't saved, 2 for a bad command line, and 3 if the
+SIGTERM, SIGINT, SIGHUP and the end of the input save and stop. SIGPWR saves and carries on. A stop
+first handles the input that's waiting, and doesn't wait for more.
+
+The exit code is 1 if a line was skipped or a change wasn't saved, 2 for a bad command line, and 3 if the
 storage, the input or the output failed.
 
 ## How it saves

@@ -705,3 +705,28 @@ test "whenever a stop comes, it leaves what the end of the input would have, and
     expect read_file_bytes("car") == after
   })
 }
+
+test "a stop handles the waiting input even if the display goes too" {
+  with_small_odometer(() => {
+    process = start_command("run car")
+    wait(1s)
+    process.type_text("pulses 10\n".repeat(1000))
+    process.signal(:int)
+    process.close_output()
+    expect process.wait_for_exit(20s) == 3
+    expect last_reading(drive("").stdout) == 100
+  })
+}
+
+test "a stop doesn't wait for a sensor that goes on sending" {
+  with_small_odometer(() => {
+    process = start_short_drive()
+    process.signal(:term)
+    for _ in 0..50 {
+      process.type_text("pulses 1\n")
+      wait(4ms)
+    }
+
+    expect process.exit_code() == 0
+  })
+}

@@ -9,17 +9,30 @@ import ./display { Display }
 import ./event_line
 import ./keeper { Keeper }
 import ./ledger
+import ./stop { Stop }
 
 // This is far longer than any event. It keeps noise with no newline from filling memory.
 const max_line_bytes = 1024
 
+const chunk_bytes = 4096
+
 // The wheels count as stopped after this long with no pulse.
 const standstill_after = 2s
+
+// A stop can only tell that no input is waiting by a read that doesn't answer, and after a signal
+// any read takes a millisecond. Once one has come up short, the next gets only that long, so that a
+// sensor which goes on sending can't hold the stop up.
+const read_time = 20ms
+const short_read_time = 1ms
+
+// How long after a request to stop the display may still take its last reading.
+const display_grace = 5s
 
 pub type Session {
   pub readonly keeper: Keeper,
   lines: streams.LineReader,
   shown: Display? = none,
+  display_trouble: io.Error? = none,
   last_pulse: MonotonicTime? = none,  // This is none while the car stands still.
   pub readonly skipped_lines: Int = 0,
 }
@@ -28,26 +41,41 @@ pub fn Session.new(take restored: Keeper) -> Session {
   Session { keeper: restored, lines: streams.LineReader.new(max_line_bytes) }
 }
 
-// Runs until the input ends or the task is canceled, and then saves what's left if the budget
-// allows. A signal in `power_warnings` asks for that save early.
+// Runs until the input ends, or until the task has been canceled and no input is waiting. It then
+// saves what's left if the budget allows. A signal in `power_warnings` asks for that save early.
 pub fn Session.run(edit self, power_warnings: sockets.SignalQueue) {
+  with Stop = stop.Request {} {
+    tasks.cancel_when(
+      () => tasks.uncanceled(forever, () => @run_to_end(power_warnings)),
+      () => stop.watch(),
+    )
+  }
+}
+
+fn Session.run_to_end(edit self, power_warnings: sockets.SignalQueue) {
   @follow_input(power_warnings) catch io.Error(e) {
-    // The trouble may be with the input or the display, and the distance can still be kept.
-    if e.reason is not :canceled {
-      @offer_save(:power_down)
-      fail e
-    }
+    // The trouble may be with the input, and the distance can still be kept.
+    @keeper.offer_save(:power_down)
+    fail e
   }
 
-  @offer_save(:power_down)
-  as_cleanup(() => @refresh_display())
+  @keeper.offer_save(:power_down)
+  @refresh_display()
+  if @display_trouble is some(problem) { fail problem }
 }
 
 fn Session.follow_input(edit self, power_warnings: sockets.SignalQueue) {
-  while not tasks.is_canceled() {
+  loop {
     @refresh_display()
+    if stop.age() is not none { return @handle_waiting_input() }
+    if @display_trouble is not none { return }
+
     timeout = @until_standstill()
-    (input, warning) = tasks.race(() => Stdin.read(4096), () => power_warnings.next(timeout))
+    (_, warning, input) = tasks.race(
+      () => stop.wait(),
+      () => power_warnings.next(timeout),
+      () => Stdin.read(chunk_bytes),
+    )
     match input {
       :ok(chunk) => @handle_input(chunk, is_last: false)
       :closed => return @handle_input([], is_last: true)
@@ -56,10 +84,27 @@ fn Session.follow_input(edit self, power_warnings: sockets.SignalQueue) {
       :malformed => fail io.error("standard input", :other)
     }
 
-    if warning is not none { @offer_save(:power_down) }
+    if warning is not none { @keeper.offer_save(:power_down) }
     if @until_standstill() == 0s {
       @last_pulse = none
-      @offer_save(:standstill)
+      @keeper.offer_save(:standstill)
+    }
+  }
+}
+
+fn Session.handle_waiting_input(edit self) {
+  var timeout = read_time
+  loop {
+    // A race starts the read first. A deadline could pass on a busy machine before it was tried.
+    (_, input) = tasks.race(() => tasks.sleep(timeout), () => Stdin.read(chunk_bytes))
+    match input {
+      :ok(chunk) => {
+        timeout = if chunk.size < chunk_bytes { short_read_time } else { read_time }
+        @handle_input(chunk, is_last: false)
+      }
+      :closed | :timed_out | :canceled => return @handle_input([], is_last: true)
+      :failed(reason) => fail io.error("standard input", reason)
+      :malformed => fail io.error("standard input", :other)
     }
   }
 }
@@ -69,27 +114,16 @@ fn Session.until_standstill(self) -> Duration {
   max(last_pulse + standstill_after - Clock.monotonic(), 0s)
 }
 
-// A signal mustn't interrupt a save, or the write would be spent for nothing.
-fn Session.offer_save(edit self, why: Optional) {
-  tasks.uncanceled(forever, () => @keeper.offer_save(why))
-}
-
 fn Session.handle_input(edit self, take chunk: List<u8>, is_last: Bool) {
   // Nobody can read this input again, so only a save that fails may leave any of it unhandled.
   claim last Session.next_line returned false
     or any Keeper.handle(_, _) failed problem { problem is not ledger.Full(_) }
   claim after Session.next_line returned true { Session.handle_line called }
 
-  // Printing fails if the display has gone, and also once the run has been asked to stop.
-  var display_trouble: io.Error? = none
   while @next_line(edit chunk, is_last) {
     @handle_line()
-    if display_trouble is none {
-      @refresh_display() catch problem { display_trouble = problem }
-    }
+    @refresh_display()
   }
-
-  if display_trouble is some(problem) { fail problem }
 }
 
 // Returns false once the chunk has no more whole lines.
@@ -111,9 +145,7 @@ fn Session.handle_line(edit self) {
   event = parsed else return
   if event is :pulses(count) and count > 0 { @last_pulse = Clock.monotonic() }
 
-  tasks.uncanceled(forever, () => @keeper.handle(event)) catch ledger.Full(_) {
-    @skip_line("the total can't go that high")
-  }
+  @keeper.handle(event) catch ledger.Full(_) { @skip_line("the total can't go that high") }
 }
 
 // One garbled line is no reason to stop counting.
@@ -125,11 +157,18 @@ fn Session.skip_line(edit self, why: LogLine) {
 fn Session.refresh_display(edit self) {
   claim never uses Stdout except [io.write_stdout]
   claim before io.write_stdout(line) { line == "{(old @keeper).display().line()}\n".bytes }
-  claim if succeeds { @shown == @keeper.display() }
-  claim if succeeds and old @shown != @shown { io.write_stdout returned _ }
+  claim if @display_trouble is none { @shown == @keeper.display() }
+  claim if old @shown != @shown { io.write_stdout returned _ }
 
   current = @keeper.display()
-  if @shown == current { return }
-  io.write_stdout("{current.line()}\n")
+  if @shown == current or @display_trouble is not none { return }
+  tasks.cancel_when(
+    () => io.write_stdout("{current.line()}\n"),
+    () => stop.wait(display_grace),
+  ) catch problem {
+    @display_trouble = problem
+    return
+  }
+
   @shown = current
 }

@@ -3,6 +3,7 @@
 import os
 import random
 import signal
+import socket
 import subprocess
 
 PROGRAM = os.environ["PROGRAM"]
@@ -13,10 +14,8 @@ def install(file):
     subprocess.run([PROGRAM, "init", file, "--tire-mm=2000", "--pulses-per-turn=2"], check=True)
 
 
-def start(file):
-    return subprocess.Popen(
-        [PROGRAM, "run", file], stdin=subprocess.PIPE, stdout=subprocess.PIPE, bufsize=0
-    )
+def start(file, stdin=subprocess.PIPE, stdout=subprocess.PIPE):
+    return subprocess.Popen([PROGRAM, "run", file], stdin=stdin, stdout=stdout, bufsize=0)
 
 
 def reading(line):
@@ -68,15 +67,39 @@ def a_signal_to_every_process_still_saves(kind):
     assert reading_after(file, b"pulses 40\n") == 1
 
 
-def a_stop_counts_all_that_was_read():
+def a_stop_counts_all_that_was_sent():
     install("busy")
     with start("busy") as keeper:
         keeper.stdout.readline()
-        keeper.stdin.write(b"pulses 100\n" * 100)  # This is small enough to be read at once.
+        keeper.stdin.write(b"pulses 2\n" * 5000)  # This fits in the pipe, but takes many reads.
         keeper.stdout.readline()
         keeper.terminate()
         assert reading(keeper.stdout.readlines()[-1]) == 100
         assert keeper.wait(30) == 0
+
+
+def a_stop_finds_waiting_input(kind):
+    install(kind)
+    events = b"pulses 1\n" * 300
+    if kind == "file":
+        sender, receiver = os.open("events", os.O_WRONLY | os.O_CREAT), os.open("events", os.O_RDONLY)
+        os.write(sender, b"\n" * 100_000 + events)
+    elif kind == "socket":
+        sender, receiver = (end.detach() for end in socket.socketpair())
+    else:
+        sender, receiver = os.openpty() if kind == "terminal" else reversed(os.pipe())
+
+    with start(kind, stdin=receiver) as keeper:
+        keeper.stdout.readline()
+        keeper.send_signal(signal.SIGSTOP)
+        if kind != "file":
+            os.write(sender, events)
+
+        keeper.terminate()
+        keeper.send_signal(signal.SIGCONT)
+        assert keeper.wait(30) == 0
+
+    assert reading_after(kind, b"") == 3
 
 
 def bytes_from_device(pid):
@@ -111,7 +134,10 @@ def each_copy_is_read_back_from_the_device():
 
 
 kills_never_lower_the_reading()
-a_stop_counts_all_that_was_read()
+a_stop_counts_all_that_was_sent()
+for kind in ["pipe", "socket", "terminal", "file"]:
+    a_stop_finds_waiting_input(kind)
+
 for kind in [signal.SIGTERM, signal.SIGINT, signal.SIGHUP, signal.SIGPWR]:
     a_signal_to_every_process_still_saves(kind)
 
