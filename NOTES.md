@@ -52,6 +52,9 @@
 - A bad line is reported and skipped. So is one of over 1,024 bytes with its newline, and a last line
   that has none.
 - A stop ends the input, so a line that has only partly arrived is reported and skipped.
+- A stop that runs out of time still counts the lines that it has read, but saves them in one record.
+  If they don't advance the odometer, that's the shutdown's optional save.
+- Input that goes on arriving about every millisecond counts as waiting.
 - A display that has gone still counts the lines that have been read, but not those that are waiting,
   unless the run has also been told to stop.
 - A stop that takes over ten seconds ends the program by its signal.

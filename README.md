@@ -30,10 +30,11 @@ the display, in kilometers, whenever that changes.
 | `tire MM` | Later pulses come from a tire of this circumference |
 
 SIGTERM, SIGINT, SIGHUP and the end of the input save and stop. SIGPWR saves and carries on. A stop
-first handles the input that's waiting, and doesn't wait for more.
+first handles the input that's waiting, and doesn't wait for more. If some is still waiting after
+three seconds, it says so and reads no more.
 
-The exit code is 1 if a line was skipped or a change wasn't saved, 2 for a bad command line, and 3 if the
-storage, the input or the output failed.
+The exit code is 1 if a line was skipped, a change wasn't saved or a stop ran out of time, 2 for a bad
+command line, and 3 if the storage, the input or the output failed.
 
 ## How it saves
 - **Each step of the odometer is written before it's shown.** A write is reserved for every step that's
@@ -70,7 +71,8 @@ file. Each step of the induction is a claim on the code, but no one claim spans 
   is, and `show` adds only its line on the wear.
 - Once input has been read, each of its lines is handled unless a save fails, whatever becomes of the
   display.
-- Once the keeper has handled an event, less than one step of distance is unsaved.
+- Once the keeper has handled an event, less than one step of distance is unsaved. If a stop runs out
+  of time, that holds once it has handled the last line that it read.
 - Pulses add their exact distance on the tire that's fitted. Nothing is rounded until it's displayed,
   and then the distance driven is rounded down.
 

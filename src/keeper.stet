@@ -196,6 +196,26 @@ pub fn Keeper.handle(edit self, event: Event) {
   }
 }
 
+// Counts an event without saving it, so that `catch_up` can save several in one record.
+pub fn Keeper.enter(edit self, event: Event) {
+  claim Ledger.apply.calls.size == 1
+  claim before Ledger.apply(book, entered) { book == old @live and entered == event }
+  claim if succeeds {
+    any Ledger.apply(book, _) returned _ { book == @live }
+  }
+
+  @live.apply(event)
+}
+
+// Saves if the events that were entered advance the display.
+pub fn Keeper.catch_up(edit self) {
+  claim @live == old @live
+  claim if succeeds { @reading() == display.odometer(@live, @plan.step) }
+  claim if succeeds and @reading() == (old self).reading() { SlotFile.write never called }
+
+  if display.odometer(@live, @plan.step) > @reading() { @save() }
+}
+
 // Saves any changes, if the budget allows it. Otherwise they wait for the next record.
 pub fn Keeper.offer_save(edit self, why: Optional) {
   claim @live == old @live

@@ -98,7 +98,7 @@ fn follow_events(take restored: Keeper, power_warnings: sockets.SignalQueue) -> 
   var drive = Session.new(restored)
   exit_code = report_failure(() => {
     drive.run(power_warnings)
-    if drive.skipped_lines > 0 { 1 } else { 0 }
+    if drive.skipped_lines > 0 or drive.is_overdue { 1 } else { 0 }
   })
 
   unsaved = drive.keeper.unsaved()

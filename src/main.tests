@@ -730,3 +730,38 @@ test "a stop doesn't wait for a sensor that goes on sending" {
     expect process.exit_code() == 0
   })
 }
+
+const overdue = "odometer: input was still waiting three seconds after the stop\n"
+
+test "a stop gives the waiting input three seconds, and then saves the lines that it has read" {
+  with_small_odometer(() => {
+    process = start_command("run car")
+    wait(1s)
+
+    // Each save then takes a little over 400 ms, and one read takes 372 lines.
+    set_disk_fault(:slow(200ms))
+    lines = each(8, 9, 1000)
+    process.type_text("pulses 100\n".repeat(lines))
+    process.signal(:term)
+    expect process.wait_for_exit(4s) == if lines == 8 { 0 } else { 1 }
+    expect process.stderr() == if lines == 8 { "" } else { overdue }
+    expect last_reading(process.stdout()) == min(lines, 372)
+
+    set_disk_fault(:ok)
+    power_loss()
+    expect last_reading(drive("").stdout) == min(lines, 372)
+  })
+}
+
+test "a stop that runs out of time and then fails exits with 3" {
+  with_small_odometer(() => {
+    process = start_short_drive()
+    set_disk_fault(:slow(200ms))
+    process.type_text("pulses 100\n".repeat(20))
+    process.signal(:term)
+    wait(3300ms)
+    expect process.stderr() == overdue
+    each(Breakdown.all).cause(process)
+    expect process.wait_for_exit(2s) == 3
+  })
+}

@@ -25,7 +25,8 @@ const standstill_after = 2s
 const read_time = 20ms
 const short_read_time = 1ms
 
-// How long after a request to stop the display may still take its last reading.
+// How long after a request to stop input is still read, and the display may still take a reading.
+const input_grace = 3s
 const display_grace = 5s
 
 pub type Session {
@@ -35,6 +36,7 @@ pub type Session {
   display_trouble: io.Error? = none,
   last_pulse: MonotonicTime? = none,  // This is none while the car stands still.
   pub readonly skipped_lines: Int = 0,
+  pub readonly is_overdue: Bool = false,  // Input was still waiting when a stop's time ran out.
 }
 
 pub fn Session.new(take restored: Keeper) -> Session {
@@ -93,19 +95,33 @@ fn Session.follow_input(edit self, power_warnings: sockets.SignalQueue) {
 }
 
 fn Session.handle_waiting_input(edit self) {
+  // Input is only left behind if that's reported.
+  claim if succeeds {
+    @is_overdue or (last Stdin.read(_) returned input and input is not :ok(_))
+  }
+
   var timeout = read_time
-  loop {
+  while not @is_overdue {
     // A race starts the read first. A deadline could pass on a busy machine before it was tried.
     (_, input) = tasks.race(() => tasks.sleep(timeout), () => Stdin.read(chunk_bytes))
     match input {
       :ok(chunk) => {
         timeout = if chunk.size < chunk_bytes { short_read_time } else { read_time }
+        @check_overdue()
         @handle_input(chunk, is_last: false)
       }
       :closed | :timed_out | :canceled => return @handle_input([], is_last: true)
       :failed(reason) => fail io.error("standard input", reason)
       :malformed => fail io.error("standard input", :other)
     }
+  }
+}
+
+// This is called whenever there's input to handle.
+fn Session.check_overdue(edit self) {
+  if not @is_overdue and stop.age() is some(age) and age >= input_grace {
+    Log.line("odometer: input was still waiting three seconds after the stop")
+    @is_overdue = true
   }
 }
 
@@ -119,11 +135,17 @@ fn Session.handle_input(edit self, take chunk: List<u8>, is_last: Bool) {
   claim last Session.next_line returned false
     or any Keeper.handle(_, _) failed problem { problem is not ledger.Full(_) }
   claim after Session.next_line returned true { Session.handle_line called }
+  claim after Keeper.enter(_, _) returned _ { Keeper.catch_up called }
 
   while @next_line(edit chunk, is_last) {
+    invariant @is_overdue or Keeper.enter never called
+
+    @check_overdue()
     @handle_line()
     @refresh_display()
   }
+
+  if @is_overdue { @keeper.catch_up() }
 }
 
 // Returns false once the chunk has no more whole lines.
@@ -138,14 +160,20 @@ fn Session.next_line(edit self, edit chunk: List<u8>, is_last: Bool) -> Bool {
 
 fn Session.handle_line(edit self) {
   // The keeper gets the line's event, once.
-  claim after event_line.parse(_) returned some(found) { Keeper.handle(_, found) called }
-  claim Keeper.handle.calls.size <= 1
+  claim after event_line.parse(_) returned some(found) {
+    if old @is_overdue { Keeper.enter(_, found) called } else { Keeper.handle(_, found) called }
+  }
+
+  claim Keeper.handle.calls.size + Keeper.enter.calls.size <= 1
 
   parsed = event_line.parse(@lines.line_with_ending()) catch e { return @skip_line(e.message) }
   event = parsed else return
   if event is :pulses(count) and count > 0 { @last_pulse = Clock.monotonic() }
 
-  @keeper.handle(event) catch ledger.Full(_) { @skip_line("the total can't go that high") }
+  // A save for each line that's left could take so long that the program is killed.
+  (if @is_overdue { @keeper.enter(event) } else { @keeper.handle(event) }) catch ledger.Full(_) {
+    @skip_line("the total can't go that high")
+  }
 }
 
 // One garbled line is no reason to stop counting.

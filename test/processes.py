@@ -14,8 +14,9 @@ def install(file):
     subprocess.run([PROGRAM, "init", file, "--tire-mm=2000", "--pulses-per-turn=2"], check=True)
 
 
-def start(file, stdin=subprocess.PIPE, stdout=subprocess.PIPE):
-    return subprocess.Popen([PROGRAM, "run", file], stdin=stdin, stdout=stdout, bufsize=0)
+def start(file, **streams):
+    pipes = {"stdin": subprocess.PIPE, "stdout": subprocess.PIPE}
+    return subprocess.Popen([PROGRAM, "run", file], bufsize=0, **(pipes | streams))
 
 
 def reading(line):
@@ -102,6 +103,15 @@ def a_stop_finds_waiting_input(kind):
     assert reading_after(kind, b"") == 3
 
 
+def a_stop_gives_up_on_endless_input():
+    install("flooded")
+    with open("/dev/zero") as noise, start("flooded", stdin=noise, stderr=subprocess.PIPE) as keeper:
+        keeper.stdout.readline()
+        keeper.terminate()
+        assert keeper.wait(30) == 1
+        assert b"still waiting" in keeper.stderr.read()
+
+
 def bytes_from_device(pid):
     with open(f"/proc/{pid}/io") as counters:
         return int(dict(line.split(": ") for line in counters)["read_bytes"])
@@ -135,6 +145,7 @@ def each_copy_is_read_back_from_the_device():
 
 kills_never_lower_the_reading()
 a_stop_counts_all_that_was_sent()
+a_stop_gives_up_on_endless_input()
 for kind in ["pipe", "socket", "terminal", "file"]:
     a_stop_finds_waiting_input(kind)
 
