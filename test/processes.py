@@ -1,7 +1,10 @@
 #!/usr/bin/env python3
 # Tests the built program, $PROGRAM, with real signals and the real page cache.
+import fcntl
 import os
 import random
+import re
+import select
 import signal
 import socket
 import subprocess
@@ -32,6 +35,7 @@ def reading_after(file, events):
 def wait_until_handled(keeper, events):
     """Sends the events, and then a bad line, whose report shows that they've been read."""
     keeper.stdin.write(events + b"mark\n")
+    assert select.select([keeper.stderr], [], [], 30)[0], "the events weren't handled"
     assert b"skipped line" in keeper.stderr.readline()
 
 
@@ -112,6 +116,27 @@ def a_stop_gives_up_on_endless_input():
         assert b"still waiting" in keeper.stderr.read()
 
 
+def a_stuck_display_does_not_stop_the_count(kind):
+    file = f"stuck {kind}"
+    install(file)
+    display, output = os.openpty() if kind == "terminal" else os.pipe()
+    if kind == "pipe":
+        fcntl.fcntl(output, fcntl.F_SETPIPE_SZ, 4096)
+
+    with start(file, stdout=output, stderr=subprocess.PIPE) as keeper, open(display, "rb") as lines:
+        wait_until_handled(keeper, b"pulses 100\n" * 1000)
+        shown = -1
+        while shown < 1000:
+            line = lines.readline()
+            assert re.fullmatch(rb"odometer=([\d.]+) trip_a=\1 trip_b=\1\r?\n", line), line
+            assert reading(line) > shown
+            shown = reading(line)
+
+        keeper.stdin.close()
+        assert keeper.wait(30) == 1  # The 1 is for the bad line.
+        assert keeper.stderr.read() == b""
+
+
 def bytes_from_device(pid):
     with open(f"/proc/{pid}/io") as counters:
         return int(dict(line.split(": ") for line in counters)["read_bytes"])
@@ -148,6 +173,9 @@ a_stop_counts_all_that_was_sent()
 a_stop_gives_up_on_endless_input()
 for kind in ["pipe", "socket", "terminal", "file"]:
     a_stop_finds_waiting_input(kind)
+
+for kind in ["pipe", "terminal"]:
+    a_stuck_display_does_not_stop_the_count(kind)
 
 for kind in [signal.SIGTERM, signal.SIGINT, signal.SIGHUP, signal.SIGPWR]:
     a_signal_to_every_process_still_saves(kind)
