@@ -1,0 +1,95 @@
+// Runs a session with a display that takes its time, which main.tests' machine doesn't have.
+import grants
+import sim
+import system { FakeDisk, FakeLog, FakeStdin }
+import ./budget { Plan }
+import ./device { FakeDevice, file_name }
+import ./page_cache { PageCache }
+import ./record { Record }
+import ./rotation { Rotation }
+import ./slot_file { SlotFile }
+
+// How long the display takes over one line.
+table Pace | time: Duration {
+  prompt   | 0s
+  slow     | 950ms
+  late     | 1050ms
+  stuck    | 1m
+}
+
+// It's prompt once `paces` is used up.
+shared type FakeDisplay { paces: List<Pace> = [], lines: List<Text> = [] }
+
+FakeDisplay is Stdout {
+  fn write(self, _data: [u8]) { panic("this would block the whole program") }
+
+  fn flush(self) -> Stdout.flush { :done }
+
+  fn write_unbuffered(edit self, data: [u8], _more_ms: Int) -> Stdout.write_unbuffered {
+    if @paces.get(@lines.size) is some(pace) { Sim.delay(pace.time.ms()) }
+    @lines.push(data.utf8_lossy())
+    :done
+  }
+}
+
+with Fs, Disk, FileInfo, FileControl = FakeDisk.new(),
+  PageCache = FakeDevice {},
+  Log = FakeLog.new(),
+  Signals = sockets.FakeSignals.new(),
+  Stdin = FakeStdin.new(""),
+  Stdout = FakeDisplay {}
+
+const step = "pulses 100\n"
+
+// Runs a new odometer, and tells it to stop once `scene` returns.
+fn run_during(scene: concurrent fn()) {
+  slot_file.format(file_name, Record {
+    plan: Plan { step: 100, life_km: 10 },
+    ledger: ledger.Ledger.new(2, 2000),
+    rotation: Rotation.formatted(3, 1000),
+  })
+
+  var drive = Session.new(Keeper.restore(SlotFile.open(file_name, grants.readable(file_name))))
+  sockets.receive_signals([:pwr], warnings => tasks.cancel_when(() => drive.run(warnings), scene))
+}
+
+fn saved_reading() -> Int? {
+  Fs.files[file_name].chunks(record.page_size)
+    .filter_map(page => Record.from_page(page)?.reading())
+    .max()
+}
+
+fn line_at(steps: Int) -> Text {
+  km = "{steps / 10}.{steps % 10}"
+  "odometer={km} trip_a={km} trip_b={km}\n"
+}
+
+type Paces = List<Pace> where it.size <= 8
+type Steps = Int where 0 <= it <= 8
+
+test "whatever the display's pace, no line costs over a second, and it gets the newest reading" (
+  paces: Paces,
+  steps: Steps,
+) {
+  Stdout.paces = paces
+  Stdin.input = copy step.repeat(steps).bytes
+  Stdin.after(1h, step.repeat(3))
+  run_during(() => {
+    var allowed = 200ms
+    for pace in paces { allowed += min(pace.time, 1s) }
+    _ = tasks.sleep(allowed)
+    expect saved_reading() == steps
+
+    _ = tasks.sleep(10m)
+    expect Stdout.lines.last() == line_at(steps)
+    Stdout.paces = []
+    _ = tasks.sleep(2h)
+  })
+
+  // It only misses readings while it's behind.
+  every_line = List.filled_by(steps + 4, at => line_at(at))
+  kept_up = paces.find_where(pace => pace.time > 1s) else every_line.size
+  expect Stdout.lines == every_line.filter(line => Stdout.lines.has(line))
+  expect Stdout.lines.first_items(kept_up) == every_line.first_items(kept_up)
+  expect Stdout.lines.last_items(4) == every_line.last_items(4)
+}
