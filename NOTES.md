@@ -18,9 +18,9 @@
 - **Should a fault of the whole device retire slots?** Here any I/O error retires its slot for good,
   and the next is tried at once. So 30 failed syncs in a row leave 2 of 32 slots, and a fifth of the
   plan. The alternative is to stop after a few failures in a row, and retire none of them.
-- **Should the keeper go on counting while the display is blocked?** Here it prints every change, so
-  it reads nothing meanwhile, and a power cut or a stop loses all the input that's waiting. The
-  alternative is to count on, and skip the readings that the display missed.
+- **Should a run end without a stuck display?** Here it saves first, and then waits to deliver the
+  last reading: for as long as it takes at the end of the input, and until five seconds after a stop,
+  which then exits with 3. The alternative is to leave after a second, and exit with 0.
 - **Does the rating leave a margin?** A write that's interrupted by a power cut or a full disk isn't
   counted as wear, so a page can go past its rating by one write for each of those. The file system's
   own writes, as for the file's times, aren't counted either.
@@ -55,6 +55,8 @@
 - A stop that runs out of time still counts the lines that it has read, but saves them in one record.
   If they don't advance the odometer, that's the shutdown's optional save.
 - Input that goes on arriving about every millisecond counts as waiting.
+- A full pipe only makes room 4 KB at a time, so a display that takes less in a second counts as stuck.
+- A standard error that's full still blocks the run, once there's something to report.
 - A display that has gone still counts the lines that have been read, but not those that are waiting,
   unless the run has also been told to stop.
 - A stop that takes over ten seconds ends the program by its signal.

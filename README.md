@@ -29,6 +29,10 @@ the display, in kilometers, whenever that changes.
 | `service NAME KM` | The `oil`, `brakes` or `inspection` service was done, and is next due in KM |
 | `tire MM` | Later pulses come from a tire of this circumference |
 
+Once the display has taken nothing for a second, counting and saving go on without it. When it reads
+again, it gets the lines that were on their way, and then the newest reading. A display that has gone
+ends the run.
+
 SIGTERM, SIGINT, SIGHUP and the end of the input save and stop. SIGPWR saves and carries on. A stop
 first handles the input that's waiting, and doesn't wait for more. If some is still waiting after
 three seconds, it says so and reads no more.

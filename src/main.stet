@@ -15,6 +15,7 @@ import ./keeper { Keeper }
 import ./ledger { Kilometers, Ledger, Millimeters, PulsesPerTurn }
 import ./record { Record }
 import ./rotation { Endurance, Rotation, SlotCount }
+import ./screen
 import ./session { Session }
 import ./slot_file { SlotFile }
 
@@ -27,8 +28,9 @@ claim never uses files except [
   SlotFile.write,
 ]
 
-// Apart from the help, only two functions print, and each claims that its reading is the keeper's.
-claim never uses Stdout except [cli.read, cli.report, show, Session.refresh_display]
+// Apart from the help, only two functions print, and only the keeper's reading reaches either.
+claim never uses Stdout except [cli.read, cli.report, show, screen.print_readings]
+claim never uses screen.Screen.post except [Session.refresh_display]
 
 // Keeps an odometer, trip meters and service countdowns in storage that wears out.
 type Command =

@@ -5,10 +5,10 @@ import sockets
 import streams
 import tasks
 import ./budget { Optional }
-import ./display { Display }
 import ./event_line
 import ./keeper { Keeper }
 import ./ledger
+import ./screen { Screen }
 import ./stop { Stop }
 
 // This is far longer than any event. It keeps noise with no newline from filling memory.
@@ -32,8 +32,6 @@ const display_grace = 5s
 pub type Session {
   pub readonly keeper: Keeper,
   lines: streams.LineReader,
-  shown: Display? = none,
-  display_trouble: io.Error? = none,
   last_pulse: MonotonicTime? = none,  // This is none while the car stands still.
   pub readonly skipped_lines: Int = 0,
   pub readonly is_overdue: Bool = false,  // Input was still waiting when a stop's time ran out.
@@ -46,9 +44,11 @@ pub fn Session.new(take restored: Keeper) -> Session {
 // Runs until the input ends, or until the task has been canceled and no input is waiting. It then
 // saves what's left if the budget allows. A signal in `power_warnings` asks for that save early.
 pub fn Session.run(edit self, power_warnings: sockets.SignalQueue) {
-  with Stop = stop.Request {} {
+  with Stop = stop.Request {}, Screen = screen.Backlog.new() {
     tasks.cancel_when(
-      () => tasks.uncanceled(forever, () => @run_to_end(power_warnings)),
+      () => tasks.uncanceled(forever, () => {
+        tasks.cancel_when(() => @run_to_end(power_warnings), () => screen.print_readings())
+      }),
       () => stop.watch(),
     )
   }
@@ -63,18 +63,21 @@ fn Session.run_to_end(edit self, power_warnings: sockets.SignalQueue) {
 
   @keeper.offer_save(:power_down)
   @refresh_display()
-  if @display_trouble is some(problem) { fail problem }
+  tasks.cancel_when(() => screen.wait_while_behind(), () => stop.wait(display_grace))
+  if Screen.trouble() is some(problem) { fail problem }
+  if Screen.is_behind() { fail io.error("standard output", :canceled) }
 }
 
 fn Session.follow_input(edit self, power_warnings: sockets.SignalQueue) {
   loop {
     @refresh_display()
     if stop.age() is not none { return @handle_waiting_input() }
-    if @display_trouble is not none { return }
+    if Screen.trouble() is not none { return }
 
     timeout = @until_standstill()
-    (_, warning, input) = tasks.race(
+    (_, _, warning, input) = tasks.race(
       () => stop.wait(),
+      () => screen.wait_until_gone(),
       () => power_warnings.next(timeout),
       () => Stdin.read(chunk_bytes),
     )
@@ -182,21 +185,9 @@ fn Session.skip_line(edit self, why: LogLine) {
   @skipped_lines += 1
 }
 
-fn Session.refresh_display(edit self) {
-  claim never uses Stdout except [io.write_stdout]
-  claim before io.write_stdout(line) { line == "{(old @keeper).display().line()}\n".bytes }
-  claim if @display_trouble is none { @shown == @keeper.display() }
-  claim if old @shown != @shown { io.write_stdout returned _ }
+fn Session.refresh_display(self) {
+  claim before Screen.post(reading) { reading == @keeper.display() }
+  claim Screen.post called
 
-  current = @keeper.display()
-  if @shown == current or @display_trouble is not none { return }
-  tasks.cancel_when(
-    () => io.write_stdout("{current.line()}\n"),
-    () => stop.wait(display_grace),
-  ) catch problem {
-    @display_trouble = problem
-    return
-  }
-
-  @shown = current
+  screen.show(@keeper.display())
 }

@@ -18,7 +18,7 @@ table Pace | time: Duration {
 }
 
 // It's prompt once `paces` is used up.
-shared type FakeDisplay { paces: List<Pace> = [], lines: List<Text> = [] }
+shared type FakeDisplay { paces: List<Pace> = [], lines: List<Text> = [], goes_at: Int? = none }
 
 FakeDisplay is Stdout {
   fn write(self, _data: [u8]) { panic("this would block the whole program") }
@@ -27,6 +27,7 @@ FakeDisplay is Stdout {
 
   fn write_unbuffered(edit self, data: [u8], _more_ms: Int) -> Stdout.write_unbuffered {
     if @paces.get(@lines.size) is some(pace) { Sim.delay(pace.time.ms()) }
+    if @goes_at == @lines.size { return :failed(:closed) }
     @lines.push(data.utf8_lossy())
     :done
   }
@@ -92,4 +93,31 @@ test "whatever the display's pace, no line costs over a second, and it gets the 
   expect Stdout.lines == every_line.filter(line => Stdout.lines.has(line))
   expect Stdout.lines.first_items(kept_up) == every_line.first_items(kept_up)
   expect Stdout.lines.last_items(4) == every_line.last_items(4)
+}
+
+test "at the end of the input, the run saves, and then waits for a stuck display" {
+  Stdout.paces = [:stuck]
+  Stdin.input = copy step.repeat(5).bytes
+  run_during(() => {
+    _ = tasks.sleep(2s)
+    expect saved_reading() == 5
+    _ = tasks.sleep(forever)
+  })
+
+  expect Stdout.lines == [line_at(0), line_at(5)]
+}
+
+test "a stop saves all that was sent, and gives up on a stuck display after five seconds" {
+  Stdout.paces = [:stuck]
+  (Stdin.input, Stdin.stays_open) = (copy step.repeat(5).bytes, each(false, true))
+  began = Clock.monotonic()
+  expect run_during(() => { _ = tasks.sleep(100ms) }) fails io.Error { reason: :canceled, .. }
+  expect saved_reading() == 5 and 5100ms <= Clock.monotonic() - began < 5200ms
+}
+
+test "a stuck display that then goes ends the run, even if no event follows" {
+  (Stdout.paces, Stdout.goes_at) = ([:stuck], 0)
+  (Stdin.input, Stdin.stays_open) = (copy step.repeat(5).bytes, true)
+  expect run_during(() => { _ = tasks.sleep(forever) }) fails io.Error { reason: :closed, .. }
+  expect saved_reading() == 5
 }
