@@ -238,3 +238,12 @@ test "if the file can't be opened again after an I/O error, no other save is tri
   expect keeper.offer_save(:power_down) fails io.Error { reason: :denied, .. }
   expect Disk.write_at.calls.size == writes
 }
+
+test "thirty failed syncs in a row retire no slot" {
+  var keeper = install(32, 100)
+  Fs.failing_syncs = 30
+  steps = each(1, 70)
+  for _ in 0..steps { keeper.handle(:pulses(100)) }
+  keeper = after_power_cut()
+  expect keeper.reading() == steps and keeper.wear.retired() == []
+}
