@@ -247,3 +247,54 @@ test "thirty failed syncs in a row retire no slot" {
   keeper = after_power_cut()
   expect keeper.reading() == steps and keeper.wear.retired() == []
 }
+
+type Burst = Int where 0 <= it <= 6
+type Bursts = List<Burst> where it.size <= 12
+type Health = good | failed_once | retired
+
+// A plain model of a file's slots.
+data Ring { health: List<Health>, at: Int }
+
+fn Ring.next(edit self) -> Int {
+  loop {
+    @at = (@at + 1) % @health.size
+    if @health[@at] != :retired { return @at }
+  }
+}
+
+fn Ring.save(edit self, failures: Int) {
+  for _ in 0..failures {
+    slot = @next()
+    @health[slot] = if failures >= 3 and @health[slot] == :good { :failed_once } else { :retired }
+  }
+
+  for _ in 0..if failures == 0 { 1 } else { 2 } {
+    slot = @next()
+    @health[slot] = :good
+  }
+}
+
+test "whatever fails, a slot is retired for failing among fewer than three, or twice running" (
+  bursts: Bursts,
+) {
+  var keeper = install(8, 100), ring = Ring { health: List.filled(8, Health.good), at: 7 }
+  var writes = [1; 16]
+  for step, burst in bursts {
+    // The newest record's slot isn't tried, and another has to take the record.
+    failures = min(burst, keeper.wear.slots_in_service() - 2)
+    earlier_writes = Disk.write_at.calls.size
+    Fs.failing_syncs = failures
+    keeper.handle(:pulses(100))
+    for call in Disk.write_at.calls[earlier_writes..] {
+      page = call.args.at / page_size
+      writes[page] += 1
+      expect ring.health[page % 8] != :retired and writes[page] <= keeper.wear.lap + 1
+    }
+
+    ring.save(failures)
+    expect keeper.reading() == step + 1
+    expect keeper.wear.in_service == ring.health.map(health => health != :retired)
+  }
+
+  expect after_power_cut().wear == keeper.wear
+}
