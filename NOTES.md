@@ -15,9 +15,9 @@
   past it. That undoes the resets, services, tire changes and retirements that were saved meanwhile.
   Such a page can also keep a start from noticing that the newest record has been lost, but only if
   writes have failed too or are spent. The alternative is to refuse to start after any read error.
-- **Should a fault of the whole device retire slots?** Here any I/O error retires its slot for good,
-  and the next is tried at once. So 30 failed syncs in a row leave 2 of 32 slots, and a fifth of the
-  plan. The alternative is to stop after a few failures in a row, and retire none of them.
+- **May an optional save go on past failed slots, into the reserve?** Here it does, as the writes that
+  follow a failure don't count as optional. So a passing fault can cost the reserve one write for each
+  slot that it hit, and one more. The alternative is to drop the save, which would forget a bad slot.
 - **Should a run end without a stuck display?** Here it saves first, and then waits to deliver the
   last reading: for as long as it takes at the end of the input, and until five seconds after a stop,
   which then exits with 3. The alternative is to leave after a second, and exit with 0.
@@ -35,8 +35,11 @@
 6. Slots wear evenly, none is written past its rating, and a retired one is never written again.
 
 ## Other rules
-- A retirement is forgotten if no later record reached the device.
-- A save that retires a slot is written twice. A start saves the newest record twice more if it lacks
+- A retirement is forgotten if the run ends before it's saved, which is by the second write below.
+- A start forgets that a slot has failed once. One with no readable copy gets its second try as soon as
+  another slot has verified, and the rest at their next turn.
+- Once every slot has failed in a row, the command tries no other write, and calls the storage worn out.
+- A save that skips a slot is written twice. A start saves the newest record twice more if it lacks
   a copy, and once more if the one before it does, even in `show`. None of those writes is optional,
   so each may take a reserved one.
 - An older slot that has lost both copies is retired at the next start, or when its turn comes.

@@ -50,7 +50,12 @@ command line, and 3 if the storage, the input or the output failed.
   as in `odometer: not saved: tire, trip_a, oil`.
 - **A record is about 100 bytes, and each slot has two copies,** in pages of their own in the two
   halves of the file. Each copy is written, synced, dropped from the page cache and read back. If
-  that fails, the slot is retired and the next takes the record.
+  that fails, the next slot takes the record.
+- **One or two slots that fail in a row are retired.** Three or more may be a fault of the whole device,
+  so each gets another try by its next turn, and is only retired if it fails that too. The limit is
+  that good slots are still retired by a fault that hits only one or two, or that's back at their next
+  turn. A fault that hits every slot ends the run. And a restart forgets the first failure, so three
+  bad neighbors stay in service, at the cost of a failed write each lap, until one run meets them twice.
 
 ## What's proved
 **A restart never shows less than was shown,** wherever the power was cut, as long as one copy of the
@@ -88,8 +93,9 @@ file. Each step of the induction is a claim on the code, but no one claim spans 
 - A run only exits with 0 if the tire, the trips' resets and the services that the keeper was given
   are those in its newest verified record. Which names it prints otherwise is only tested.
 - The rotation counts no slot past its rating, and a save writes each page of its slot at most once.
-  A slot that fails is retired, and isn't picked again in that run, or in one that starts from a
-  record of its retirement. Writes that are interrupted or fail aren't counted.
+  When a record has been verified, the slots that failed on its way are retired by the rule above. The
+  early second try of a slot with no readable copy is only tested. A retired slot isn't picked again
+  in that run, or in one that starts from a record of its retirement.
 
 ## What's checked at run time
 That a record fits in its page is checked on every save. So are overflow and ranges, where they

@@ -4,6 +4,7 @@ import ./display { Display }
 import ./durability { keeps }
 import ./ledger { Event, Ledger }
 import ./record { Record }
+import ./retirement { without_bad_slots }
 import ./rotation { Rotation, Slot }
 import ./slot_file { SlotFile }
 
@@ -14,12 +15,16 @@ pub data WornOut {}
 pub data Unfinished { record: Record }
 
 // `live` has every event so far, and `saved` is the ledger in the newest verified record.
+// `suspects` are the slots that failed at their latest turn. Once a record has found no slot, the
+// keeper `has_given_up`, since another try would wear each slot twice in one lap.
 pub type Keeper {
   file: SlotFile,
   pub readonly plan: Plan,
   pub readonly wear: Rotation,
   saved: Ledger,
   live: Ledger,
+  suspects: List<Slot> = [],
+  has_given_up: Bool = false,
 }
   claim @saved.total <= @live.total and @saved.pulses_per_turn == @live.pulses_per_turn
 
@@ -35,13 +40,6 @@ pub type Keeper {
 
   // Nor does the wear.
   claim every method { @wear.follows(old @wear) }
-
-  // A slot that fails verification is retired.
-  claim every method {
-    every SlotFile.write(_, written) returned is_verified {
-      is_verified or @wear.in_service.get(written.rotation.slot) == false
-    }
-  }
 
   // The display moves only to a record that was verified.
   claim every method {
@@ -103,7 +101,7 @@ pub fn Keeper.restore(take file: SlotFile) -> Keeper {
       and if found.repairs() == 0 {
         result.wear == found.record.rotation and SlotFile.write never called
       } else {
-        SlotFile.write returned true or result.wear.writes_left() == 0
+        SlotFile.write returned true or result.has_given_up
       }
   }
 
@@ -129,7 +127,7 @@ pub fn Keeper.restore(take file: SlotFile) -> Keeper {
   for done in 0..restored.repairs() {
     // A repair only adds wear.
     invariant keeper.saved == saved and keeper.live == saved and keeper.wear.follows(wear)
-    invariant done == 0 or SlotFile.write returned true or keeper.wear.writes_left() == 0
+    invariant done == 0 or SlotFile.write returned true or keeper.has_given_up
 
     // If nothing can be written, a reading that can't go back is still the right one to show, and
     // the first step that's driven will report the trouble.
@@ -141,8 +139,10 @@ pub fn Keeper.restore(take file: SlotFile) -> Keeper {
   keeper
 }
 
+spec fn has_failed_write() -> Bool { SlotFile.write returned false }
+
 spec fn retires_only_on_failure(before: Rotation, after: Rotation) -> Bool {
-  after.in_service == before.in_service or SlotFile.write returned false
+  after.in_service == before.in_service or has_failed_write()
 }
 
 // Whether the budget has room for a save that's made only for this event's sake.
@@ -181,9 +181,7 @@ pub fn Keeper.handle(edit self, event: Event) {
 
   // However events arrive, only a failing slot can leave the display short of writes.
   claim retires_only_on_failure(old @wear, @wear)
-  claim if succeeds
-      and (old self).can_reach((old self).plan_end())
-      and @wear.slots_in_service() == (old @wear).slots_in_service() {
+  claim if succeeds and (old self).can_reach((old self).plan_end()) and not has_failed_write() {
     @can_reach((old self).plan_end())
   }
 
@@ -222,9 +220,7 @@ pub fn Keeper.offer_save(edit self, why: Optional) {
   claim before SlotFile.write(_, _) { old @plan.allows(:optional(why), @wear, @reading()) }
   claim if succeeds and old @plan.allows(:optional(why), @wear, @reading()) { @saved == @live }
   claim retires_only_on_failure(old @wear, @wear)
-  claim if succeeds
-      and (old self).can_reach((old self).plan_end())
-      and @wear.slots_in_service() == (old @wear).slots_in_service() {
+  claim if succeeds and (old self).can_reach((old self).plan_end()) and not has_failed_write() {
     @can_reach((old self).plan_end())
   }
 
@@ -234,11 +230,11 @@ pub fn Keeper.offer_save(edit self, why: Optional) {
 fn Keeper.save(edit self) {
   claim @live == old @live
   claim if succeeds { @saved == @live and SlotFile.write returned true }
-  claim if fails WornOut { @wear.writes_left() == 0 }
+  claim if fails WornOut { @has_given_up }
   claim retires_only_on_failure(old @wear, @wear)
 
   // It takes one write, unless a slot fails.
-  claim if succeeds and @wear.slots_in_service() == (old @wear).slots_in_service() {
+  claim if succeeds and not has_failed_write() {
     @wear.writes_left() == (old @wear).writes_left() - 1
   }
 
@@ -246,26 +242,39 @@ fn Keeper.save(edit self) {
   // couldn't be noticed (see `record.Restored`). Writing it once more mends that. The
   // storage's last write needn't be repeated, since a start always notices the loss of its slot.
   loop {
-    invariant @wear == old @wear or @wear.slots_in_service() < (old @wear).slots_in_service()
+    invariant @wear == old @wear or has_failed_write()
 
-    slots_before = @wear.slots_in_service()
-    @write_record()
-    if @wear.slots_in_service() == slots_before or @wear.writes_left() == 0 { return }
+    skipped = @write_record()
+    if skipped.is_empty() { return }
+
+    // A slot with no copy left would fail its second try too, and two that were left in service
+    // would stop the next start. So that try is made now, while the device is known to work.
+    for slot in skipped {
+      if @wear.in_service[slot] and @file.is_lost(slot, @wear.in_service.size) { @retire(slot) }
+    }
+
+    if @wear.writes_left() == 0 { return }
   }
 }
 
-// Once a slot has failed, even an optional save goes on to the next without asking the budget, or a
-// restart would put the bad slot back in service. If they all fail, the retirements are forgotten,
-// unless one of those writes reached the device after all.
-fn Keeper.write_record(edit self) {
+spec fn has_failed(slot: Int) -> Bool {
+  any SlotFile.write(_, written) returned false { written.rotation.slot == slot }
+}
+
+// Returns the slots that failed before one took the record. Even an optional save goes on past
+// those without asking the budget, or a restart would put a bad slot back in service.
+fn Keeper.write_record(edit self) -> List<Slot> {
   claim @live == old @live
   claim @saved == if succeeds { @live } else { old @saved }
   claim if succeeds {
     last SlotFile.write(_, written) returned true
-      and written == Record { plan: @plan, ledger: @saved, rotation: @wear }
+      and written.plan == @plan
+      and written.ledger == @saved
+      and written.rotation.turn() == @wear.turn()
+      and if result.is_empty() { written.rotation == @wear }
   }
 
-  claim if fails WornOut { @wear.writes_left() == 0 }
+  claim if fails WornOut { @has_given_up }
   claim retires_only_on_failure(old @wear, @wear)
 
   // Neither the newest record nor a retired slot is written over.
@@ -273,24 +282,51 @@ fn Keeper.write_record(edit self) {
     written.rotation.slot != old @wear.slot and (old @wear.in_service)[written.rotation.slot]
   }
 
-  claim @wear.slots_in_service() <= (old @wear).slots_in_service()
-  claim if succeeds and @wear.slots_in_service() == (old @wear).slots_in_service() {
+  // The rule for retirement is applied to just the slots that failed, and each is then a suspect.
+  claim if succeeds {
+    every slot: Slot {
+      result.has(slot) == has_failed(slot)
+        and @suspects.has(slot)
+          == (result.has(slot) or ((old @suspects).has(slot) and slot != @wear.slot))
+    }
+  }
+
+  claim if succeeds {
+    retirement.is_applied(old @wear, @wear, result, old @suspects)
+  }
+
+  claim if succeeds and not has_failed_write() {
     @wear.writes_left() == (old @wear).writes_left() - 1
   }
 
-  while @wear.next() is some(next) {
-    if @file.write(Record { plan: @plan, ledger: @live, rotation: next }) {
-      (@wear, @saved) = (next, @live)
-      return
+  var failed = List<Slot>(), turn = copy @wear
+  while not @has_given_up and turn.next() is some(next) and next.slot != @wear.slot {
+    invariant turn.follows(@wear) and turn.in_service == @wear.in_service
+    invariant if failed.is_empty() { turn == @wear } else { has_failed_write() }
+
+    turn = next
+    judged = without_bad_slots(turn, failed, @suspects)
+
+    // This write may fail too and still reach the device, so it leaves the retirements to the next,
+    // if there can be one.
+    wear = if turn.writes_left() == 0 { judged } else { turn }
+    if @file.write(Record { plan: @plan, ledger: @live, rotation: wear }) {
+      (@wear, @saved) = (judged, @live)
+      @suspects = @suspects.filter(slot => slot != turn.slot) + failed
+      return failed
     }
 
-    @retire(next.slot)
+    report_failure(turn.slot)
+    failed.push(turn.slot)
   }
 
+  (@wear, @has_given_up) = (without_bad_slots(@wear, failed, @suspects), true)
   fail WornOut {}
 }
 
+fn report_failure(slot: Slot) { Log.line("odometer: slot {slot} failed verification") }
+
 fn Keeper.retire(edit self, slot: Slot) {
-  Log.line("odometer: slot {slot} failed verification")
+  report_failure(slot)
   @wear.retire(slot)
 }

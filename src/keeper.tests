@@ -194,7 +194,8 @@ test "a step that takes the last write after a retirement is shown" {
   Fs.failing_syncs = 1
   keeper.handle(:pulses(100))
   expect keeper.reading() == 2 and keeper.wear.writes_left() == 0
-  expect after_power_cut().reading() == 2
+  keeper = after_power_cut()
+  expect keeper.reading() == 2 and keeper.wear.retired() == [1]
 }
 
 test "the loss of the last write is noticed, even just after a retirement" {
@@ -297,4 +298,41 @@ test "whatever fails, a slot is retired for failing among fewer than three, or t
   }
 
   expect after_power_cut().wear == keeper.wear
+}
+
+test "three neighbors that are really bad are retired at their next turn, and the count goes on" {
+  var keeper = install(6, 100)
+  PageCache.worn_pages = [1, 2, 3]
+  for _ in 0..3 { keeper.handle(:pulses(100)) }
+  expect keeper.wear.retired() == []
+  keeper.handle(:pulses(100))
+  keeper = after_power_cut()
+  expect keeper.reading() == 4 and keeper.wear.retired() == [1, 2, 3]
+}
+
+test "three neighbors that have lost both copies are retired at once, or they'd stop a start" {
+  var keeper = install(6, 100)
+  PageCache.worn_pages = [0, 1, 2, 6, 7, 8]
+  keeper.handle(:pulses(100))
+  keeper = after_power_cut()
+  expect keeper.reading() == 1 and keeper.wear.retired() == [0, 1, 2]
+}
+
+test "reads that fail for a while retire no slot" {
+  var keeper = install(6, 100)
+  for _ in 0..6 { Disk.read_at.answer_next(:failed(:other)) }
+  keeper.handle(:pulses(100))
+  expect keeper.wear.slot == 4 and keeper.wear.retired() == []
+}
+
+test "three failed writes that reached the device retire no slot, and no other save is tried" {
+  var keeper = install(4, 100)
+  (Fs.failing_syncs, Fs.false_sync_failures) = (3, 3)
+  expect keeper.handle(:pulses(100)) fails WornOut {}
+  writes = Disk.write_at.calls.size
+  expect keeper.offer_save(:power_down) fails WornOut {}
+  expect keeper.wear.retired() == [] and Disk.write_at.calls.size == writes
+
+  keeper = after_power_cut()
+  expect keeper.reading() == 1 and keeper.wear.retired() == []
 }

@@ -351,3 +351,23 @@ test "the last write isn't enough to repair a half-written record" {
   expect handle_with(mishap, running, :pulses(400)) fails keeper.Unfinished { .. }
   expect start() fails keeper.Unfinished { .. }
 }
+
+test "wherever a power cut follows three failures in a row, no loss of pages goes unnoticed" {
+  var running = install(5, each(3, 1000))
+  for _ in 0..each(1, 3) { running.handle(:pulses(400)) }
+  shown = running.reading()
+  (Fs.failing_syncs, Fs.false_sync_failures) = (3, each(0, 3))
+  running = handle_with(cut_after(each(6..=12), 0), running, :pulses(400))
+  expect running.reading() >= shown and running.wear.retired() == []
+  expect find_unnoticed_loss(running.reading()) is none
+}
+
+test "after three failures in a row, no loss of pages goes unnoticed, down to the last write" {
+  var running = install(5, 3)
+  for _ in 0..each(0..=6) { running.handle(:pulses(400)) }
+  (Fs.failing_syncs, Fs.false_sync_failures) = (3, each(0, 3))
+  while running.wear.writes_left() > 0 {
+    running.handle(:pulses(400))
+    expect find_unnoticed_loss(running.reading()) is none
+  }
+}

@@ -129,6 +129,12 @@ fn SlotFile.read_record(self, page: Int) -> Record? {
   Record.from_page(try contents)
 }
 
+// Whether neither of that slot's copies can be read.
+pub fn SlotFile.is_lost(self, slot: Int, slots: Int) -> Bool {
+  [main, mirror] = record.pages_of(slot, slots)
+  @read_record(main) is none and @read_record(mirror) is none
+}
+
 // Whether that page was written with the record, and then read back from the device.
 spec fn was_verified(page: Int, saved: Record) -> Bool {
   any SlotFile.write_page(_, written, contents) returned true {
