@@ -35,3 +35,8 @@ writes_left=0 reserved=1000 slots=8 retired=none"
   --writes-per-slot 4294967295 --life-km 4294967295
 yes 'pulses 4294967295' | head -n 300 | "$PROGRAM" run huge > out
 expect_equal "$(tail -n 1 out)" "odometer=1288490 trip_a=1288490 trip_b=1288490"
+
+# No other command could open a file whose path isn't UTF-8.
+"$PROGRAM" init "$(printf 'car\377')" --tire-mm 2000 --pulses-per-turn 2 2> errors && code=0 || code=$?
+expect_equal "$code $(cat errors)" "2 odometer: the file's path has to be UTF-8"
+expect_equal "$(echo car*)" car
