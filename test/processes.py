@@ -137,6 +137,23 @@ def a_stuck_display_does_not_stop_the_count(kind):
         assert keeper.stderr.read() == b""
 
 
+def init_makes_a_usable_file_or_none():
+    usable = ["é", "車", "\U0001f697", "\ufffd", " ", "\n"]
+
+    # The last is the character by which Stet stands in for the first, so it's escaped as well.
+    unusable = [b"\xff", b"\xc3", b"\xc0\xaf", b"\xed\xa0\x80", "\U0010feff".encode()]
+    for name in [text.encode() for text in usable] + unusable:
+        for folder, file in [(b"in " + name, b"car"), (name.hex().encode(), name)]:
+            os.mkdir(folder)
+            path = os.path.join(folder, file)
+            init = [PROGRAM, "init", path, "--tire-mm=2000", "--pulses-per-turn=2"]
+            outcome = (subprocess.run(init, stderr=subprocess.DEVNULL).returncode, os.listdir(folder))
+            if name in unusable:
+                assert outcome == (2, []), path
+            else:
+                assert outcome == (0, [file]) and reading_after(path, b"pulses 100\n") == 1, path
+
+
 def bytes_from_device(pid):
     with open(f"/proc/{pid}/io") as counters:
         return int(dict(line.split(": ") for line in counters)["read_bytes"])
@@ -168,6 +185,7 @@ def each_copy_is_read_back_from_the_device():
         assert bytes_from_device(keeper.pid) - before >= 50 * 2 * 4096
 
 
+init_makes_a_usable_file_or_none()
 kills_never_lower_the_reading()
 a_stop_counts_all_that_was_sent()
 a_stop_gives_up_on_endless_input()
