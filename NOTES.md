@@ -65,4 +65,5 @@
 - A stop that takes over ten seconds ends the program by its signal.
 - A signal in the first few milliseconds, while the program is being loaded, ends it.
 - Only one command can use a file at a time, so `show` is refused during a `run`.
-- `run` and `show` can't use a file whose path isn't UTF-8.
+- `run` and `show` can't use a file whose path isn't UTF-8, or has one of the private characters
+  U+10FE80 to U+10FEFF. So `init` refuses such a path, and exits with 2.

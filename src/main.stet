@@ -53,10 +53,16 @@ Setup is cli.Cli {
   tire_mm as "--tire-mm MM", step_m as "--step-m M", life_km as "--life-km KM"
 }
 
-fn init(path: Path, setup: Setup) -> u8 {
+fn init(file: cli.File, setup: Setup) -> u8 {
   // No odometer is made that couldn't last its planned life.
   claim before slot_file.format(_, first) {
     first.rotation.writes_left() >= first.plan.life_steps()
+  }
+
+  // page_cache.c is given the path as text, in which other bytes are escaped, so it couldn't open
+  // it.
+  if file.setting().exact_bytes() != file.setting().path_text().bytes {
+    return io.report(2, "odometer: the file's path has to be UTF-8")
   }
 
   plan = Plan { step: setup.step_m, life_km: setup.life_km }
@@ -69,7 +75,7 @@ fn init(path: Path, setup: Setup) -> u8 {
   }
 
   book = Ledger.new(setup.pulses_per_turn, setup.tire_mm)
-  slot_file.format(path, Record { plan, ledger: book, rotation: wear })
+  slot_file.format(file.path(), Record { plan, ledger: book, rotation: wear })
   0
 }
 
@@ -139,7 +145,7 @@ fn restore(path: Path) -> Keeper {
 
 fn perform(command: Command) -> u8 {
   match command {
-    :init(file, setup) => init(file.path(), setup)
+    :init(file, setup) => init(file, setup)
     :run(file) => run(file.path())
     :show(file) => show(restore(file.path()))
   }
