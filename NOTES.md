@@ -1,29 +1,12 @@
 # Notes
 
 ## Open questions
-- **What happens when the lifetime budget is spent?** A slot that's written past its rating may
-  verify today and forget tomorrow, so the budget is a hard limit. The keeper holds the last reading
-  and stops with an error.
-- **What if the newest record may have been destroyed?** Every slot has two copies. If both are lost
-  from a slot that may have held a later record, or from two slots in service, the keeper refuses to
-  start, since it might show a lower reading. There's no command to override that.
-- **Is no reading better than one that could go back?** Here it is. If a save was left unfinished, and
-  the storage is too worn to repair it, a start gives that reading only in an error. A power cut in
-  the storage's last few writes can do that for good. Showing it would let one lost page lower it.
-- **Can a page fail to read at one start, and recover later?** If it holds a record that was never
-  shown, and then isn't overwritten, a later start may take that record up, until the car has driven
-  past it. That undoes the resets, services, tire changes and retirements that were saved meanwhile.
-  Such a page can also keep a start from noticing that the newest record has been lost, but only if
-  writes have failed too or are spent. The alternative is to refuse to start after any read error.
 - **May an optional save go on past failed slots, into the reserve?** Here it does, as the writes that
   follow a failure don't count as optional. So a passing fault can cost the reserve one write for each
   slot that it hit, and one more. The alternative is to drop the save, which would forget a bad slot.
 - **Should a run end without a stuck display?** Here it saves first, and then waits to deliver the
   last reading: for as long as it takes at the end of the input, and until five seconds after a stop,
   which then exits with 3. The alternative is to leave after a second, and exit with 0.
-- **Does the rating leave a margin?** A write that's interrupted by a power cut or a full disk isn't
-  counted as wear, so a page can go past its rating by one write for each of those. The file system's
-  own writes, as for the file's times, aren't counted either.
 
 ## Rules that must always hold
 1. The odometer never shows less than it has shown, wherever the power is cut.
@@ -31,8 +14,10 @@
 3. A power cut loses less than one step of the display, plus the pulses that were still arriving.
 4. The odometer, the trip meters and the service countdowns all come from one saved total, and no
    fraction of a pulse is ever rounded away, even when the tires change.
-5. An optional save never takes a write that the display will need.
+5. No optional save takes a write that the display needs to reach the plan's current end.
 6. Slots wear evenly, none is written past its rating, and a retired one is never written again.
+7. A run that exits with 0 has saved every reset, service and tire change that was sent before it was
+   told to stop.
 
 ## Other rules
 - A retirement is forgotten if the run ends before it's saved, which is by the second write below.

@@ -57,6 +57,20 @@ command line, and 3 if the storage, the input or the output failed.
   turn. A fault that hits every slot ends the run. And a restart forgets the first failure, so three
   bad neighbors stay in service, at the cost of a failed write each lap, until one run meets them twice.
 
+## When the storage gives out
+- **The budget is a hard limit.** Once it's spent, the keeper holds the last reading, and stops with an
+  error. **Leave a margin in `--writes-per-slot`,** since it counts neither the writes of a save that
+  never finishes, as in a power cut, nor the file system's own.
+- **No reading is better than one that could go back.** A start refuses if both copies are lost from a
+  slot that may have held a later record, or from two slots in service. It also refuses if a save was
+  left unfinished, and the storage is too worn to repair it, as a power cut in its last few writes can
+  leave it for good. The error gives the reading, and there's no command to override it.
+- **One unreadable page doesn't stop a start.** If it holds a record that was never shown, and recovers
+  before it's overwritten, a later start may take that record up, until the car has driven past it.
+  That undoes the resets, services, tire changes and retirements that were saved meanwhile. Such a page
+  can also keep a start from noticing that the newest record has been lost, but only if writes have
+  failed too or are spent.
+
 ## What's proved
 **A restart never shows less than was shown,** wherever the power was cut, as long as one copy of the
 record that was saved or restored last can still be read. src/durability.stet lays the argument out.
@@ -76,8 +90,8 @@ file. Each step of the induction is a claim on the code, but no one claim spans 
 
 **The display**
 - While the keeper runs, its odometer never goes back. All its meters come from one saved total, which
-  moves only to a record whose write was verified. `run` and `show` print the keeper's display as it
-  is, and `show` adds only its line on the wear.
+  moves only to a record whose write was verified. `run` and `show` print no reading but the
+  keeper's, and `show` adds only its line on the wear.
 - Once input has been read, each of its lines is handled unless a save fails, whatever becomes of the
   display.
 - Once the keeper has handled an event, less than one step of distance is unsaved. If a stop runs out
@@ -104,13 +118,17 @@ aren't proved.
 ## What's only tested
 - That a start shows no less, or refuses, when *both* copies of the newest record are lost. The tests
   try the loss of every set of pages in files of up to five slots, after power cuts and I/O errors,
-  and down to the storage's last write. NOTES.md has the one exception, which takes a page that fails
-  to read and then recovers.
+  and down to the storage's last write. The one exception is above, and takes a page that fails to read
+  and then recovers.
 - That a save succeeds on a working disk, and that a start succeeds after a power cut. Those are tried
   with simulated power cuts, torn writes, failed syncs and damaged pages, beside a plain model, and
   with real kills and signals.
 - That a standstill, a signal and the end of the input ask for a save, and with which rank, and the
   exit codes.
+- That a stop finds all the input that's waiting, in a pipe, a socket, a terminal or a file, and keeps
+  to its three seconds.
+- That a stuck display doesn't stop the count, that it then gets the newest reading, and that one which
+  keeps up gets every change, in order.
 - That each line of input reaches the keeper as the right event, and how the display is put in words.
 - That the counted wear is the file's real wear over a whole life, and that a full disk retires no slot.
 - The lock on the file, and the page cache's C code.
