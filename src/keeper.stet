@@ -277,6 +277,11 @@ fn Keeper.write_record(edit self) -> List<Slot> {
   claim if fails WornOut { @has_given_up }
   claim retires_only_on_failure(old @wear, @wear)
 
+  // It never gives up while there are writes left and none has failed.
+  claim if @has_given_up and not old @has_given_up {
+    fails WornOut and ((old @wear).writes_left() == 0 or has_failed_write())
+  }
+
   // Neither the newest record nor a retired slot is written over.
   claim before SlotFile.write(_, written) {
     written.rotation.slot != old @wear.slot and (old @wear.in_service)[written.rotation.slot]
