@@ -1,15 +1,14 @@
 # Notes
 
 ## Open questions
-- **May an optional save go on past failed slots, into the reserve?** Here it does, as the writes that
-  follow a failure don't count as optional. So a passing fault can cost the reserve one write for each
-  slot that it hit, and one more. The alternative is to drop the save, which would forget a bad slot.
-- **Should a run end without a stuck display?** Here it saves first, and then waits to deliver the
-  last reading: for as long as it takes at the end of the input, and until five seconds after a stop,
-  which then exits with 3. The alternative is to leave after a second, and exit with 0.
+- **Is it a refusal if a move fails and can't be taken back?** Here it counts as cut short. If a device
+  goes on failing once the move has begun to close OLD, the move exits with 3, leaves NEW where it is,
+  and says to repeat it. The alternative is to reopen OLD without being sure that NEW can't count.
+- **Are `5.` and `.5` readings for `--start-km`?** Here they're refused: a point needs a digit on each side.
 
 ## Rules that must always hold
-1. The odometer never shows less than it has shown, wherever the power is cut.
+1. No file shows less than the odometer has shown, on this storage or any that it was moved from,
+   wherever the power is cut.
 2. The display shows only what's been saved and verified.
 3. A power cut loses less than one step of the display, plus the pulses that were still arriving.
 4. The odometer, the trip meters and the service countdowns all come from one saved total, and no
@@ -18,8 +17,21 @@
 6. Slots wear evenly, none is written past its rating, and a retired one is never written again.
 7. A run that exits with 0 has saved every reset, service and tire change that was sent before it was
    told to stop.
+8. A move changes no meter, and never leaves two files that can count.
+9. Wherever a move is cut short, either NEW can be used, or repeating the move finishes it.
+10. A typed reading stays marked as `entered`, through every later move.
 
 ## Other rules
+- The plan and the pace count from the displayed reading at which this storage began.
+- `run` warns once the writes left cover less than a tenth of `--life-km`. `show` and `move` never do,
+  and nor does a start that's refused.
+- A move writes none of OLD's slots, not even to repair one. NEW gets OLD's newest record, even if that
+  was never finished or shown.
+- A refused move leaves OLD as usable as it was, and makes no NEW.
+- A closed file is refused with the reading at which it was moved. So is one that has lost both pages
+  that would say whether it's closed.
+- A repeated move goes by its own options, and by OLD's newest record. Once NEW can be used, it's refused.
+- NEW can be used even if the move then fails to print it, and exits with 3.
 - A retirement is forgotten if the run ends before it's saved, which is by the second write below.
 - A start forgets that a slot has failed once. One with no readable copy gets its second try as soon as
   another slot has verified, and the rest at their next turn.
@@ -50,5 +62,5 @@
 - A stop that takes over ten seconds ends the program by its signal.
 - A signal in the first few milliseconds, while the program is being loaded, ends it.
 - Only one command can use a file at a time, so `show` is refused during a `run`.
-- `run` and `show` can't use a file whose path isn't UTF-8, or has one of the private characters
-  U+10FE80 to U+10FEFF. So `init` refuses such a path, and exits with 2.
+- No command can use a file whose path isn't UTF-8, or has one of the private characters U+10FE80 to
+  U+10FEFF. So `init` and `move` refuse to make one, and exit with 2.

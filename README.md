@@ -31,7 +31,8 @@ the display, in kilometers, whenever that changes.
 
 Once the display has taken nothing for a second, counting and saving go on without it. When it reads
 again, it gets the lines that were on their way, and then the newest reading. A display that has gone
-ends the run.
+ends the run. A run that has saved everything waits to deliver its last reading: for as long as it
+takes at the end of the input, and until five seconds after a stop, which then exits with 3.
 
 SIGTERM, SIGINT, SIGHUP and the end of the input save and stop. SIGPWR saves and carries on. A stop
 first handles the input that's waiting, and doesn't wait for more. If some is still waiting after
@@ -50,7 +51,8 @@ command line, and 3 if the storage, the input or the output failed.
   as in `odometer: not saved: tire, trip_a, oil`.
 - **A record is about 100 bytes, and each slot has two copies,** in pages of their own in the two
   halves of the file. Each copy is written, synced, dropped from the page cache and read back. If
-  that fails, the next slot takes the record.
+  that fails, the next slot takes the record. Even an optional save goes on like that, into the reserve
+  if need be, so a passing fault can cost one write for each slot that it hit, and one more.
 - **One or two slots that fail in a row are retired.** Three or more may be a fault of the whole device,
   so each gets another try by its next turn, and is only retired if it fails that too. The limit is
   that good slots are still retired by a fault that hits only one or two, or that's back at their next
