@@ -60,6 +60,8 @@ command line, and 3 if the storage, the input or the output failed.
   bad neighbors stay in service, at the cost of a failed write each lap, until one run meets them twice.
 
 ## When the storage gives out
+- **`run` warns first,** once the writes left cover less than a tenth of `--life-km` at one step each:
+  `odometer: replace the storage within 0.1 km`. It says so once in each run, on standard error.
 - **The budget is a hard limit.** Once it's spent, the keeper holds the last reading, and stops with an
   error. **Leave a margin in `--writes-per-slot`,** since it counts neither the writes of a save that
   never finishes, as in a power cut, nor the file system's own.

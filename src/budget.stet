@@ -25,6 +25,13 @@ pub fn Plan.end(self, odometer: Size) -> Int {
 // The writes that the display needs to get there.
 pub fn Plan.reserved(self, odometer: Size) -> Int { @end(odometer) - odometer }
 
+// Whether the writes that are left, at one step each, cover less than a tenth of `life_km`.
+pub fn Plan.is_running_out(self, wear: Rotation) -> Bool {
+  claim result == (wear.writes_left() * @step < @life_km * 100)
+
+  wear.writes_left() * 10 < @life_steps()
+}
+
 // The saves that can be dropped. `head_start` is how many writes ahead of the pace each may go, so
 // when writes are scarce, those at the top are dropped first.
 pub table Optional | head_start: Int {

@@ -109,6 +109,7 @@ fn follow_events(take restored: Keeper, power_warnings: sockets.SignalQueue) -> 
     if drive.skipped_lines > 0 or drive.is_overdue { 1 } else { 0 }
   })
 
+  drive.warn_of_wear()  // A save that failed may have retired slots.
   unsaved = drive.keeper.unsaved()
   if unsaved.is_empty() { return exit_code }
   io.report(max(exit_code, 1), "odometer: not saved: {system.unquoted_line(unsaved.join(", "))}")

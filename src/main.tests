@@ -33,6 +33,8 @@ fn refusal(exit_code: Int, message: Str) -> CommandResult {
   CommandResult { exit_code, stderr: "odometer: {message}\n" }
 }
 
+fn warning(km: Str) -> Text { "odometer: replace the storage within {km} km\n" }
+
 test "a new odometer shows zero, and can't be made again" {
   on_empty_machine(() => {
     expect run_command("init car --tire-mm 1975 --pulses-per-turn 48") == CommandResult {}
@@ -180,7 +182,8 @@ test "worn-out storage holds the display, and stops the run" {
     _ = run_command("{init_small} --step-m 1000 --writes-per-slot 5")
     result = drive("pulses 1000\n".repeat(20))
     expect result.exit_code == 3 and result.stdout.ends_with("odometer=12 trip_a=12 trip_b=12\n")
-    expect result.stderr == "odometer: the storage is worn out, so the display is held\n"
+    expect result.stderr
+      == "{warning("0")}odometer: the storage is worn out, so the display is held\n"
     expect run_command("show car").stdout
       == "odometer=12 trip_a=12 trip_b=12\nwrites_left=0 reserved=8 slots=3 retired=none\n"
   })
@@ -609,8 +612,9 @@ test "a run names just the changes that aren't in the file, and exits with 0 onl
       }
 
       expect result.exit_code == if lost.is_empty() { 0 } else { 1 }
-      expect result.stderr
-        == if lost.is_empty() { "" } else { "odometer: not saved: {lost.join(", ")}\n" }
+      is_spent = run_command("show car").stdout.contains("writes_left=0 ")
+      unsaved = if lost.is_empty() { "" } else { "odometer: not saved: {lost.join(", ")}\n" }
+      expect result.stderr == if is_spent { warning("0.0") + unsaved } else { unsaved }
     }
   })
 }
@@ -763,5 +767,46 @@ test "a stop that runs out of time and then fails exits with 3" {
     expect process.stderr() == overdue
     each(Breakdown.all).cause(process)
     expect process.wait_for_exit(2s) == 3
+  })
+}
+
+test "a run warns once, as soon as the writes left cover less than a tenth of the life" {
+  on_empty_machine(() => {
+    _ = run_command("{init_car} --life-km 3 --slots 2 --writes-per-slot 16")
+    process = start_command("run car")
+    process.type_text("pulses 100\n".repeat(27))
+    wait(1s)
+    expect process.stderr() == ""
+
+    process.type_text("pulses 100\n".repeat(2))
+    wait(100ms)
+    expect process.stderr() == warning("0.2")
+    process.close_input()
+    expect process.wait_for_exit(1s) == 0 and process.stderr() == warning("0.2")
+
+    restarted = drive(each("", "pulses 100\n"))
+    expect restarted.exit_code == 0 and restarted.stderr == warning("0.1")
+    expect run_command("show car").stderr == ""
+  })
+}
+
+test "an optional save brings the warning too, whatever asked for it" {
+  on_empty_machine(() => {
+    // This leaves two writes, and one step to the end of the plan.
+    _ = run_command("{init_car} --life-km 2 --slots 3 --writes-per-slot 8")
+    expect drive("pulses 100\n".repeat(19)).stderr == ""
+    process = start_short_drive()
+    each(Occasion.all).cause(process)
+    expect process.stderr().starts_with(warning("0.1")) and process.stderr().count("replace") == 1
+  })
+}
+
+test "a save that fails and retires the last spare slot brings the warning" {
+  on_empty_machine(() => {
+    _ = run_command("{init_car} --life-km 1 --slots 2")
+    process = start_short_drive()
+    Disk.sync.answer_next(:failed(:other))
+    process.type_text("pulses 40\n")
+    expect process.wait_for_exit(1s) == 3 and process.stderr().count(warning("0.0")) == 1
   })
 }

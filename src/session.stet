@@ -5,6 +5,7 @@ import sockets
 import streams
 import tasks
 import ./budget { Optional }
+import ./display
 import ./event_line
 import ./keeper { Keeper }
 import ./ledger
@@ -33,6 +34,7 @@ pub type Session {
   pub readonly keeper: Keeper,
   lines: streams.LineReader,
   last_pulse: MonotonicTime? = none,  // This is none while the car stands still.
+  has_warned: Bool = false,
   pub readonly skipped_lines: Int = 0,
   pub readonly is_overdue: Bool = false,  // Input was still waiting when a stop's time ran out.
 }
@@ -44,6 +46,7 @@ pub fn Session.new(take restored: Keeper) -> Session {
 // Runs until the input ends, or until the task has been canceled and no input is waiting. It then
 // saves what's left if the budget allows. A signal in `power_warnings` asks for that save early.
 pub fn Session.run(edit self, power_warnings: sockets.SignalQueue) {
+  @warn_of_wear()
   with Stop = stop.Request {}, Screen = screen.Backlog.new() {
     tasks.cancel_when(
       () => tasks.uncanceled(forever, () => {
@@ -57,11 +60,11 @@ pub fn Session.run(edit self, power_warnings: sockets.SignalQueue) {
 fn Session.run_to_end(edit self, power_warnings: sockets.SignalQueue) {
   @follow_input(power_warnings) catch io.Error(e) {
     // The trouble may be with the input, and the distance can still be kept.
-    @keeper.offer_save(:power_down)
+    @offer_save(:power_down)
     fail e
   }
 
-  @keeper.offer_save(:power_down)
+  @offer_save(:power_down)
   @refresh_display()
   tasks.cancel_when(() => screen.wait_while_behind(), () => stop.wait(display_grace))
   if Screen.trouble() is some(problem) { fail problem }
@@ -89,10 +92,10 @@ fn Session.follow_input(edit self, power_warnings: sockets.SignalQueue) {
       :malformed => fail io.error("standard input", :other)
     }
 
-    if warning is not none { @keeper.offer_save(:power_down) }
+    if warning is not none { @offer_save(:power_down) }
     if @until_standstill() == 0s {
       @last_pulse = none
-      @keeper.offer_save(:standstill)
+      @offer_save(:standstill)
     }
   }
 }
@@ -145,10 +148,12 @@ fn Session.handle_input(edit self, take chunk: List<u8>, is_last: Bool) {
 
     @check_overdue()
     @handle_line()
+    @warn_of_wear()
     @refresh_display()
   }
 
   if @is_overdue { @keeper.catch_up() }
+  @warn_of_wear()
 }
 
 // Returns false once the chunk has no more whole lines.
@@ -183,6 +188,19 @@ fn Session.handle_line(edit self) {
 fn Session.skip_line(edit self, why: LogLine) {
   Log.line("odometer: skipped line {@lines.number}: {why}")
   @skipped_lines += 1
+}
+
+fn Session.offer_save(edit self, why: Optional) {
+  @keeper.offer_save(why)
+  @warn_of_wear()
+}
+
+// This is called at the start, and after anything that may have saved.
+pub fn Session.warn_of_wear(edit self) {
+  if @has_warned or not @keeper.plan.is_running_out(@keeper.wear) { return }
+  distance = display.kilometers(@keeper.wear.writes_left(), @keeper.plan.step)
+  Log.line("odometer: replace the storage within {distance} km")
+  @has_warned = true
 }
 
 fn Session.refresh_display(self) {

@@ -26,7 +26,8 @@ expect_equal "$("$PROGRAM" show car | head -n 1)" "$(tail -n 1 out)"
 "$PROGRAM" init short --tire-mm 2000 --pulses-per-turn 2 --slots 8 --writes-per-slot 251 --life-km 100
 yes 'pulses 1
 reset a' | head -n 200000 | "$PROGRAM" run short > out 2> errors && code=0 || code=$?
-expect_equal "$code $(cat errors)" "1 odometer: not saved: trip_a"
+expect_equal "$code $(cat errors)" "1 odometer: replace the storage within 9.9 km
+odometer: not saved: trip_a"
 expect_equal "$("$PROGRAM" show short)" "odometer=100.0 trip_a=0.0 trip_b=100.0
 writes_left=0 reserved=1000 slots=8 retired=none"
 
