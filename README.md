@@ -43,12 +43,12 @@ command line, and 3 if the storage, the input or the output failed.
 
 ## How it saves
 - **Each step of the odometer is written before it's shown.** A write is reserved for every step that's
-  left in the plan. The plan ends at the first multiple of `--life-km` above the reading, so it grows
-  whenever the odometer reaches its end.
+  left in the plan. The plan ends `--life-km` past the reading at which this storage began, and grows
+  by as much whenever the odometer gets there.
 - **Other saves are optional.** They're dropped if they'd take a reserved write, or if the wear is
-  running ahead of the distance. Standstills go first, then shutdowns, then trip resets, and then
-  services and tire changes. A run that ends with a reset, a service or a tire change unsaved says so,
-  as in `odometer: not saved: tire, trip_a, oil`.
+  running ahead of the distance that this storage has counted. Standstills go first, then shutdowns,
+  then trip resets, and then services and tire changes. A run that ends with a reset, a service or a
+  tire change unsaved says so, as in `odometer: not saved: tire, trip_a, oil`.
 - **A record is about 100 bytes, and each slot has two copies,** in pages of their own in the two
   halves of the file. Each copy is written, synced, dropped from the page cache and read back. If
   that fails, the next slot takes the record. Even an optional save goes on like that, into the reserve
@@ -74,6 +74,11 @@ command line, and 3 if the storage, the input or the output failed.
   That undoes the resets, services, tire changes and retirements that were saved meanwhile. Such a page
   can also keep a start from noticing that the newest record has been lost, but only if writes have
   failed too or are spent.
+
+## Replacing the storage
+If the old storage can't be moved, `init --start-km 84211.3` starts a new one at that reading, with both
+trips at zero and no countdown. It takes a reading below 10,000,000, with no more decimals than the
+display has. `show` then adds `entered=84211.3`, so that a buyer can tell it from a counted one.
 
 ## What's proved
 **A restart never shows less than was shown,** wherever the power was cut, as long as one copy of the

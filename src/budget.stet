@@ -3,15 +3,20 @@ import ./display { Step }
 import ./ledger { Kilometers }
 import ./rotation { Rotation }
 
-// The display has to be able to advance by every step for `life_km`. Whenever it gets there, the
-// plan grows by as much again.
-pub data Plan { step: Step, life_km: Kilometers }
+// The display has to be able to advance by every step for `life_km`, from the reading at which this
+// storage began. Whenever it gets there, the plan grows by as much again. `entered` is the reading
+// that was typed in, in steps.
+pub data Plan { step: Step, life_km: Kilometers, entered: Size? = none }
 
 pub fn Plan.life_steps(self) -> Int { display.steps_in(@life_km, @step) }
 
-// The first multiple of `life_km` above that reading, in meters.
+// The reading at which this storage began, in steps.
+pub fn Plan.start(self) -> Size { @entered else 0 }
+
+// The first whole number of lives from the start that's above that reading, in meters.
 spec fn Plan.end_in_meters(self, odometer: Int) -> Int {
-  (odometer * @step / (@life_km * 1000) + 1) * @life_km * 1000
+  lives = ((odometer - @start()) * @step).floor_div(@life_km * 1000) + 1
+  @start() * @step + lives * @life_km * 1000
 }
 
 // Where the plan ends while the odometer has that reading, in steps.
@@ -19,7 +24,7 @@ pub fn Plan.end(self, odometer: Size) -> Int {
   claim result * @step == @end_in_meters(odometer)
   claim odometer < result <= odometer + @life_steps()
 
-  (odometer / @life_steps() + 1) * @life_steps()
+  @start() + ((odometer - @start()).floor_div(@life_steps()) + 1) * @life_steps()
 }
 
 // The writes that the display needs to get there.
@@ -47,7 +52,8 @@ pub type Reason = needed | optional(Optional)
 // wear and the odometer alone, so a restart earns no new writes.
 fn Plan.is_within_pace(self, wear: Rotation, odometer: Size, head_start: Int) -> Bool {
   used = wear.capacity() - wear.writes_left()
-  i128(used - head_start) * @end(odometer) < i128(wear.capacity()) * odometer
+  (driven, planned) = (odometer - @start(), @end(odometer) - @start())
+  i128(used - head_start) * planned < i128(wear.capacity()) * driven
 }
 
 // Whether the writes that are left would still cover the display without this one.
@@ -57,6 +63,8 @@ fn Plan.has_spare_write(self, wear: Rotation, odometer: Size) -> Bool {
 
 pub fn Plan.allows(self, reason: Reason, wear: Rotation, odometer: Size) -> Bool {
   spec end = @end_in_meters(odometer)
+  spec planned = end - @start() * @step
+  spec driven = (odometer - @start()) * @step
   claim never panics
 
   // A needed write is never dropped while there's a write to be had.
@@ -67,17 +75,17 @@ pub fn Plan.allows(self, reason: Reason, wear: Rotation, odometer: Size) -> Bool
     wear.writes_left() > 1 and (odometer + wear.writes_left() - 1) * @step >= end
   }
 
-  // And the share of the writes that's used hasn't run ahead of the share of the distance.
+  // And the share of the writes that's used hasn't run ahead of the share of this storage's
+  // distance.
   claim if result and reason is :optional(save) {
-    (wear.capacity() - wear.writes_left() - save.head_start) * end
-      < wear.capacity() * odometer * @step
+    (wear.capacity() - wear.writes_left() - save.head_start) * planned < wear.capacity() * driven
   }
 
   // Nothing else drops one, however far the car has gone.
   claim if not result and reason is :optional(save) {
     (odometer + wear.writes_left() - 1) * @step < end
-      or (wear.capacity() - wear.writes_left() - save.head_start) * end
-        >= wear.capacity() * odometer * @step
+      or (wear.capacity() - wear.writes_left() - save.head_start) * planned
+        >= wear.capacity() * driven
   }
 
   match reason {

@@ -97,3 +97,14 @@ pub fn kilometers(steps: Int, step: Step) -> Text {
   sign = if steps < 0 { "-" } else { "" }
   "{sign}{steps.abs() / per_km}.{(steps.abs() % per_km).zero_pad(decimals(step))}"
 }
+
+const max_typed_km = 9_999_999
+
+// Reads a typed distance, such as "84211.3", as a number of steps.
+pub fn parse_kilometers(text: Str, step: Step) -> Size? {
+  (whole, rest) = text.cut('.')
+  km = try whole.parse_digits_max(10, max_typed_km)
+  fraction = rest else return km * (1000 / step)
+  if not (1 <= fraction.size <= decimals(step)) { return none }
+  km * (1000 / step) + try fraction.pad_end(decimals(step), '0').parse_digits(10)
+}

@@ -31,3 +31,44 @@ test kilometers {
   5, 1      => "0.005"
   -5, 10    => "-0.05"
 }
+
+test parse_kilometers {
+  "0", 100                       => 0
+  "84211", 100                   => 842_110
+  "84211.3", 100                 => 842_113
+  "1.5", 1                       => 1500
+  "1.05", 10                     => 105
+  "9999999.999", 1               => 9_999_999_999
+  "000000000000000000000007", 10 => 700
+  "10000000", 1000               => none
+  "99999999999999999999", 1000   => none
+  "1.0", 1000                    => none
+  "1.50", 100                    => none
+}
+
+test "a typed distance is only digits and a point between them" {
+  text = each(
+    "",
+    ".",
+    "5.",
+    ".5",
+    "-0",
+    "+5",
+    "5.-1",
+    "5.+1",
+    "1.2.3",
+    "1,5",
+    "1e3",
+    "1_0",
+    " 5",
+    "5. ",
+    "٥",
+  )
+  expect parse_kilometers(text, 1) is none
+}
+
+test "a typed distance reads back from the display" (meters: u32) {
+  step = each(1, 10, 100, 1000)
+  steps = Int(meters) / step
+  expect parse_kilometers(kilometers(steps, step), step) == steps
+}

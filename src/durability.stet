@@ -15,7 +15,7 @@ import ./record { Record }
 
 // The record that fills every page of a new file.
 pub spec fn is_first(record: Record) -> Bool {
-  record.ledger.total == 0 and record.rotation.lap == 0
+  record.reading() == record.plan.start() and record.rotation.lap == 0
 }
 
 spec fn is_same_odometer(a: Record, b: Record) -> Bool {
@@ -28,12 +28,14 @@ spec fn is_page_of(record: Record, page: Int) -> Bool {
   page == record.rotation.slot or page == record.slots() + record.rotation.slot
 }
 
-// Whether the file has a copy of `kept`, and no record that's foreign or out of place. Nothing is
-// lost with the first record, so that needs no copy.
+// Whether the file has a copy of `kept`, and no record that's foreign, out of place or below the
+// storage's start. No reading is lost with the first record, so that needs no copy.
 pub spec fn keeps(pages: [Record?], kept: Record) -> Bool {
   (is_first(kept) or pages.has(some(kept))) and every page, contents in pages {
     if contents is some(found) {
-      is_same_odometer(found, kept) and (is_first(found) or is_page_of(found, page))
+      is_same_odometer(found, kept)
+        and found.reading() >= kept.plan.start()
+        and (is_first(found) or is_page_of(found, page))
     }
   }
 }

@@ -43,6 +43,22 @@ pub fn Ledger.new(pulses_per_turn: PulsesPerTurn, tire_mm: Millimeters) -> Ledge
   Ledger { pulses_per_turn, tire_mm }
 }
 
+// The same odometer, but at that reading, with both trips at zero and no countdown.
+pub fn Ledger.starting_at(self, meters: Size) -> Ledger {
+  claim result.total == meters * 1000 * @pulses_per_turn
+  claim result.pulses_per_turn == @pulses_per_turn and result.tire_mm == @tire_mm
+  claim every trip: Trip { result.trip_start(trip) == result.total }
+  claim every service: Service { result.countdown(service) is none }
+
+  total = meters * @ticks_per_meter()
+  Ledger {
+    pulses_per_turn: @pulses_per_turn,
+    tire_mm: @tire_mm,
+    total,
+    trip_starts: [total, total],
+  }
+}
+
 pub fn Ledger.apply(edit self, event: Event) {
   // Pulses add their exact distance on the tire that's fitted, and nothing else moves the total.
   spec driven = if event is :pulses(count) { Int(count) * (old @tire_mm) } else { 0 }

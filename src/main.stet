@@ -39,18 +39,22 @@ type Command =
   | show(file: cli.File)  // print the saved readings and the storage's wear
 
 data Setup {
-  tire_mm: Millimeters,                    // the tire's rolling circumference
-  pulses_per_turn: PulsesPerTurn,          // how many pulses one turn of the wheel gives
-  step_m: Step = 100,                      // the display's last digit: 1, 10, 100 or 1000 meters
-  life_km: Kilometers = 1_000_000,         // how far the storage has to last
-  slots: SlotCount = 32,                   // how many slots take turns
+  tire_mm: Millimeters,  // the tire's rolling circumference
+  pulses_per_turn: PulsesPerTurn,  // how many pulses one turn of the wheel gives
+  step_m: Step = 100,  // the display's last digit: 1, 10, 100 or 1000 meters
+  life_km: Kilometers = 1_000_000,  // how far the storage has to last
+  slots: SlotCount = 32,  // how many slots take turns
   writes_per_slot: Endurance = 1_000_000,  // how many writes each slot is rated for
+  start_km: Text?,  // the reading to start at, if the old storage can't be moved
 }
 
 Command is cli.Cli
 
 Setup is cli.Cli {
-  tire_mm as "--tire-mm MM", step_m as "--step-m M", life_km as "--life-km KM"
+  tire_mm as "--tire-mm MM",
+  step_m as "--step-m M",
+  life_km as "--life-km KM",
+  start_km as "--start-km KM"
 }
 
 fn init(file: cli.File, setup: Setup) -> u8 {
@@ -65,7 +69,17 @@ fn init(file: cli.File, setup: Setup) -> u8 {
     return io.report(2, "odometer: the file's path has to be UTF-8")
   }
 
-  plan = Plan { step: setup.step_m, life_km: setup.life_km }
+  var plan = Plan { step: setup.step_m, life_km: setup.life_km }
+  if setup.start_km is some(typed) {
+    plan.entered = display.parse_kilometers(typed, plan.step)
+    if plan.entered is none {
+      return io.report(
+        2,
+        "odometer: --start-km has to be digits below 10000000, with no more decimals than the display",
+      )
+    }
+  }
+
   wear = Rotation.formatted(setup.slots, setup.writes_per_slot)
   if wear.writes_left() < plan.life_steps() {
     return io.report(
@@ -74,7 +88,7 @@ fn init(file: cli.File, setup: Setup) -> u8 {
     )
   }
 
-  book = Ledger.new(setup.pulses_per_turn, setup.tire_mm)
+  book = Ledger.new(setup.pulses_per_turn, setup.tire_mm).starting_at(plan.start() * plan.step)
   slot_file.format(file.path(), Record { plan, ledger: book, rotation: wear })
   0
 }
@@ -128,12 +142,16 @@ fn show(restored: Keeper) -> u8 {
 
 fn wear_line(restored: Keeper) -> Text {
   retired = restored.wear.retired().map(slot => "{slot}")
-  [
+  var fields: List<Text> = [
     "writes_left={restored.wear.writes_left()}",
     "reserved={restored.plan.reserved(restored.reading())}",
     "slots={restored.wear.in_service.size}",
     "retired={if retired.is_empty() { "none" } else { retired.join(",") }}",
-  ].join(" ")
+  ]
+
+  step = restored.plan.step
+  if restored.plan.entered is some(at) { fields.push("entered={display.kilometers(at, step)}") }
+  fields.join(" ")
 }
 
 fn restore(path: Path) -> Keeper {

@@ -810,3 +810,33 @@ test "a save that fails and retires the last spare slot brings the warning" {
     expect process.wait_for_exit(1s) == 3 and process.stderr().count(warning("0.0")) == 1
   })
 }
+
+test "an odometer can start at a typed reading, and show says so" {
+  on_empty_machine(() => {
+    expect run_command("{init_small} --start-km 84211.3") == CommandResult {}
+    expect drive("pulses 99\npulses 1\n").stdout
+      == "odometer=84211.3 trip_a=0.0 trip_b=0.0\nodometer=84211.4 trip_a=0.1 trip_b=0.1\n"
+    expect run_command("show car").stdout == """
+      odometer=84211.4 trip_a=0.1 trip_b=0.1
+      writes_left=2999996 reserved=99 slots=3 retired=none entered=84211.3
+
+      """
+  })
+}
+
+test "a typed reading is printed as the display would, even if it's zero" {
+  on_empty_machine(() => {
+    (step, typed, shown) = each((100, "0", "0.0"), (1, "07.5", "7.500"), (1000, "12", "12"))
+    expect run_command("{init_small} --step-m {step} --start-km {typed}") == CommandResult {}
+    lines = run_command("show car").stdout
+    expect lines.starts_with("odometer={shown} ") and lines.ends_with(" entered={shown}\n")
+  })
+}
+
+test "init makes nothing from a reading that the display couldn't show" {
+  on_empty_machine(() => {
+    typed = each("''", "-1", "1.25", "10000000", "ten")
+    expect run_command("{init_small} --start-km {typed}").exit_code == 2
+      and read_file("car") is none
+  })
+}
