@@ -3,15 +3,21 @@ import ./display { Step }
 import ./ledger { Kilometers }
 import ./rotation { Rotation }
 
+// A random number that tells a file from every other.
+pub type FileId = u64
+
+// A move to the file `id` from the file `from`, at that reading in steps.
+pub data Arrival { at: Size, from: FileId, id: FileId }
+
 // The display has to be able to advance by every step for `life_km`, from the reading at which this
 // storage began. Whenever it gets there, the plan grows by as much again. `entered` is the reading
-// that was typed in, in steps.
-pub data Plan { step: Step, life_km: Kilometers, entered: Size? = none }
+// that was typed in, in steps, here or on earlier storage.
+pub data Plan { step: Step, life_km: Kilometers, entered: Size? = none, moved: Arrival? = none }
 
 pub fn Plan.life_steps(self) -> Int { display.steps_in(@life_km, @step) }
 
 // The reading at which this storage began, in steps.
-pub fn Plan.start(self) -> Size { @entered else 0 }
+pub fn Plan.start(self) -> Size { @moved?.at else @entered else 0 }
 
 // The first whole number of lives from the start that's above that reading, in meters.
 spec fn Plan.end_in_meters(self, odometer: Int) -> Int {

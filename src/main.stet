@@ -13,6 +13,7 @@ import ./budget { Plan }
 import ./display { Display, Step }
 import ./keeper { Keeper }
 import ./ledger { Kilometers, Ledger, Millimeters, PulsesPerTurn }
+import ./marks
 import ./record { Record }
 import ./rotation { Endurance, Rotation, SlotCount }
 import ./screen
@@ -151,6 +152,10 @@ fn wear_line(restored: Keeper) -> Text {
 
   step = restored.plan.step
   if restored.plan.entered is some(at) { fields.push("entered={display.kilometers(at, step)}") }
+  if restored.plan.moved is some(arrival) {
+    fields.push("moved={display.kilometers(arrival.at, step)}")
+  }
+
   fields.join(" ")
 }
 
@@ -182,13 +187,22 @@ fn explain(problem: record.Unrecoverable) -> LogLine {
   }
 }
 
+fn explain_bar(why: marks.Bar, newest: Record) -> LogLine {
+  match why {
+    :awaited(_) => "the move to this file was cut short, so repeat it"
+    :closed(seal) => "the odometer was moved at {display.kilometers(seal.at, newest.plan.step)} km"
+    :may_be_closed => "the file is damaged, and may have been moved at {kilometers_in(newest)} km"
+  }
+}
+
 // Returns the work's exit code, or 3 if it fails.
 fn report_failure(
-  work: fn() -> u8 fails record.Unrecoverable | keeper.WornOut | keeper.Unfinished | glue.LibraryError | io.Error | error.Error,
+  work: fn() -> u8 fails record.Unrecoverable | marks.Barred | keeper.WornOut | keeper.Unfinished | glue.LibraryError | io.Error | error.Error,
 ) -> u8 {
   work() catch e {
     match e {
       record.Unrecoverable(problem) => io.report(3, "odometer: {explain(problem)}")
+      marks.Barred(file) => io.report(3, "odometer: {explain_bar(file.why, file.newest)}")
       keeper.WornOut(_) => io.report(3, "odometer: the storage is worn out, so the display is held")
       keeper.Unfinished(last) => {
         reading = kilometers_in(last.record)

@@ -840,3 +840,18 @@ test "init makes nothing from a reading that the display couldn't show" {
       and read_file("car") is none
   })
 }
+
+test "a sealed file is refused with the reading at which it was moved, even if its records are lost" {
+  with_small_odometer(() => {
+    _ = drive("pulses 100\npulses 100\n")
+    slots = read_file_bytes("car") else panic("init made the file")
+    (label, seal) =
+      (marks.Mark.label(1).to_page(), marks.Mark.seal(marks.Seal { to: 2, at: 2 }).to_page())
+    write_file("car", concat([slots, label, label, seal, seal]))
+    damage(each<List<Int>>([], [1, 4]))
+    sealed = read_file_bytes("car")
+    expect run_command(each("run car", "show car"))
+      == refusal(3, "the odometer was moved at 0.2 km")
+    expect read_file_bytes("car") == sealed
+  })
+}

@@ -28,12 +28,11 @@ pub fn Record.reading(self) -> Int {
 // The two pages that hold a slot's copies.
 pub fn pages_of(slot: Int, slots: Int) -> [Int; 2] { [slot, slots + slot] }
 
-// A page has the record's size, the record, a checksum of both, and then zeros.
-pub fn Record.to_page(self) -> List<u8> {
+// A page has its body's size, the body, a checksum of both, and then zeros.
+pub fn page_with(body: [u8]) -> List<u8> {
   claim result.size == page_size
-  claim Record.from_page(result) == self
+  claim body_of(result) == some(body)
 
-  body = bytes.encode(self)
   var page = List<u8>()
   page.put_le16(u16(body.size))
   page.extend(body)
@@ -44,12 +43,21 @@ pub fn Record.to_page(self) -> List<u8> {
 }
 
 // Returns none for a page that's torn or damaged.
-pub fn Record.from_page(page: [u8]) -> Record? {
+pub fn body_of(page: [u8]) -> [u8]? {
   end = 2 + Int(try page.le16(0))
   checksum = try page.le32(end)
   if checksum != crc.crc32c(0, page[..end]) { return none }
-  bytes.try_decode<Record>(page[2..end])
+  page[2..end]
 }
+
+pub fn Record.to_page(self) -> List<u8> {
+  claim result.size == page_size
+  claim Record.from_page(result) == self
+
+  page_with(bytes.encode(self))
+}
+
+pub fn Record.from_page(page: [u8]) -> Record? { bytes.try_decode<Record>(try body_of(page)) }
 
 // `lost_slot` is an older slot of which neither copy can be read. A record `is_secure` if it has
 // both its copies, and so has the record before it, which names its slot as the next. Then damage
@@ -241,7 +249,7 @@ spec fn is_newest(record: Record?, pages: [Record?]) -> Bool {
   }
 }
 
-fn find_newest(pages: [Record?]) -> Record? {
+pub fn find_newest(pages: [Record?]) -> Record? {
   claim is_newest(result, pages)
 
   var newest: Record? = none

@@ -24,7 +24,12 @@ test "the largest record fits in one sector" {
   book.apply(:reset(:a))
   book.apply(:reset(:b))
   record = Record {
-    plan: Plan { step: 1000, life_km: 0xffff_ffff },
+    plan: Plan {
+      step: 1000,
+      life_km: 0xffff_ffff,
+      entered: 1 << 56,
+      moved: budget.Arrival { at: 1 << 56, from: u64.max_value(), id: u64.max_value() },
+    },
     ledger: book,
     rotation: Rotation.formatted(rotation.max_slots, 0xffff_ffff),
   }

@@ -3,6 +3,7 @@
 import grants
 import io
 import ./durability { can_follow, is_first, is_safe_pick, is_safe_write }
+import ./marks { Barred, Mark, Survey }
 import ./page_cache { PageCache }
 import ./record { Record, Restored, page_size }
 import ./rotation
@@ -61,13 +62,44 @@ pub fn SlotFile.restore(edit self) -> Restored {
       and is_safe_pick(pages, result.record)
   }
 
-  pages = @read_all()
-  restored = record.restore(pages)
+  // A file that's closed, or that a move has yet to open, gives no record to count on from.
+  claim if succeeds {
+    last SlotFile.survey(_) returned surveyed and surveyed.bar() is none
+  }
+
+  surveyed = @survey()
+  if surveyed.bar() is some(why) { fail Barred { why, newest: surveyed.newest } }
+  restored = record.restore(surveyed.pages)
 
   // No readable record is newer, and a file that keeps a record has a readable copy of it.
-  proof durability.newest_is_safe(pages, restored.record)
+  proof durability.newest_is_safe(surveyed.pages, restored.record)
   @newest = proof_only(restored.record)
   restored
+}
+
+// Reads the whole file from the device.
+pub fn SlotFile.survey(self) -> Survey {
+  claim never uses files except [files.read, io.File.sync, io.sync_parent]
+
+  pages = @read_all()
+  newest = record.find_newest(pages) else fail record.Unrecoverable.no_record
+
+  // One page more than a seal takes is enough to tell that something else has padded the file.
+  end = 2 * newest.slots()
+  var found = List<Mark?>()
+  for page in end..min(@file.size() / page_size, end + marks.sealed_size + 1) {
+    found.push(@read_mark(page))
+  }
+
+  Survey { pages, newest, marks: found }
+}
+
+fn SlotFile.read_mark(self, page: Int) -> Mark? {
+  contents = @file.read_exact(page * page_size, page_size) catch io.Error { reason: :other, .. } {
+    return none
+  }
+
+  Mark.from_page(try contents)
 }
 
 // Whether `found` is what a read of that page gave. A page that the device can't read has no
