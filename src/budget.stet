@@ -36,6 +36,17 @@ pub fn Plan.end(self, odometer: Size) -> Int {
 // The writes that the display needs to get there.
 pub fn Plan.reserved(self, odometer: Size) -> Int { @end(odometer) - odometer }
 
+pub data TooFewWrites { needed: Int, available: Int }
+
+// New storage needs a write for every step of its first life.
+pub fn Plan.check_lasts(self, wear: Rotation) {
+  claim fails == (wear.writes_left() * @step < @life_km * 1000)
+
+  if wear.writes_left() < @life_steps() {
+    fail TooFewWrites { needed: @life_steps(), available: wear.writes_left() }
+  }
+}
+
 // Whether the writes that are left, at one step each, cover less than a tenth of `life_km`.
 pub fn Plan.is_running_out(self, wear: Rotation) -> Bool {
   claim result == (wear.writes_left() * @step < @life_km * 100)

@@ -60,6 +60,13 @@ pub fn Keeper.display(self) -> Display {
   Display.of(@saved, @plan.step)
 }
 
+// What's on display, with the wear so far.
+pub fn Keeper.record(self) -> Record {
+  claim Display.of(result.ledger, result.plan.step) == @display()
+
+  Record { plan: @plan, ledger: @saved, rotation: @wear }
+}
+
 // Names the resets, services and tire changes that a restart would lose.
 pub fn Keeper.unsaved(self) -> List<Text> {
   claim result.is_empty() == @live.has_settings_of(@saved)

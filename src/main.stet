@@ -1,10 +1,10 @@
 // odometer init FILE --tire-mm MM --pulses-per-turn N
 // odometer run FILE
 // odometer show FILE
+// odometer move OLD NEW
 import cli
 import error
 import glue
-import grants
 import io
 import sockets
 import system
@@ -14,6 +14,7 @@ import ./display { Display, Step }
 import ./keeper { Keeper }
 import ./ledger { Kilometers, Ledger, Millimeters, PulsesPerTurn }
 import ./marks
+import ./mover
 import ./record { Record }
 import ./rotation { Endurance, Rotation, SlotCount }
 import ./screen
@@ -25,11 +26,12 @@ claim never uses files except [
   files.read,
   slot_file.format,
   SlotFile.open,
-  SlotFile.restore,
+  SlotFile.survey,
+  SlotFile.put_mark,
   SlotFile.write,
 ]
 
-// Apart from the help, only two functions print, and only the keeper's reading reaches either.
+// Apart from the help, only two functions print, and only a verified reading reaches either.
 claim never uses Stdout except [cli.read, cli.report, show, screen.print_readings]
 claim never uses screen.Screen.post except [Session.refresh_display]
 
@@ -38,6 +40,8 @@ type Command =
   | init(file: cli.File, Setup)  // make a new odometer
   | run(file: cli.File)  // read events from standard input, and print the display when it changes
   | show(file: cli.File)  // print the saved readings and the storage's wear
+  // carry the odometer over to a new file, and close the old one
+  | move(old: cli.File, new: cli.File, mover.Storage)
 
 data Setup {
   tire_mm: Millimeters,  // the tire's rolling circumference
@@ -58,17 +62,20 @@ Setup is cli.Cli {
   start_km as "--start-km KM"
 }
 
+// page_cache.c is given the path as text, in which other bytes are escaped, so it couldn't open it.
+fn is_utf8(file: cli.File) -> Bool {
+  file.setting().exact_bytes() == file.setting().path_text().bytes
+}
+
+fn refuse_path() -> u8 { io.report(2, "odometer: the file's path has to be UTF-8") }
+
 fn init(file: cli.File, setup: Setup) -> u8 {
   // No odometer is made that couldn't last its planned life.
   claim before slot_file.format(_, first) {
     first.rotation.writes_left() >= first.plan.life_steps()
   }
 
-  // page_cache.c is given the path as text, in which other bytes are escaped, so it couldn't open
-  // it.
-  if file.setting().exact_bytes() != file.setting().path_text().bytes {
-    return io.report(2, "odometer: the file's path has to be UTF-8")
-  }
+  if not is_utf8(file) { return refuse_path() }
 
   var plan = Plan { step: setup.step_m, life_km: setup.life_km }
   if setup.start_km is some(typed) {
@@ -82,13 +89,7 @@ fn init(file: cli.File, setup: Setup) -> u8 {
   }
 
   wear = Rotation.formatted(setup.slots, setup.writes_per_slot)
-  if wear.writes_left() < plan.life_steps() {
-    return io.report(
-      2,
-      "odometer: the display needs {plan.life_steps()} writes, and the slots have {wear.writes_left()}",
-    )
-  }
-
+  plan.check_lasts(wear)
   book = Ledger.new(setup.pulses_per_turn, setup.tire_mm).starting_at(plan.start() * plan.step)
   slot_file.format(file.path(), Record { plan, ledger: book, rotation: wear })
   0
@@ -130,48 +131,48 @@ fn follow_events(take restored: Keeper, power_warnings: sockets.SignalQueue) -> 
   io.report(max(exit_code, 1), "odometer: not saved: {system.unquoted_line(unsaved.join(", "))}")
 }
 
-fn show(restored: Keeper) -> u8 {
+fn show(saved: Record) -> u8 {
   // Any other way to print would end the program with a code of its own if it failed.
   claim never uses Stdout except [io.write_stdout]
   claim before io.write_stdout(lines) {
-    lines == "{restored.display().line()}\n{wear_line(restored)}\n".bytes
+    lines == "{Display.of(saved.ledger, saved.plan.step).line()}\n{wear_line(saved)}\n".bytes
   }
 
-  io.write_stdout("{restored.display().line()}\n{wear_line(restored)}\n")
+  io.write_stdout("{Display.of(saved.ledger, saved.plan.step).line()}\n{wear_line(saved)}\n")
   0
 }
 
-fn wear_line(restored: Keeper) -> Text {
-  retired = restored.wear.retired().map(slot => "{slot}")
+fn wear_line(saved: Record) -> Text {
+  Record { plan, rotation: wear, .. } = saved
+  retired = wear.retired().map(slot => "{slot}")
   var fields: List<Text> = [
-    "writes_left={restored.wear.writes_left()}",
-    "reserved={restored.plan.reserved(restored.reading())}",
-    "slots={restored.wear.in_service.size}",
+    "writes_left={wear.writes_left()}",
+    "reserved={plan.reserved(saved.reading())}",
+    "slots={saved.slots()}",
     "retired={if retired.is_empty() { "none" } else { retired.join(",") }}",
   ]
 
-  step = restored.plan.step
-  if restored.plan.entered is some(at) { fields.push("entered={display.kilometers(at, step)}") }
-  if restored.plan.moved is some(arrival) {
-    fields.push("moved={display.kilometers(arrival.at, step)}")
-  }
-
+  if plan.entered is some(at) { fields.push("entered={display.kilometers(at, plan.step)}") }
+  if plan.moved?.at is some(at) { fields.push("moved={display.kilometers(at, plan.step)}") }
   fields.join(" ")
 }
 
-fn restore(path: Path) -> Keeper {
-  file = SlotFile.open(path, grants.readable(path)) catch io.Error { reason: :busy, .. } {
-    fail error.other("another odometer is using the file")
-  }
-
-  Keeper.restore(file)
-}
+fn restore(path: Path) -> Keeper { Keeper.restore(slot_file.open_alone(path)) }
 
 fn perform(command: Command) -> u8 {
+  // What's printed is a keeper's reading, or the record that a finished move has verified.
+  claim before show(saved) {
+    (any Keeper.restore(_) returned restored { saved == restored.record() })
+      or (last mover.move(_, _, _) returned first and saved == first)
+  }
+
   match command {
     :init(file, setup) => init(file, setup)
     :run(file) => run(file.path())
-    :show(file) => show(restore(file.path()))
+    :show(file) => show(restore(file.path()).record())
+    :move(from, to, storage) => {
+      if is_utf8(to) { show(mover.move(from.path(), to.path(), storage)) } else { refuse_path() }
+    }
   }
 }
 
@@ -195,12 +196,16 @@ fn explain_bar(why: marks.Bar, newest: Record) -> LogLine {
   }
 }
 
-// Returns the work's exit code, or 3 if it fails.
+// Returns the work's exit code, or the code for its failure.
 fn report_failure(
-  work: fn() -> u8 fails record.Unrecoverable | marks.Barred | keeper.WornOut | keeper.Unfinished | glue.LibraryError | io.Error | error.Error,
+  work: fn() -> u8 fails budget.TooFewWrites | record.Unrecoverable | marks.Barred | keeper.WornOut | keeper.Unfinished | glue.LibraryError | io.Error | error.Error,
 ) -> u8 {
   work() catch e {
     match e {
+      budget.TooFewWrites(writes) => io.report(
+        2,
+        "odometer: the display needs {writes.needed} writes, and the slots have {writes.available}",
+      )
       record.Unrecoverable(problem) => io.report(3, "odometer: {explain(problem)}")
       marks.Barred(file) => io.report(3, "odometer: {explain_bar(file.why, file.newest)}")
       keeper.WornOut(_) => io.report(3, "odometer: the storage is worn out, so the display is held")

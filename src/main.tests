@@ -576,8 +576,8 @@ table Line    | text: Str {
 type Lines = List<Line> where it.size <= 12
 type Runs = List<Lines> where it.size <= 3
 
-fn saved_ledger() -> Ledger {
-  contents = read_file_bytes("car") else panic("init made the file")
+fn saved_ledger(file: Str = "car") -> Ledger {
+  contents = read_file_bytes(file) else panic("init made the file")
   pages = contents.chunks(record.page_size).map(page => Record.from_page(page))
   record.restore(pages).record.ledger
 }
@@ -850,8 +850,162 @@ test "a sealed file is refused with the reading at which it was moved, even if i
     write_file("car", concat([slots, label, label, seal, seal]))
     damage(each<List<Int>>([], [1, 4]))
     sealed = read_file_bytes("car")
-    expect run_command(each("run car", "show car"))
-      == refusal(3, "the odometer was moved at 0.2 km")
+    expect run_command(each("run car", "show car")) == moved_at("0.2")
     expect read_file_bytes("car") == sealed
+  })
+}
+
+// The ticket's cases.
+test "an odometer is entered, worn out and moved twice" {
+  on_empty_machine(() => {
+    expect run_command(
+      "init old --tire-mm 2000 --pulses-per-turn 3 --life-km 2 --slots 2 --writes-per-slot 11 --start-km 84211.3"
+    ) == CommandResult {}
+
+    var lines = "odometer=84211.3 trip_a=0.0 trip_b=0.0\n"
+    for step in 1..=20 {
+      trip_a = if step > 18 { step - 18 } else { step }
+      lines.add("odometer={tenths(842_113 + step)} trip_a={tenths(trip_a)} trip_b={tenths(step)} ")
+      lines.add("oil={tenths(150_000 - step)}\n")
+    }
+
+    events =
+      "service oil 15000\n{"pulses 150\n".repeat(18)}reset a\ntire 2100\npulses 143\npulses 285\n"
+    expect run_command("run old", input: events)
+      == CommandResult { stdout: lines, stderr: warning("0.1") }
+    expect run_command("move old new --life-km 100")
+      == refusal(2, "the display needs 1000 writes, and the slots have 20")
+    expect run_command("move old new --life-km 100 --slots 4 --writes-per-slot 1000")
+      == CommandResult {
+        stdout: """
+          odometer=84213.3 trip_a=0.2 trip_b=2.0 oil=14998.0
+          writes_left=3996 reserved=1000 slots=4 retired=none entered=84211.3 moved=84213.3
+
+          """,
+      }
+
+    expect run_command("run new", input: "pulses 1\n{"pulses 1\nreset b\n".repeat(60)}")
+      == CommandResult {
+        exit_code: 1,
+        stdout: """
+          odometer=84213.3 trip_a=0.2 trip_b=2.0 oil=14998.0
+          odometer=84213.4 trip_a=0.3 trip_b=2.1 oil=14997.9
+          odometer=84213.4 trip_a=0.3 trip_b=0.0 oil=14997.9
+
+          """,
+        stderr: "odometer: not saved: trip_b\n",
+      }
+
+    expect run_command("show new") == CommandResult {
+      stdout: """
+        odometer=84213.4 trip_a=0.3 trip_b=0.0 oil=14997.9
+        writes_left=3952 reserved=999 slots=4 retired=none entered=84211.3 moved=84213.3
+
+        """,
+    }
+
+    expect run_command("run old", input: "pulses 150\n") == moved_at("84213.3")
+    expect run_command("move new third") == CommandResult {
+      stdout: """
+        odometer=84213.4 trip_a=0.3 trip_b=0.0 oil=14997.9
+        writes_left=3996 reserved=1000 slots=4 retired=none entered=84211.3 moved=84213.4
+
+        """,
+    }
+  })
+}
+
+fn tenths(steps: Int) -> Text { "{steps / 10}.{steps % 10}" }
+
+fn moved_at(km: Str) -> CommandResult { refusal(3, "the odometer was moved at {km} km") }
+
+test "a move carries every meter exactly, and prints what show would" (lines: Lines) {
+  with_small_odometer(() => {
+    _ = drive(lines.map(line => line.text).join(""))
+    before = saved_ledger()
+    moved = run_command("move car new")
+    power_loss()
+    expect moved.exit_code == 0 and moved == run_command("show new")
+    expect saved_ledger("new") == before and not moved.stdout.contains("entered")
+  })
+}
+
+test "a moved file stays closed, whichever page is damaged and whatever becomes of the new one" {
+  with_small_odometer(() => {
+    _ = drive("pulses 100\npulses 100\n")
+    expect run_command("move car new").exit_code == 0
+    damage([each(0..10)])
+    for command in ["run car", "show car", "move car new", "move car third"] {
+      expect run_command(command) == moved_at("0.2")
+    }
+
+    main_host().edit_disk(disk => { _ = disk.files.swap_remove("new") })
+    expect run_command("move car new") == moved_at("0.2")
+    expect read_file_bytes("new") is none and read_file_bytes("third") is none
+  })
+}
+
+test "a move leaves retired slots behind" {
+  with_small_odometer(() => {
+    _ = drive("pulses 100\npulses 100\n")
+    damage([0, 3])
+    if each(false, true) {
+      expect run_command("show car").stdout.ends_with("retired=0\n")
+    }
+
+    expect run_command("move car new").stdout
+      .ends_with("\nwrites_left=2999997 reserved=100 slots=3 retired=none moved=0.2\n")
+  })
+}
+
+test "storage that couldn't finish its last save can be moved, and no slot of it is written" {
+  on_empty_machine(() => {
+    _ = run_command("{init_car} --life-km 2 --step-m 1000 --slots 2 --writes-per-slot 2")
+    _ = drive("pulses 1000\n")
+    before = read_file_bytes("car") else panic("init made the file")
+    _ = drive("pulses 1000\n")
+    after = read_file_bytes("car") else panic("init made the file")
+    unfinished = concat([before[..2 * record.page_size], after[2 * record.page_size..]])
+    write_file("car", unfinished)
+    expect run_command("show car")
+      == refusal(3, "the storage is worn out, and can't finish saving 2 km")
+
+    expect run_command("move car new").stdout.starts_with("odometer=2 trip_a=2 trip_b=2\n")
+    expect read_file_bytes("car") is some(closed) and closed.starts_with(unfinished)
+    expect run_command("show car") == moved_at("2")
+  })
+}
+
+test "a move is refused if the old file is in use, has no record or may have lost its newest" {
+  with_small_odometer(() => {
+    _ = drive("pulses 100\npulses 100\n")
+    process = start_short_drive()
+    expect run_command("move car new") == refusal(3, "another odometer is using the file")
+    Occasion.end_of_input.cause(process)
+
+    damage([2, 5])
+    expect run_command("move car new")
+      == refusal(3, "the newest record may have been lost, and the best that's left reads 0.2 km")
+    write_file("car", "notes\n")
+    expect run_command("move car new") == refusal(3, "the file has no odometer record")
+    expect run_command("move van new") == refusal(3, "\"van\": no such file or folder")
+    expect read_file_bytes("new") is none
+  })
+}
+
+test "a move replaces no file, and refuses the settings that init would" {
+  with_small_odometer(() => {
+    _ = run_command("init van --tire-mm 2000 --pulses-per-turn 2")
+    before = (read_file_bytes("car"), read_file_bytes("van"))
+    for taken in ["van", "car"] {
+      expect run_command("move car {taken}") == refusal(3, "\"{taken}\": it already exists")
+    }
+
+    for options in ["--slots 1", "--life-km 0", "--writes-per-slot 34", "--start-km 5"] {
+      expect run_command("move car new {options}").exit_code == 2
+    }
+
+    expect (read_file_bytes("car"), read_file_bytes("van")) == before
+    expect read_file_bytes("new") is none
   })
 }

@@ -1,5 +1,6 @@
 // Reads and writes the file's slots. A write counts only once it has been read back from the
 // device.
+import error
 import grants
 import io
 import ./durability { can_follow, is_first, is_safe_pick, is_safe_write }
@@ -49,6 +50,12 @@ pub fn SlotFile.open(path: Path, cached: grants.Readable) -> SlotFile {
   lock.lock(0s)
   PageCache.attach(cached)
   SlotFile { path, lock, file: io.open_to_write(path, create: false) }
+}
+
+pub fn open_alone(path: Path) -> SlotFile {
+  SlotFile.open(path, grants.readable(path)) catch io.Error { reason: :busy, .. } {
+    fail error.other("another odometer is using the file")
+  }
 }
 
 // Picks the record to go on from.
@@ -263,4 +270,23 @@ fn SlotFile.write_page(self, page: Int, contents: [u8]) -> Bool {
 
   PageCache.evict()
   @file.read_exact(page * page_size, page_size) is some(found) and found == contents
+}
+
+pub fn unverified(path: Path) -> error.Error {
+  error.other("{path} didn't read back as it was written")
+}
+
+// Makes sure that the device has both copies of the mark. `newest` is the file's newest record.
+pub fn SlotFile.put_mark(self, newest: Record, mark: Mark) {
+  claim never uses files except [files.read, io.File.write_at, Disk.sync]
+
+  // No slot is written.
+  claim before io.File.write_at(_, at, _) { at >= 2 * newest.slots() * page_size }
+
+  // A move has two files open, and only one can be attached.
+  PageCache.attach(grants.readable(@path))
+  for offset in mark.pages() {
+    page = 2 * newest.slots() + offset
+    if @read_mark(page) != mark and not @write_page(page, mark.to_page()) { fail unverified(@path) }
+  }
 }

@@ -1,0 +1,102 @@
+// Carries an odometer over to a new file. Each step is read back from the device before the next:
+//
+// 1. The old file gets a label, if it has none.
+// 2. The new file is made. Its records name that label, and it can't count yet (see marks.stet).
+// 3. The old file is sealed. Now neither can count.
+// 4. The new file gets its label, and can count.
+import cli
+import io
+import ./budget { Arrival, FileId, Plan }
+import ./durability
+import ./ledger { Kilometers }
+import ./marks { Barred, Seal, Survey }
+import ./record { Record }
+import ./rotation { Endurance, Rotation, SlotCount }
+import ./slot_file { SlotFile }
+
+// What's left out is as the old storage had it.
+pub data Storage {
+  life_km: Kilometers?,         // how far NEW has to last (default: as OLD)
+  slots: SlotCount?,            // how many slots take turns (default: as OLD)
+  writes_per_slot: Endurance?,  // how many writes each slot is rated for (default: as OLD)
+}
+
+pub Storage is cli.Cli { life_km as "--life-km KM" }
+
+// The first record of the storage that takes over from `last`.
+fn successor(last: Record, storage: Storage, from: FileId, id: FileId) -> Record {
+  // No meter changes, and a typed reading stays marked.
+  claim if succeeds {
+    result.ledger == last.ledger
+      and result.plan.step == last.plan.step
+      and result.plan.entered == last.plan.entered
+  }
+
+  // The plan starts again from here, on slots that are unworn and can last it.
+  claim if succeeds {
+    result.plan.moved is some(arrival)
+      and arrival.at == last.reading()
+      and arrival.from == from
+      and arrival.id == id
+      and durability.is_first(result)
+      and result.rotation.slots_in_service() == result.slots()
+      and result.rotation.writes_left() == result.rotation.capacity()
+      and result.rotation.writes_left() >= result.plan.life_steps()
+  }
+
+  plan = Plan {
+    ..last.plan,
+    life_km: storage.life_km else last.plan.life_km,
+    moved: Arrival { at: last.reading(), from, id },
+  }
+
+  wear = Rotation.formatted(
+    storage.slots else last.slots(),
+    storage.writes_per_slot else last.rotation.endurance,
+  )
+
+  plan.check_lasts(wear)
+  Record { plan, ledger: last.ledger, rotation: wear }
+}
+
+// One of a move's two files, which is locked, and what was in it when it was opened.
+type End { file: SlotFile, found: Survey }
+
+fn End.open(path: Path) -> End {
+  file = slot_file.open_alone(path)
+  found = file.survey()
+  End { file, found }
+}
+
+fn End.holds_only(self, first: Record) -> Bool {
+  @found.newest == first and @found.pages == List.filled(2 * first.slots(), some(first))
+}
+
+fn End.label(self, id: FileId) { @file.put_mark(@found.newest, :label(id)) }
+
+fn End.seal(self, seal: Seal) { @file.put_mark(@found.newest, :seal(seal)) }
+
+fn new_id() -> FileId {
+  Random.bytes(8).le64(0) else panic("eight bytes make a number")
+}
+
+// Returns the new file's record.
+pub fn move(from: Path, to: Path, storage: Storage) -> Record {
+  source = End.open(from)
+  if source.found.bar() is some(why) { fail Barred { why, newest: source.found.newest } }
+
+  // This isn't a start, since worn-out storage couldn't make a start's repairs.
+  last = record.restore(source.found.pages).record
+  (label, id) = (source.found.label() else new_id(), new_id())
+  first = successor(last, storage, label, id)
+  if io.exists(to) { fail io.error(to, :exists) }
+
+  if source.found.label() is none { source.label(label) }
+  slot_file.format(to, first)
+  target = End.open(to)
+  if not target.holds_only(first) { fail slot_file.unverified(to) }
+
+  source.seal(Seal { to: id, at: first.reading() })
+  target.label(id)
+  first
+}
