@@ -28,6 +28,8 @@ claim never uses files except [
   SlotFile.open,
   SlotFile.survey,
   SlotFile.put_mark,
+  SlotFile.cut_marks,
+  mover.move,
   SlotFile.write,
 ]
 

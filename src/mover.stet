@@ -4,6 +4,8 @@
 // 2. The new file is made. Its records name that label, and it can't count yet (see marks.stet).
 // 3. The old file is sealed. Now neither can count.
 // 4. The new file gets its label, and can count.
+//
+// If a step fails, those that were made are taken back, from the last to the first.
 import cli
 import io
 import ./budget { Arrival, FileId, Plan }
@@ -16,9 +18,9 @@ import ./slot_file { SlotFile }
 
 // What's left out is as the old storage had it.
 pub data Storage {
-  life_km: Kilometers?,         // how far NEW has to last (default: as OLD)
-  slots: SlotCount?,            // how many slots take turns (default: as OLD)
-  writes_per_slot: Endurance?,  // how many writes each slot is rated for (default: as OLD)
+  life_km: Kilometers? = none,         // how far NEW has to last (default: as OLD)
+  slots: SlotCount? = none,            // how many slots take turns (default: as OLD)
+  writes_per_slot: Endurance? = none,  // how many writes each slot is rated for (default: as OLD)
 }
 
 pub Storage is cli.Cli { life_km as "--life-km KM" }
@@ -76,13 +78,17 @@ fn End.label(self, id: FileId) { @file.put_mark(@found.newest, :label(id)) }
 
 fn End.seal(self, seal: Seal) { @file.put_mark(@found.newest, :seal(seal)) }
 
+fn End.unlabel(edit self) { @file.cut_marks(@found.newest, 0) }
+
+fn End.unseal(edit self) { @file.cut_marks(@found.newest, marks.labeled_size) }
+
 fn new_id() -> FileId {
   Random.bytes(8).le64(0) else panic("eight bytes make a number")
 }
 
 // Returns the new file's record.
 pub fn move(from: Path, to: Path, storage: Storage) -> Record {
-  source = End.open(from)
+  var source = End.open(from)
   if source.found.bar() is some(why) { fail Barred { why, newest: source.found.newest } }
 
   // This isn't a start, since worn-out storage couldn't make a start's repairs.
@@ -91,12 +97,58 @@ pub fn move(from: Path, to: Path, storage: Storage) -> Record {
   first = successor(last, storage, label, id)
   if io.exists(to) { fail io.error(to, :exists) }
 
-  if source.found.label() is none { source.label(label) }
-  slot_file.format(to, first)
-  target = End.open(to)
-  if not target.holds_only(first) { fail slot_file.unverified(to) }
-
-  source.seal(Seal { to: id, at: first.reading() })
-  target.label(id)
+  var target = make(edit source, label, to, first)
+  hand_over(edit source, edit target, to, id)
   first
+}
+
+// Steps 1 and 2.
+fn make(edit source: End, label: FileId, to: Path, first: Record) -> End {
+  claim if succeeds { result.holds_only(first) }
+
+  var is_made = false
+  {
+    if source.found.label() is none { source.label(label) }
+    slot_file.format(to, first)
+    is_made = true
+
+    target = End.open(to)
+    if not target.holds_only(first) { fail slot_file.unverified(to) }
+    target
+  } catch e {
+    {
+      // A save that fails may still have made the file. But it may also be another move's.
+      if is_made or begins_with(to, first) { io.remove(to) }
+      if source.found.marks.is_empty() { source.unlabel() }
+    } catch trouble {
+      report_cut_short(trouble)
+    }
+
+    fail e
+  }
+}
+
+fn begins_with(path: Path, first: Record) -> Bool {
+  io.exists(path) and io.open(path).read_exact(0, record.page_size) == first.to_page()
+}
+
+// Steps 3 and 4.
+fn hand_over(edit source: End, edit target: End, to: Path, id: FileId) {
+  {
+    source.seal(Seal { to: id, at: target.found.newest.reading() })
+    target.label(id)
+  } catch e {
+    take_back(edit source, edit target, to) catch trouble { report_cut_short(trouble) }
+    fail e
+  }
+}
+
+fn take_back(edit source: End, edit target: End, to: Path) {
+  target.unlabel()
+  source.unseal()
+  io.remove(to)
+}
+
+fn report_cut_short(trouble: io.Error) {
+  Log.line("odometer: the move can't be taken back, so repeat it: {trouble}")
 }

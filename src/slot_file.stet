@@ -290,3 +290,20 @@ pub fn SlotFile.put_mark(self, newest: Record, mark: Mark) {
     if @read_mark(page) != mark and not @write_page(page, mark.to_page()) { fail unverified(@path) }
   }
 }
+
+// Cuts off any marks beyond that many pages. It works even after a write or a sync has failed.
+pub fn SlotFile.cut_marks(edit self, newest: Record, kept_pages: Size) {
+  claim never uses files except [files.read, io.open_to_write, io.File.resize, io.File.sync]
+
+  // No slot is cut off, and a cut is durable once this has returned.
+  claim before io.File.resize(_, size) { size == (2 * newest.slots() + kept_pages) * page_size }
+  claim if succeeds {
+    after io.File.resize(_, _) returned _ { io.File.sync returned _ }
+  }
+
+  end = (2 * newest.slots() + kept_pages) * page_size
+  if @file.size() <= end { return }
+  @file = io.open_to_write(@path, create: false)
+  @file.resize(end)
+  @file.sync()
+}
