@@ -1009,3 +1009,35 @@ test "a move replaces no file, and refuses the settings that init would" {
     expect read_file_bytes("new") is none
   })
 }
+
+test "whatever fails during a move, at most one file counts, and repeating the move finishes it" {
+  with_small_odometer(() => {
+    _ = drive("pulses 150\n")
+    moved = simulate(() => run_command("move car new"))
+    is_finished = run_command("show new").exit_code == 0
+    expect is_finished or moved.exit_code != 0
+
+    is_driven = drive("pulses 100\n").exit_code == 0
+    expect not (is_finished and is_driven)
+    expect run_command("move car new").exit_code == if is_finished { 3 } else { 0 }
+
+    power_loss()
+    km = if is_driven { "0.2" } else { "0.1" }
+    expect run_command("show car") == moved_at(km)
+    expect run_command("show new").stdout
+      == "odometer={km} trip_a={km} trip_b={km}\nwrites_left=2999997 reserved=100 slots=3 retired=none moved={km}\n"
+  })
+}
+
+test "a move and another command at once act as if one ran after the other" {
+  with_small_odometer(() => {
+    _ = run_command("init van --tire-mm 2000 --pulses-per-turn 2 --slots 2 --start-km 7")
+    check_concurrent(
+      "move car new",
+      each("run car", "move car new", "move car third", "move van new"),
+      reads: ["show car", "show van", "show new", "show third"],
+      busy: ["another odometer is using the file"],
+      second_input: "pulses 260\n",
+    )
+  })
+}

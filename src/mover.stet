@@ -5,7 +5,8 @@
 // 3. The old file is sealed. Now neither can count.
 // 4. The new file gets its label, and can count.
 //
-// If a step fails, those that were made are taken back, from the last to the first.
+// If a step fails, those that were made are taken back, from the last to the first. A move
+// that's cut short can be repeated, since its new file is known by the label or the seal.
 import cli
 import io
 import ./budget { Arrival, FileId, Plan }
@@ -89,10 +90,25 @@ fn new_id() -> FileId {
 // Returns the new file's record.
 pub fn move(from: Path, to: Path, storage: Storage) -> Record {
   var source = End.open(from)
-  if source.found.bar() is some(why) { fail Barred { why, newest: source.found.newest } }
+  unfinished = find_unfinished(source.found, to)
+  if unfinished is none and source.found.bar() is some(why) {
+    fail Barred { why, newest: source.found.newest }
+  }
 
   // This isn't a start, since worn-out storage couldn't make a start's repairs.
   last = record.restore(source.found.pages).record
+  if take unfinished is some((found, arrival)) {
+    var target = found
+    first = successor(last, storage, arrival.from, arrival.id)
+    if target.holds_only(first) {
+      hand_over(edit source, edit target, to, arrival.id)
+      return first
+    }
+
+    // The old file has counted on, the options are different, or the new file is damaged.
+    take_back(edit source, edit target, to)
+  }
+
   (label, id) = (source.found.label() else new_id(), new_id())
   first = successor(last, storage, label, id)
   if io.exists(to) { fail io.error(to, :exists) }
@@ -100,6 +116,30 @@ pub fn move(from: Path, to: Path, storage: Storage) -> Record {
   var target = make(edit source, label, to, first)
   hand_over(edit source, edit target, to, id)
   first
+}
+
+// Whether a move that was cut short made `target`, and `source` can still finish it.
+fn awaited_from(source: Survey, target: Survey) -> Arrival? {
+  :awaited(arrival) = try target.bar() else return none
+
+  // A file that has counted looks as if it never had, if it loses its label and all that it saved.
+  _ = record.restore(target.pages) catch _ { return none }
+
+  is_match = match source.bar() {
+    none => source.label() == arrival.from
+    some(:closed(seal)) => seal.to == arrival.id
+    some(:awaited(_) | :may_be_closed) => false
+  }
+
+  if is_match { arrival } else { none }
+}
+
+// A file that can't be opened and read isn't known to be this move's, so it's left alone.
+fn find_unfinished(source: Survey, to: Path) -> (End, Arrival)? {
+  if source.marks.is_empty() { return none }
+  target = End.open(to) catch _ { return none }
+  arrival = try awaited_from(source, target.found)
+  (target, arrival)
 }
 
 // Steps 1 and 2.
@@ -135,6 +175,8 @@ fn begins_with(path: Path, first: Record) -> Bool {
 // Steps 3 and 4.
 fn hand_over(edit source: End, edit target: End, to: Path, id: FileId) {
   {
+    // This drops what's left of a seal that was torn.
+    if source.found.bar() is none { source.unseal() }
     source.seal(Seal { to: id, at: target.found.newest.reading() })
     target.label(id)
   } catch e {

@@ -126,3 +126,156 @@ test "a refused move doesn't take back the label that opened the old file" {
   expect not try_move()
   expect_refused(before)
 }
+
+// A move makes fewer writes, syncs and other changes than this.
+const max_changes = 30
+
+test "wherever the power is cut, at most one file counts, and repeating the move finishes it" {
+  install()
+  var before = meters(old_file)
+  changes = each(0..=max_changes)
+  Fs.power_loss_after = changes
+  _ = try_move()
+  Disk.restart(each(0..6))
+  expect meters(old_file) is none or meters(new_file) is none
+  if meters(old_file) is not none {
+    expect changes < max_changes and meters(old_file) == before
+    if each(false, true) { drive(old_file) }
+    before = meters(old_file)
+  }
+
+  is_finished = meters(new_file) is not none
+  expect try_move() != is_finished
+  Disk.restart(0)
+  expect_moved(before)
+}
+
+fn cut_to(path: Path, pages: Int) {
+  file = io.open_to_write(path)
+  file.resize(pages * page_size)
+  file.sync()
+}
+
+// Leaves the files as a move does that's cut short after that many copies of the seal.
+fn leave_unfinished(seals: Int, to: Path = new_file) {
+  expect try_move(to: to)
+  cut_to(to, 4)
+  cut_to(old_file, 6 + seals)
+  expect start(to) fails Barred { why: :awaited(_), .. }
+}
+
+test "a sealed file can't be moved anywhere else, and an unfinished one can't be moved on" {
+  install()
+  leave_unfinished(seals: each(1, 2))
+  expect move(old_file, "third", Storage {}) fails Barred { why: :closed(_), .. }
+  expect move(new_file, "third", Storage {}) fails Barred { why: :awaited(_), .. }
+  expect not io.exists("third") and try_move()
+}
+
+test "a move that was abandoned for another can't be finished too" {
+  install()
+  before = meters(old_file)
+  leave_unfinished(seals: 0, to: "abandoned")
+  expect try_move()
+  expect move(old_file, "abandoned", Storage {}) fails Barred { why: :closed(_), .. }
+  expect meters("abandoned") is none
+  expect_moved(before)
+}
+
+test "an unfinished file isn't taken over by another odometer with the same readings" {
+  install()
+  if each(false, true) {
+    install("twin")
+  } else {
+    install("labeled")
+    expect try_move("labeled", "twin")
+  }
+
+  leave_unfinished(seals: each(0..=2))
+  expect move("twin", new_file, Storage {}) fails io.Error { reason: :exists, .. }
+  expect try_move()
+}
+
+test "a repeated move goes by its own options, and changes nothing if they won't do" {
+  install()
+  before = meters(old_file)
+  leave_unfinished(seals: each(0..=2))
+  files = copy Fs.files
+  expect move(old_file, new_file, Storage { life_km: 99 }) fails budget.TooFewWrites { .. }
+  expect Fs.files == files
+
+  expect move(old_file, new_file, Storage { slots: 3 }).slots() == 3
+  expect_moved(before)
+}
+
+test "a damaged page opens neither file of an unfinished move, and doesn't stop it" {
+  install()
+  before = meters(old_file)
+  leave_unfinished(seals: 2)
+  (name, page) = if each(false, true) { (new_file, each(0..4)) } else { (old_file, each(0..8)) }
+  Fs.files[name][page * page_size + 5] ^= 1
+  expect meters(old_file) is none and meters(new_file) is none
+  expect try_move()
+  expect_moved(before)
+}
+
+test "a seal that a start couldn't read doesn't take back what was counted meanwhile" {
+  install()
+  leave_unfinished(seals: 1)
+  Fs.files[old_file][6 * page_size + 5] ^= 1
+  drive(old_file)
+  before = meters(old_file)
+  Fs.files[old_file][6 * page_size + 5] ^= 1
+  expect try_move()
+  expect_moved(before)
+}
+
+test "a new file that has counted isn't made again, even if it loses all sign of that" {
+  install()
+  expect try_move()
+  drive(new_file)
+  cut_to(new_file, 2)
+  Fs.files[new_file][5] ^= 1
+  expect not try_move() and meters(new_file) is none
+}
+
+type Change = Int where 0 <= it <= max_changes
+type Errors = List<Change> where it.size <= 3
+
+// One try at the move, and whether the car is driven afterward. A seed chooses what a power cut
+// leaves of the changes that weren't synced.
+data Attempt {
+  errors: Errors,
+  do_failed_syncs_save: Bool,
+  power_cut: (Change, u8)?,
+  has_more_slots: Bool,
+  is_driven: Bool,
+}
+
+type Attempts = List<Attempt> where it.size <= 5
+
+test "whatever fails, and however often, just one odometer is left, with all that it has shown" (
+  attempts: Attempts,
+) {
+  install()
+  var shown = meters(old_file)
+  for attempt in attempts {
+    Fs.failing_changes = attempt.errors.map(change => change)
+    Fs.false_sync_failures = if attempt.do_failed_syncs_save { 3 } else { 0 }
+    if attempt.power_cut is some((changes, _)) { Fs.power_loss_after = changes }
+    _ = try_move(storage: Storage { slots: if attempt.has_more_slots { 3 } else { 2 } })
+    Fs.failing_changes = []
+    if attempt.power_cut is some((_, seed)) { Disk.restart(Int(seed)) }
+
+    expect meters(old_file) is none or meters(new_file) is none
+    counting: Path = if meters(old_file) is none { new_file } else { old_file }
+    if meters(counting) is none { continue }
+    expect meters(counting) == shown
+    if attempt.is_driven { drive(counting) }
+    shown = meters(counting)
+  }
+
+  Disk.restart(0)
+  if meters(new_file) is none { expect try_move() }
+  expect meters(new_file) == shown and meters(old_file) is none
+}

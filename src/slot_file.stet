@@ -48,8 +48,12 @@ pub fn SlotFile.open(path: Path, cached: grants.Readable) -> SlotFile {
 
   lock = io.open_to_write(path, create: false)
   lock.lock(0s)
+  file = io.open_to_write(path, create: false)
+
+  // A move may have made the file again before it was locked.
+  if not file.stat().is_same_file(lock.stat()) { fail file.error(:busy) }
   PageCache.attach(cached)
-  SlotFile { path, lock, file: io.open_to_write(path, create: false) }
+  SlotFile { path, lock, file }
 }
 
 pub fn open_alone(path: Path) -> SlotFile {
