@@ -5,6 +5,7 @@
 import cli
 import error
 import glue
+import grants
 import io
 import sockets
 import system
@@ -15,6 +16,7 @@ import ./keeper { Keeper }
 import ./ledger { Kilometers, Ledger, Millimeters, PulsesPerTurn }
 import ./marks
 import ./mover
+import ./page_cache { PageCache }
 import ./record { Record }
 import ./rotation { Endurance, Rotation, SlotCount }
 import ./screen
@@ -25,7 +27,7 @@ import ./slot_file { SlotFile }
 claim never uses files except [
   files.read,
   slot_file.format,
-  SlotFile.open,
+  SlotFile.open_cached,
   SlotFile.survey,
   SlotFile.put_mark,
   SlotFile.cut_marks,
@@ -43,6 +45,7 @@ type Command =
   | run(file: cli.File)  // read events from standard input, and print the display when it changes
   | show(file: cli.File)  // print the saved readings and the storage's wear
   // carry the odometer over to a new file, and close the old one
+  | evict(file: cli.File)  // drop a file from the page cache (move runs this for itself)
   | move(old: cli.File, new: cli.File, mover.Storage)
 
 data Setup {
@@ -161,6 +164,12 @@ fn wear_line(saved: Record) -> Text {
 
 fn restore(path: Path) -> Keeper { Keeper.restore(slot_file.open_alone(path)) }
 
+fn evict(path: Path) -> u8 {
+  PageCache.attach(grants.readable(path))
+  PageCache.evict()
+  0
+}
+
 fn perform(command: Command) -> u8 {
   // What's printed is a keeper's reading, or the record that a finished move has verified.
   claim before show(saved) {
@@ -175,6 +184,7 @@ fn perform(command: Command) -> u8 {
     :move(from, to, storage) => {
       if is_utf8(to) { show(mover.move(from.path(), to.path(), storage)) } else { refuse_path() }
     }
+    :evict(file) => evict(file.path())
   }
 }
 

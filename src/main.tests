@@ -1,4 +1,5 @@
 // These tests run the real main on a simulated machine.
+import codec
 import glue
 import grants
 import server/scenarios {
@@ -27,7 +28,9 @@ with scenarios, PageCache = FakePageCache {}
 // Each pulse is one meter.
 const init_small = "init car --tire-mm 2000 --pulses-per-turn 2 --slots 3 --life-km 10"
 
-fn on_empty_machine(scene: fn()) { scenarios.run(main, autostart: false, scene) }
+fn on_empty_machine(scene: fn()) {
+  scenarios.run(main, autostart: false, other_programs: _ => main(), scene)
+}
 
 fn refusal(exit_code: Int, message: Str) -> CommandResult {
   CommandResult { exit_code, stderr: "odometer: {message}\n" }
@@ -1039,5 +1042,25 @@ test "a move and another command at once act as if one ran after the other" {
       busy: ["another odometer is using the file"],
       second_input: "pulses 260\n",
     )
+  })
+}
+
+test "a file from before there were moves shows what it did, and can be moved" {
+  on_empty_machine(() => {
+    slots = [
+      "480083f360d970f0f2848a28e437e960e7e4020042010109827c184bdd01186485ad352d96a2e144e7d5ee6382"
+        + "1644f461051a801a06e0e01a801a06ea02801a06000000000019d00703ed7b31fa",
+      "410083f360d970f0f2848a28e437e960e7e4010142010109827c184bdd01186485ad352d96a2e144e7d5ee6382"
+        + "1644f461051a801a06e0e01a801a0642000019d00703f004ca6d",
+    ]
+
+    row = codec.from_hex(slots.map(hex => hex.pad_end(2 * record.page_size, '0')).join(""))
+      else panic("it's hex")
+    write_file("car", row + row)
+    meters = "odometer=0.1 trip_a=0.0 trip_b=0.1 oil=5.0\n"
+    expect run_command("show car").stdout
+      == "{meters}writes_left=13 reserved=9 slots=2 retired=none\n"
+    expect run_command("move car new").stdout
+      == "{meters}writes_left=16 reserved=10 slots=2 retired=none moved=0.1\n"
   })
 }

@@ -12,7 +12,8 @@ import io
 import ./budget { Arrival, FileId, Plan }
 import ./durability
 import ./ledger { Kilometers }
-import ./marks { Barred, Seal, Survey }
+import ./marks { Barred, Mark, Seal, Survey }
+import ./new_file_cache
 import ./record { Record }
 import ./rotation { Endurance, Rotation, SlotCount }
 import ./slot_file { SlotFile }
@@ -65,8 +66,17 @@ fn successor(last: Record, storage: Storage, from: FileId, id: FileId) -> Record
 // One of a move's two files, which is locked, and what was in it when it was opened.
 type End { file: SlotFile, found: Survey }
 
-fn End.open(path: Path) -> End {
+fn End.open_old(path: Path) -> End {
   file = slot_file.open_alone(path)
+  found = file.survey()
+  End { file, found }
+}
+
+fn End.open_new(path: Path) -> End {
+  claim before SlotFile.survey(_) { new_file_cache.evict(path) returned _ }
+
+  file = SlotFile.open_cached(path)
+  new_file_cache.evict(path)
   found = file.survey()
   End { file, found }
 }
@@ -89,7 +99,7 @@ fn new_id() -> FileId {
 
 // Returns the new file's record.
 pub fn move(from: Path, to: Path, storage: Storage) -> Record {
-  var source = End.open(from)
+  var source = End.open_old(from)
   unfinished = find_unfinished(source.found, to)
   if unfinished is none and source.found.bar() is some(why) {
     fail Barred { why, newest: source.found.newest }
@@ -137,7 +147,7 @@ fn awaited_from(source: Survey, target: Survey) -> Arrival? {
 // A file that can't be opened and read isn't known to be this move's, so it's left alone.
 fn find_unfinished(source: Survey, to: Path) -> (End, Arrival)? {
   if source.marks.is_empty() { return none }
-  target = End.open(to) catch _ { return none }
+  target = End.open_new(to) catch _ { return none }
   arrival = try awaited_from(source, target.found)
   (target, arrival)
 }
@@ -152,7 +162,7 @@ fn make(edit source: End, label: FileId, to: Path, first: Record) -> End {
     slot_file.format(to, first)
     is_made = true
 
-    target = End.open(to)
+    target = End.open_new(to)
     if not target.holds_only(first) { fail slot_file.unverified(to) }
     target
   } catch e {
@@ -179,6 +189,10 @@ fn hand_over(edit source: End, edit target: End, to: Path, id: FileId) {
     if source.found.bar() is none { source.unseal() }
     source.seal(Seal { to: id, at: target.found.newest.reading() })
     target.label(id)
+    new_file_cache.evict(to)
+    if target.file.survey().marks != List.filled(2, some(Mark.label(id))) {
+      fail slot_file.unverified(to)
+    }
   } catch e {
     take_back(edit source, edit target, to) catch trouble { report_cut_short(trouble) }
     fail e

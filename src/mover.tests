@@ -3,35 +3,39 @@ import grants
 import system { FakeDisk, FakeLog }
 import ./keeper { Keeper }
 import ./ledger { Ledger }
+import ./new_file_cache { NewFileCache }
 import ./page_cache { PageCache }
 import ./record { page_size }
 
 const old_file = "car"
 const new_file = "/tmp/new"
 
-// A worn page takes a write without complaint, and reads back wrong once its own file has left the
-// cache.
-shared type FakeDevices { worn: (Text, Int)? = none, attached: io.Stat? = none }
+// A worn page takes a write without complaint, and reads back wrong once it has left the cache.
+shared type FakeDevice { worn_page: Int? = none }
 
-FakeDevices is PageCache {
-  fn attach(edit self, file: grants.Readable) {
-    @attached = file.stat(".") catch _ { none }
+fn FakeDevice.drop_cache(self, file: Str) {
+  Disk.drop_cache()
+  if @worn_page is some(page) and page * page_size < Fs.files[file].size {
+    Fs.files[file][page * page_size + 5] = 0xee
   }
+}
 
-  fn evict(self) {
-    Disk.drop_cache()
-    (name, page) = @worn else return
-    worn_file = io.stat(system.any_path(name)) catch _ { none }
-    if worn_file is some(found)
-        and found.inode == @attached?.inode
-        and page * page_size < found.size {
-      Fs.files[name][page * page_size + 5] = 0xee
-    }
+FakeDevice is PageCache {
+  fn attach(self, _file: grants.Readable) {}
+
+  fn evict(self) { @drop_cache(old_file) }
+}
+
+FakeDevice is NewFileCache {
+  fn evict_file(self, _file: Path) -> NewFileCache.evict_file {
+    @drop_cache(new_file)
+    :done
   }
 }
 
 with Fs, Disk, FileInfo, FileControl = FakeDisk.new(),
-  PageCache = FakeDevices {},
+  PageCache = FakeDevice {},
+  NewFileCache = FakeDevice {},
   Log = FakeLog.new()
 
 fn start(path: Path) -> Keeper { Keeper.restore(slot_file.open_alone(path)) }
@@ -97,9 +101,23 @@ test "whichever call fails, a move is either made or refused, and a refused one 
 test "a move is refused if any page that it writes doesn't read back from the device" {
   install()
   before = meters(old_file)
-  PageCache.worn = if each(false, true) { (new_file, each(0..6)) } else { (old_file, each(4..8)) }
+  if each(false, true) {
+    NewFileCache.worn_page = each(0..6)
+  } else {
+    PageCache.worn_page = each(4..8)
+  }
+
   expect not try_move()
   Disk.restart(0)
+  expect_refused(before)
+}
+
+test "a move is refused if its new file can't be dropped from the page cache" {
+  install()
+  before = meters(old_file)
+  if each(false, true) { NewFileCache.evict_file.answer_next(:done) }
+  NewFileCache.evict_file.answer_next(:failed("no access"))
+  expect not try_move()
   expect_refused(before)
 }
 

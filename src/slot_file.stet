@@ -44,6 +44,13 @@ pub fn format(path: Path, first: Record) {
 
 // Fails with `busy` if another keeper has the file. `cached` has to be the same file as `path`.
 pub fn SlotFile.open(path: Path, cached: grants.Readable) -> SlotFile {
+  file = SlotFile.open_cached(path)
+  PageCache.attach(cached)
+  file
+}
+
+// Its reads may come from the page cache, unless the caller has just evicted the file.
+pub fn SlotFile.open_cached(path: Path) -> SlotFile {
   claim never uses files except [files.read, io.open_to_write, io.File.lock]
 
   lock = io.open_to_write(path, create: false)
@@ -52,7 +59,6 @@ pub fn SlotFile.open(path: Path, cached: grants.Readable) -> SlotFile {
 
   // A move may have made the file again before it was locked.
   if not file.stat().is_same_file(lock.stat()) { fail file.error(:busy) }
-  PageCache.attach(cached)
   SlotFile { path, lock, file }
 }
 
@@ -287,8 +293,6 @@ pub fn SlotFile.put_mark(self, newest: Record, mark: Mark) {
   // No slot is written.
   claim before io.File.write_at(_, at, _) { at >= 2 * newest.slots() * page_size }
 
-  // A move has two files open, and only one can be attached.
-  PageCache.attach(grants.readable(@path))
   for offset in mark.pages() {
     page = 2 * newest.slots() + offset
     if @read_mark(page) != mark and not @write_page(page, mark.to_page()) { fail unverified(@path) }

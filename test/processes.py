@@ -4,10 +4,12 @@ import fcntl
 import os
 import random
 import re
+import resource
 import select
 import signal
 import socket
 import subprocess
+import time
 
 PROGRAM = os.environ["PROGRAM"]
 
@@ -185,6 +187,42 @@ def each_copy_is_read_back_from_the_device():
         assert bytes_from_device(keeper.pid) - before >= 50 * 2 * 4096
 
 
+def command(*arguments):
+    return subprocess.run([PROGRAM, *arguments], capture_output=True)
+
+
+def a_new_file_is_read_back_from_the_device():
+    install("small")
+    before = resource.getrusage(resource.RUSAGE_CHILDREN).ru_inblock
+    assert command("move", "small", "large", "--slots=256").returncode == 0
+    blocks = resource.getrusage(resource.RUSAGE_CHILDREN).ru_inblock - before
+    assert blocks * 512 >= 2 * (512 * 4096)  # That's once before it's labeled, and once after.
+
+
+def kills_never_leave_two_odometers():
+    install("timed")
+    began = time.monotonic()
+    assert command("move", "timed", "timed new").returncode == 0
+    duration = time.monotonic() - began
+
+    for turn in range(30):
+        old, new = f"old {turn}", f"new {turn}"
+        install(old)
+        shown = reading_after(old, b"pulses 150\n")
+        with subprocess.Popen([PROGRAM, "move", old, new], stdout=subprocess.DEVNULL) as mover:
+            time.sleep(duration * turn / 30)
+            mover.kill()
+
+        is_finished = command("show", new).returncode == 0
+        if command("show", old).returncode == 0:
+            assert not is_finished
+            shown = reading_after(old, b"pulses 100\n")
+
+        assert command("move", old, new).returncode == (3 if is_finished else 0)
+        assert f"moved at 0.{shown} km".encode() in command("show", old).stderr
+        assert reading_after(new, b"pulses 50\n") == shown + 1
+
+
 init_makes_a_usable_file_or_none()
 kills_never_lower_the_reading()
 a_stop_counts_all_that_was_sent()
@@ -198,7 +236,9 @@ for kind in ["pipe", "terminal"]:
 for kind in [signal.SIGTERM, signal.SIGINT, signal.SIGHUP, signal.SIGPWR]:
     a_signal_to_every_process_still_saves(kind)
 
+kills_never_leave_two_odometers()
 if has_device():
     each_copy_is_read_back_from_the_device()
+    a_new_file_is_read_back_from_the_device()
 else:
     print("not checked here: that verification reads the device")

@@ -37,7 +37,21 @@ writes_left=0 reserved=1000 slots=8 retired=none"
 yes 'pulses 4294967295' | head -n 300 | "$PROGRAM" run huge > out
 expect_equal "$(tail -n 1 out)" "odometer=1288490 trip_a=1288490 trip_b=1288490"
 
+# They can be moved, to a name that looks like an option, and every link to the old file is closed.
+ln huge link
+expect_equal "$("$PROGRAM" move -- huge -huge)" "$(tail -n 1 out)
+writes_left=1099511627264 reserved=4294967295 slots=256 retired=none moved=1288490"
+"$PROGRAM" show link 2> errors && code=0 || code=$?
+expect_equal "$code $(cat errors)" "3 odometer: the odometer was moved at 1288490 km"
+
+# The highest reading that can be typed, in the smallest ticks.
+"$PROGRAM" init typed --tire-mm 1 --pulses-per-turn 65535 --step-m 1 --life-km 1 --start-km 9999999.999
+expect_equal "$("$PROGRAM" move typed retyped)" "odometer=9999999.999 trip_a=0.000 trip_b=0.000
+writes_left=31999968 reserved=1000 slots=32 retired=none entered=9999999.999 moved=9999999.999"
+
 # No other command could open a file whose path isn't UTF-8.
 "$PROGRAM" init "$(printf 'car\377')" --tire-mm 2000 --pulses-per-turn 2 2> errors && code=0 || code=$?
 expect_equal "$code $(cat errors)" "2 odometer: the file's path has to be UTF-8"
 expect_equal "$(echo car*)" car
+"$PROGRAM" move car "$(printf 'car\377')" 2> errors && code=0 || code=$?
+expect_equal "$code $(cat errors) $(echo car*)" "2 odometer: the file's path has to be UTF-8 car"
