@@ -74,6 +74,8 @@ pub proof fn own_pages_are_safe(written: Record, kept: Record) {
   require can_follow(written, kept)
   claim is_safe_write(written.rotation.slot, written, kept)
   claim is_safe_write(written.slots() + written.rotation.slot, written, kept)
+
+  prove written.reading() >= kept.reading()
 }
 
 pub proof fn new_file_keeps(first: Record, pages: [Record?]) {

@@ -99,6 +99,41 @@ fn new_id() -> FileId {
 
 // Returns the new file's record.
 pub fn move(from: Path, to: Path, storage: Storage) -> Record {
+  // No slot is written or cut off, except by making the new file.
+  claim never uses files except [
+    files.read,
+    io.remove,
+    new_file_cache.evict,
+    slot_file.format,
+    SlotFile.open_cached,
+    SlotFile.survey,
+    SlotFile.put_mark,
+    SlotFile.cut_marks,
+  ]
+
+  // What's handed over is made from the record that a start would pick from the old file.
+  claim before hand_over(_, target, _, id) {
+    any End.open_old(_) returned source {
+      any record.restore(pages) returned found {
+        pages == source.found.pages
+          and last successor(found.record, _, _, id) returned first
+          and target.holds_only(first)
+      }
+    }
+  }
+
+  claim if succeeds {
+    hand_over returned _ and last successor(_, _, _, _) returned first and first == result
+  }
+
+  // A file that's barred is only ever moved to the file that's waiting for it.
+  claim before successor(_, _, _, _) {
+    any End.open_old(_) returned source {
+      source.found.bar() is none
+        or any awaited_from(found, _) returned some(_) { found == source.found }
+    }
+  }
+
   var source = End.open_old(from)
   unfinished = find_unfinished(source.found, to)
   if unfinished is none and source.found.bar() is some(why) {
@@ -130,6 +165,15 @@ pub fn move(from: Path, to: Path, storage: Storage) -> Record {
 
 // Whether a move that was cut short made `target`, and `source` can still finish it.
 fn awaited_from(source: Survey, target: Survey) -> Arrival? {
+  claim if result is some(arrival) {
+    target.bar() == some(:awaited(arrival))
+      and if source.bar() is some(why) {
+        why is :closed(seal) and seal.to == arrival.id
+      } else {
+        source.label() == arrival.from
+      }
+  }
+
   :awaited(arrival) = try target.bar() else return none
 
   // A file that has counted looks as if it never had, if it loses its label and all that it saved.
@@ -154,6 +198,7 @@ fn find_unfinished(source: Survey, to: Path) -> (End, Arrival)? {
 
 // Steps 1 and 2.
 fn make(edit source: End, label: FileId, to: Path, first: Record) -> End {
+  proved require durability.is_first(first)
   claim if succeeds { result.holds_only(first) }
 
   var is_made = false
@@ -184,6 +229,14 @@ fn begins_with(path: Path, first: Record) -> Bool {
 
 // Steps 3 and 4.
 fn hand_over(edit source: End, edit target: End, to: Path, id: FileId) {
+  // The new file can't count until the old one's seal has been verified, and names it.
+  claim before End.label(_, given) {
+    given == id and any End.seal(_, seal) returned _ { seal.to == id }
+  }
+
+  claim before End.unseal(_) { End.seal never called or End.unlabel returned _ }
+  claim if succeeds { End.label returned _ and take_back never called }
+
   {
     // This drops what's left of a seal that was torn.
     if source.found.bar() is none { source.unseal() }
@@ -200,6 +253,10 @@ fn hand_over(edit source: End, edit target: End, to: Path, id: FileId) {
 }
 
 fn take_back(edit source: End, edit target: End, to: Path) {
+  // The two never count at once, and the file that a seal names is there for as long as the seal.
+  claim before End.unseal(_) { End.unlabel returned _ }
+  claim before io.remove(_, _) { End.unseal returned _ }
+
   target.unlabel()
   source.unseal()
   io.remove(to)

@@ -98,6 +98,10 @@ pub fn SlotFile.restore(edit self) -> Restored {
 pub fn SlotFile.survey(self) -> Survey {
   claim never uses files except [files.read, io.File.sync, io.sync_parent]
 
+  claim if succeeds {
+    last SlotFile.read_all(_) returned pages and result.pages == pages
+  }
+
   pages = @read_all()
   newest = record.find_newest(pages) else fail record.Unrecoverable.no_record
 
@@ -292,6 +296,18 @@ pub fn SlotFile.put_mark(self, newest: Record, mark: Mark) {
 
   // No slot is written.
   claim before io.File.write_at(_, at, _) { at >= 2 * newest.slots() * page_size }
+
+  // Each copy was there already, or has been written and read back.
+  claim if succeeds {
+    every offset in mark.pages() {
+      (any SlotFile.read_mark(_, page) returned some(found) {
+        page == 2 * newest.slots() + offset and found == mark
+      })
+        or any SlotFile.write_page(_, page, contents) returned true {
+          page == 2 * newest.slots() + offset and Mark.from_page(contents) == mark
+        }
+    }
+  }
 
   for offset in mark.pages() {
     page = 2 * newest.slots() + offset
