@@ -31,6 +31,7 @@
 - A closed file is refused with the reading at which it was moved. So is one that has lost both pages
   that would say whether it's closed.
 - A repeated move goes by its own options, and by OLD's newest record. Once NEW can be used, it's refused.
+- A moved file that's cut down to its slots before its first save is taken for an unfinished move.
 - NEW can be used even if the move then fails to print it, and exits with 3.
 - A retirement is forgotten if the run ends before it's saved, which is by the second write below.
 - A start forgets that a slot has failed once. One with no readable copy gets its second try as soon as
@@ -62,5 +63,6 @@
 - A stop that takes over ten seconds ends the program by its signal.
 - A signal in the first few milliseconds, while the program is being loaded, ends it.
 - Only one command can use a file at a time, so `show` is refused during a `run`.
+- Only `init` can use a file under /dev, even in /dev/shm, so a move to or from there is refused.
 - No command can use a file whose path isn't UTF-8, or has one of the private characters U+10FE80 to
   U+10FEFF. So `init` and `move` refuse to make one, and exit with 2.

@@ -76,9 +76,33 @@ command line, and 3 if the storage, the input or the output failed.
   failed too or are spent.
 
 ## Replacing the storage
+    $ tmp/main move car new --slots 16
+    odometer=1.7 trip_a=0.5 trip_b=1.7 oil=14998.3
+    writes_left=15999984 reserved=10000000 slots=16 retired=none moved=1.7
+    $ tmp/main show car
+    odometer: the odometer was moved at 1.7 km
+
+`move OLD NEW` makes NEW with all of OLD's meters, to the last fraction of a pulse, on unworn slots.
+`--slots`, `--writes-per-slot` and `--life-km` are as OLD's by default. It works on worn-out storage,
+and between file systems. `show` then ends with the reading at the latest move.
+
+- **OLD stays where it is, closed for good.** It grows by four pages, and none of its slots is written.
+- **A move is refused with 3** if OLD is in use, can't be written, has no record or may have lost its
+  newest, or if NEW exists or can't be written and read back. OLD is then as usable as it was, and no
+  NEW is made. If a device fails so that the move can't be taken back, it says so, and counts as cut short.
+- **If a move is cut short, repeat it,** unless NEW can already be shown. At most one of the two can be
+  used meanwhile, and what OLD counts is carried over. **Don't delete NEW first,** since OLD may be
+  closed already, and then only that file can take over.
+- **Copies made by hand are outside these rules.** A copy counts by itself, and no move closes it.
+  Nor do they cover a closed file that's truncated, or given to a version from before `move`.
+
+To read NEW back from its device, a move runs `evict NEW` in a second copy of the program, by way of
+/proc/self/exe. That command only drops a file from the page cache.
+
 If the old storage can't be moved, `init --start-km 84211.3` starts a new one at that reading, with both
 trips at zero and no countdown. It takes a reading below 10,000,000, with no more decimals than the
-display has. `show` then adds `entered=84211.3`, so that a buyer can tell it from a counted one.
+display has. `show` then adds `entered=84211.3`, so that a buyer can tell it from a counted one, and
+every later move keeps that.
 
 ## What's proved
 **A restart never shows less than was shown,** wherever the power was cut, as long as one copy of the
@@ -86,11 +110,12 @@ record that was saved or restored last can still be read. src/durability.stet la
 - A save that's reported as verified has written, synced and read back both copies, and a page reads
   back as the record that was put in it.
 - A write covers one page of its own slot, which is never the newest record's. It's only made once
-  the slot's other copy has been read. Nothing else changes the file after `init`.
+  the slot's other copy has been read. Nothing else changes the file once it's made, but a move,
+  which writes and cuts only beyond the slots, or removes the file that it made.
 - A start reads every page, and counts an I/O error as one damaged copy. It takes up the distance, the
-  plan and the wear of the newest record there. It only refuses the records that it has read if
-  there are none, if a slot in service has lost both copies, or if it can't repair a record whose
-  reading it has found could go back. Finding that out is only tested.
+  plan and the wear of the newest record there. Unless a move bars the file, it only refuses the
+  records that it has read if there are none, if a slot in service has lost both copies, or if it can't
+  repair a record whose reading it has found could go back. Finding that out is only tested.
 - It does refuse if both are lost from the slot that's next in turn, or from two slots in service.
 
 That proof stops at the device. It assumes that a page holds what was read back from it, that a write
@@ -100,7 +125,8 @@ file. Each step of the induction is a claim on the code, but no one claim spans 
 **The display**
 - While the keeper runs, its odometer never goes back. All its meters come from one saved total, which
   moves only to a record whose write was verified. `run` and `show` print no reading but the
-  keeper's, and `show` adds only its line on the wear.
+  keeper's, `move` only that of the record that it handed over, and the last two add only their line on
+  the wear and the history.
 - Once input has been read, each of its lines is handled unless a save fails, whatever becomes of the
   display.
 - Once the keeper has handled an event, less than one step of distance is unsaved. If a stop runs out
@@ -111,6 +137,7 @@ file. Each step of the induction is a claim on the code, but no one claim spans 
 **The writes**
 - If there are enough writes left to reach the plan's current end, no event or optional save changes
   that, unless a slot fails verification. A start's repairs are outside this.
+- The plan and the pace count from the reading at which the storage began.
 - An optional save is made if there's a spare write and the pace allows it, and otherwise it isn't.
   Resets, services and tire changes each ask for one, and the kinds are dropped in the order above.
 - A run only exits with 0 if the tire, the trips' resets and the services that the keeper was given
@@ -119,6 +146,18 @@ file. Each step of the induction is a claim on the code, but no one claim spans 
   When a record has been verified, the slots that failed on its way are retired by the rule above. The
   early second try of a slot with no readable copy is only tested. A retired slot isn't picked again
   in that run, or in one that starts from a record of its retirement.
+
+**A move**
+- NEW's record has just the meters, the step and the entered reading of the record that a start would
+  pick from OLD. Its slots are unworn, none is retired, and they can last the plan.
+- OLD is only sealed once every slot of NEW has been read as that record, and NEW is only opened once
+  both copies of a seal that names it have been read from OLD. A move that's taken back shuts NEW
+  before it reopens OLD, and removes NEW last. src/mover.stet has the steps.
+- A start refuses a file in which it finds a copy of a seal, or both of a seal's pages, whatever they
+  hold. It also refuses a move's new file until that has been opened. A sealed file is only moved to
+  the unopened file that its seal names.
+
+Each of those is about one command. That they leave just one odometer wherever the power is cut is only tested.
 
 ## What's checked at run time
 That a record fits in its page is checked on every save. So are overflow and ranges, where they
@@ -140,6 +179,11 @@ aren't proved.
   keeps up gets every change, in order.
 - That each line of input reaches the keeper as the right event, and how the display is put in words.
 - That the counted wear is the file's real wear over a whole life, and that a full disk retires no slot.
+- That a move which is cut short leaves at most one file that counts, that repeating it finishes it, and
+  that a refused one is taken back. Those are tried with simulated power cuts, failed calls, full disks
+  and damaged pages on two file systems, with other commands at the same time, and with real kills on
+  one file system. So is that NEW is read back from its device, and not from memory.
+- When the warning is printed, how `--start-km` is read, a move's defaults, and how the history is shown.
 - The lock on the file, and the page cache's C code.
 
 Nothing was tried with a real power cut, and the device has to honor a sync.

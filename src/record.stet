@@ -166,6 +166,8 @@ fn find_lost_slot(newest: Record, pages: [Record?]) -> Slot? {
   var lost_slot: Slot? = none
   for slot in 0..newest.slots() {
     invariant if lost_slot is some(lost) { lost < slot }
+
+    // So far, at most one slot in service has lost both copies, and it's `lost_slot`.
     invariant every earlier in 0..slot {
       (lost_slot == earlier)
         == (newest.rotation.in_service[earlier] and not has_copy(pages, earlier, newest.slots()))
