@@ -157,7 +157,8 @@ file. Each step of the induction is a claim on the code, but no one claim spans 
   hold. It also refuses a move's new file until that has been opened. A sealed file is only moved to
   the unopened file that its seal names.
 
-Each of those is about one command. That they leave just one odometer wherever the power is cut is only tested.
+Each of those is about one command, so that they leave just one odometer wherever the power is cut is
+only tested. So is that each step acts on the right file, and that a start finds a seal that's there.
 
 ## What's checked at run time
 That a record fits in its page is checked on every save. So are overflow and ranges, where they

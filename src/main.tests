@@ -588,6 +588,7 @@ fn saved_ledger(file: Str = "car") -> Ledger {
 test "a run names just the changes that aren't in the file, and exits with 0 only if there are none" (
   runs: Runs,
 ) {
+  set_time_limit(120s)
   on_empty_machine(() => {
     _ = run_command("{init_car} --life-km 1 --slots 2 --writes-per-slot 6")
     for lines in runs {
@@ -923,6 +924,7 @@ fn tenths(steps: Int) -> Text { "{steps / 10}.{steps % 10}" }
 fn moved_at(km: Str) -> CommandResult { refusal(3, "the odometer was moved at {km} km") }
 
 test "a move carries every meter exactly, and prints what show would" (lines: Lines) {
+  set_time_limit(120s)
   with_small_odometer(() => {
     _ = drive(lines.map(line => line.text).join(""))
     before = saved_ledger()

@@ -44,6 +44,8 @@ pub fn format(path: Path, first: Record) {
 
 // Fails with `busy` if another keeper has the file. `cached` has to be the same file as `path`.
 pub fn SlotFile.open(path: Path, cached: grants.Readable) -> SlotFile {
+  claim never uses files except [files.read, io.open_to_write, io.File.lock]
+
   file = SlotFile.open_cached(path)
   PageCache.attach(cached)
   file
