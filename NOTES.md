@@ -1,10 +1,11 @@
 # Notes
 
 ## Open questions
-- **Is it a refusal if a move fails and can't be taken back?** Here it counts as cut short. If a device
-  goes on failing once the move has begun to close OLD, the move exits with 3, leaves NEW where it is,
-  and says to repeat it. The alternative is to reopen OLD without being sure that NEW can't count.
-- **Are `5.` and `.5` readings for `--start-km`?** Here they're refused: a point needs a digit on each side.
+- **May a coarser step lower the reading?** At 84213.4 km, `move --step-m 1000` would show 84213, which
+  breaks rule 1, and 84214 would be distance that wasn't driven. So that move is refused with 2, and
+  only works while the digits that it drops are all zero, as at 84213.0. From 1 m to 1000 m, that's one
+  reading in a thousand, and worn-out storage can't be driven to the next. If dropped digits don't count
+  as a lower reading, reword rule 1, and remove the check in `mover.successor`.
 
 ## Rules that must always hold
 1. No file shows less than the odometer has shown, on this storage or any that it was moved from,
@@ -17,20 +18,25 @@
 6. Slots wear evenly, none is written past its rating, and a retired one is never written again.
 7. A run that exits with 0 has saved every reset, service and tire change that was sent before it was
    told to stop.
-8. A move changes no meter, and never leaves two files that can count.
+8. A move gains or loses no distance on any meter, even if it changes the step, and never leaves two
+   files that can count.
 9. Wherever a move is cut short, either NEW can be used, or repeating the move finishes it.
-10. A typed reading stays marked as `entered`, through every later move.
+10. A typed reading stays marked as `entered`, and stands for the distance that was typed, through every
+    later move.
 
 ## Other rules
-- The plan and the pace count from the displayed reading at which this storage began.
+- The plan and the pace count from the displayed reading at which this storage began, in its own steps.
 - `run` warns once the writes left cover less than a tenth of `--life-km`. `show` and `move` never do,
   and nor does a start that's refused.
 - A move writes none of OLD's slots, not even to repair one. NEW gets OLD's newest record, even if that
   was never finished or shown.
 - A refused move leaves OLD as usable as it was, and makes no NEW.
-- A closed file is refused with the reading at which it was moved. So is one that has lost both pages
-  that would say whether it's closed.
-- A repeated move goes by its own options, and by OLD's newest record. Once NEW can be used, it's refused.
+- Only the odometer can stop a move to a coarser step. The trips, the countdowns and `entered` just lose
+  digits, which a finer step brings back.
+- A closed file is refused with its own reading at the move, in its own decimals. So is one that has
+  lost both pages that would say whether it's closed.
+- A repeated move goes by its own options, and by OLD's newest record. So if OLD has counted on, a coarser
+  step may now be refused, and the move is finished with another. Once NEW can be used, it's refused.
 - A moved file that's cut down to its slots before its first save is taken for an unfinished move.
 - NEW can be used even if the move then fails to print it, and exits with 3.
 - A retirement is forgotten if the run ends before it's saved, which is by the second write below.

@@ -101,8 +101,8 @@ To read NEW back from its device, a move runs `evict NEW` in a second copy of th
 
 If the old storage can't be moved, `init --start-km 84211.3` starts a new one at that reading, with both
 trips at zero and no countdown. It takes a reading below 10,000,000, with no more decimals than the
-display has. `show` then adds `entered=84211.3`, so that a buyer can tell it from a counted one, and
-every later move keeps that.
+display has, and a digit on each side of any point, so `5.` and `.5` are refused. `show` then adds
+`entered=84211.3`, so that a buyer can tell it from a counted one, and every later move keeps that.
 
 ## What's proved
 **A restart never shows less than was shown,** wherever the power was cut, as long as one copy of the
