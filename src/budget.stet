@@ -1,4 +1,5 @@
 // Decides whether a save is worth one of the storage's writes.
+import bytes { Bytes }
 import ./display { Step }
 import ./ledger { Kilometers }
 import ./rotation { Rotation }
@@ -10,14 +11,39 @@ pub type FileId = u64
 pub data Arrival { at: Size, from: FileId, id: FileId }
 
 // The display has to be able to advance by every step for `life_km`, from the reading at which this
-// storage began. Whenever it gets there, the plan grows by as much again. `entered` is the reading
-// that was typed in, in steps, here or on earlier storage.
-pub data Plan { step: Step, life_km: Kilometers, entered: Size? = none, moved: Arrival? = none }
+// storage began. Whenever it gets there, the plan grows by as much again. `entered_m` is the
+// distance that was typed in, here or on earlier storage, whose step may have been finer.
+pub data Plan { step: Step, life_km: Kilometers, entered_m: Size? = none, moved: Arrival? = none }
+
+pub Plan is Bytes {
+  version = 2
+
+  fn upgrade(take old: PlanV1) -> Plan {
+    PlanV1 { step, life_km, entered, moved } = old
+    Plan { step, life_km, entered_m: entered.map(steps => steps * step), moved }
+  }
+}
+
+// Earlier versions kept the typed reading in steps. They took none of 10,000,000 km or more.
+data PlanV1 { step: Step, life_km: Kilometers, entered: Size? = none, moved: Arrival? = none }
+  where (entered else 0) < 10_000_000_000
+
+pub PlanV1 is Bytes
 
 pub fn Plan.life_steps(self) -> Int { display.steps_in(@life_km, @step) }
 
+// The typed reading as this display would show it, in steps.
+pub fn Plan.entered(self) -> Size? {
+  claim (result is none) == (@entered_m is none)
+  claim if result is some(steps) and @entered_m is some(meters) {
+    steps * @step <= meters < (steps + 1) * @step
+  }
+
+  (try @entered_m) / @step
+}
+
 // The reading at which this storage began, in steps.
-pub fn Plan.start(self) -> Size { @moved?.at else @entered else 0 }
+pub fn Plan.start(self) -> Size { @moved?.at else @entered() else 0 }
 
 // The first whole number of lives from the start that's above that reading, in meters.
 spec fn Plan.end_in_meters(self, odometer: Int) -> Int {

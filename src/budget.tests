@@ -63,14 +63,14 @@ test "the largest plan and storage don't overflow" {
 }
 
 test "the plan counts from the reading at which the storage began" {
-  plan = Plan { ..hundred_steps, entered: 84_211 }
+  plan = Plan { ..hundred_steps, entered_m: 84_211_000 }
   expect [84_211, 84_300, 84_310, 84_311, 84_420].map(odometer => plan.end(odometer))
     == [84_311, 84_311, 84_311, 84_411, 84_511]
 }
 
 test "earlier distance earns no optional saves" (start: u32, driven: u8, save: Optional) {
   var wear = Rotation.formatted(4, 251), wear_from_zero = Rotation.formatted(4, 251)
-  plan = Plan { ..hundred_steps, entered: Int(start) }
+  plan = Plan { ..hundred_steps, entered_m: Int(start) * 1000 }
   expect spend(plan, :optional(save), edit wear, Int(start) + driven)
     == spend(hundred_steps, :optional(save), edit wear_from_zero, driven)
 }

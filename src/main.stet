@@ -84,8 +84,8 @@ fn init(file: cli.File, setup: Setup) -> u8 {
 
   var plan = Plan { step: setup.step_m, life_km: setup.life_km }
   if setup.start_km is some(typed) {
-    plan.entered = display.parse_kilometers(typed, plan.step)
-    if plan.entered is none {
+    plan.entered_m = display.parse_kilometers(typed, plan.step).map(steps => steps * plan.step)
+    if plan.entered_m is none {
       return io.report(
         2,
         "odometer: --start-km has to be digits below 10000000, with no more decimals than the display",
@@ -157,7 +157,7 @@ fn wear_line(saved: Record) -> Text {
     "retired={if retired.is_empty() { "none" } else { retired.join(",") }}",
   ]
 
-  if plan.entered is some(at) { fields.push("entered={display.kilometers(at, plan.step)}") }
+  if plan.entered() is some(at) { fields.push("entered={display.kilometers(at, plan.step)}") }
   if plan.moved?.at is some(at) { fields.push("moved={display.kilometers(at, plan.step)}") }
   fields.join(" ")
 }

@@ -1047,6 +1047,55 @@ test "a move and another command at once act as if one ran after the other" {
   })
 }
 
+// Writes a file whose pages begin with those bytes.
+fn write_pages(file: Str, pages: [Str]) {
+  hex = pages.map(page => page.pad_end(2 * record.page_size, '0')).join("")
+  write_file(file, codec.from_hex(hex) else panic("it's hex"))
+}
+
+// The release that kept `entered` in steps wrote these. "car" was started at 84211.3 km, driven for
+// 734 m and moved to "new".
+fn write_earlier_move(is_finished: Bool) {
+  first =
+    "540083f360d970f0f2848a28e437e960e7e4000142010119d007847c18411e095d4bdd01e01a81d90c186485ad35"
+      + "2d96a2e144e7d5ee63e0e0e01c40edc43627eb0240edc4362700000040edc4362700000019d0070216a4b6ab"
+  driven =
+    "540083f360d970f0f2848a28e437e960e7e4010042010119d007847c18411e095d4bdd01e01a81d90c186485ad35"
+      + "2d96a2e144e7d5ee63e0e0e01ca053db3627eb0240edc4362700000040edc4362700000019d0070270a3a242"
+  label = "0c00c16ae11f7ea0da64482a22be78149741"
+  seal = "1500c1f00e82610aad421f01c449ff3a2269a41a88d90cb6eab7a5"
+  write_pages("car", [driven, first, driven, first, label, label, seal, seal])
+
+  moved =
+    "700083f360d970f0f2848a28e437e960e7e4000142010119d007847c18411e095d4bdd0183b815ad42d85d1f7ea0"
+      + "da64482a22be1a88d90c1f01c449ff3a2269a41a81d90c186485ad352d96a2e144e7d5ee63e0e0e01ca053db36"
+      + "27eb0240edc4362700000040edc4362700000019d00702a7e04332"
+  new_label = "0c00c16ae11f01c449ff3a2269a410156a33"
+  pages = [moved, moved, moved, moved, new_label, new_label]
+  write_pages("new", pages[..if is_finished { 6 } else { 4 }])
+}
+
+test "files that kept the typed reading in steps still show it, and their move can be finished" {
+  on_empty_machine(() => {
+    is_finished = each(false, true)
+    write_earlier_move(is_finished)
+    expect run_command("show car") == moved_at("84212.0")
+    expect run_command(if is_finished { "show new" } else { "move car new" }).stdout == """
+      odometer=84212.0 trip_a=0.7 trip_b=0.7
+      writes_left=3998 reserved=10 slots=2 retired=none entered=84211.3 moved=84212.0
+
+      """
+
+    // The file now has records of both versions.
+    _ = run_command("run new", input: "pulses 66\n")
+    expect run_command("show new").stdout == """
+      odometer=84212.1 trip_a=0.8 trip_b=0.8
+      writes_left=3997 reserved=9 slots=2 retired=none entered=84211.3 moved=84212.0
+
+      """
+  })
+}
+
 test "a file from before there were moves shows what it did, and can be moved" {
   on_empty_machine(() => {
     slots = [
@@ -1056,9 +1105,7 @@ test "a file from before there were moves shows what it did, and can be moved" {
         + "1644f461051a801a06e0e01a801a0642000019d00703f004ca6d",
     ]
 
-    row = codec.from_hex(slots.map(hex => hex.pad_end(2 * record.page_size, '0')).join(""))
-      else panic("it's hex")
-    write_file("car", row + row)
+    write_pages("car", [slots[0], slots[1], slots[0], slots[1]])
     meters = "odometer=0.1 trip_a=0.0 trip_b=0.1 oil=5.0\n"
     expect run_command("show car").stdout
       == "{meters}writes_left=13 reserved=9 slots=2 retired=none\n"

@@ -33,7 +33,7 @@ fn successor(last: Record, storage: Storage, from: FileId, id: FileId) -> Record
   claim if succeeds {
     result.ledger == last.ledger
       and result.plan.step == last.plan.step
-      and result.plan.entered == last.plan.entered
+      and result.plan.entered_m == last.plan.entered_m
   }
 
   // The plan starts again from here, on slots that are unworn and can last it.

@@ -27,7 +27,7 @@ test "the largest record fits in one sector" {
     plan: Plan {
       step: 1000,
       life_km: 0xffff_ffff,
-      entered: 1 << 56,
+      entered_m: 1 << 56,
       moved: budget.Arrival { at: 1 << 56, from: u64.max_value(), id: u64.max_value() },
     },
     ledger: book,
@@ -49,6 +49,14 @@ test "a page that was saved by an earlier version reads back" {
   expected.ledger.apply(:reset(:b))
   expected.ledger.apply(:serviced(:brakes, 30_000))
   expect Record.from_page(page) == expected
+}
+
+test "the highest typed reading that an earlier version saved reads back" {
+  saved = "550083f360d970f0f2848a28e437e960e7e400014201011a40420f847c18411e095d4bdd01e01cffe30b54"
+    + "020185ad352d96a2e144e7d5ee63e0e0e01d189c724e1809eb02189c724e18090000189c724e180900000101f1"
+    + "bc03c5"
+  page = codec.from_hex(saved.pad_end(2 * page_size, '0')) else panic("it's hex")
+  expect Record.from_page(page)?.plan == Plan { step: 1, life_km: 1, entered_m: 9_999_999_999 }
 }
 
 test "any flipped bit in a record is noticed" {
