@@ -7,7 +7,7 @@ import ./rotation { Rotation }
 // A random number that tells a file from every other.
 pub type FileId = u64
 
-// A move to the file `id` from the file `from`, at that reading in steps.
+// A move to the file `id` from the file `from`, at that reading in the new file's steps.
 pub data Arrival { at: Size, from: FileId, id: FileId }
 
 // The display has to be able to advance by every step for `life_km`, from the reading at which this

@@ -210,7 +210,7 @@ fn explain_bar(why: marks.Bar, newest: Record) -> LogLine {
 
 // Returns the work's exit code, or the code for its failure.
 fn report_failure(
-  work: fn() -> u8 fails budget.TooFewWrites | record.Unrecoverable | marks.Barred | keeper.WornOut | keeper.Unfinished | glue.LibraryError | io.Error | error.Error,
+  work: fn() -> u8 fails budget.TooFewWrites | mover.WouldGoBack | record.Unrecoverable | marks.Barred | keeper.WornOut | keeper.Unfinished | glue.LibraryError | io.Error | error.Error,
 ) -> u8 {
   work() catch e {
     match e {
@@ -218,6 +218,10 @@ fn report_failure(
         2,
         "odometer: the display needs {writes.needed} writes, and the slots have {writes.available}",
       )
+      mover.WouldGoBack(change) => {
+        (from, to) = (kilometers_in(change.last), kilometers_in(change.first))
+        io.report(2, "odometer: that step would turn the reading back from {from} to {to} km")
+      }
       record.Unrecoverable(problem) => io.report(3, "odometer: {explain(problem)}")
       marks.Barred(file) => io.report(3, "odometer: {explain_bar(file.why, file.newest)}")
       keeper.WornOut(_) => io.report(3, "odometer: the storage is worn out, so the display is held")

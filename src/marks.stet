@@ -7,7 +7,7 @@ import bytes { Bytes }
 import ./budget { Arrival, FileId }
 import ./record { Record }
 
-// `at` is the reading, in steps.
+// `at` is the sealed file's reading, in its own steps.
 pub data Seal { to: FileId, at: Size }
 
 pub type Mark = label(FileId) | seal(Seal)

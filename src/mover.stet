@@ -10,6 +10,7 @@
 import cli
 import io
 import ./budget { Arrival, FileId, Plan }
+import ./display { Step }
 import ./durability
 import ./ledger { Kilometers }
 import ./marks { Barred, Mark, Seal, Survey }
@@ -20,26 +21,42 @@ import ./slot_file { SlotFile }
 
 // What's left out is as the old storage had it.
 pub data Storage {
+  step_m: Step? = none,                // last digit: 1, 10, 100 or 1000 meters (default: as OLD)
   life_km: Kilometers? = none,         // how far NEW has to last (default: as OLD)
   slots: SlotCount? = none,            // how many slots take turns (default: as OLD)
   writes_per_slot: Endurance? = none,  // how many writes each slot is rated for (default: as OLD)
 }
 
-pub Storage is cli.Cli { life_km as "--life-km KM" }
+pub Storage is cli.Cli { step_m as "--step-m M", life_km as "--life-km KM" }
+
+// A coarser step would drop digits that aren't zero, so `first` would show less than `last`.
+pub data WouldGoBack { last: Record, first: Record }
 
 // The first record of the storage that takes over from `last`.
 fn successor(last: Record, storage: Storage, from: FileId, id: FileId) -> Record {
-  // No meter changes, and a typed reading stays marked.
+  spec step = storage.step_m else last.plan.step
+
+  // No distance is gained or lost, and a typed reading stays marked.
   claim if succeeds {
     result.ledger == last.ledger
-      and result.plan.step == last.plan.step
+      and result.plan.step == step
       and result.plan.entered_m == last.plan.entered_m
+  }
+
+  // The new display never shows less than the old one did.
+  claim if succeeds {
+    result.reading() * result.plan.step >= last.reading() * last.plan.step
+  }
+
+  // That only stops a step that's coarser, and can't show the old reading.
+  claim if fails WouldGoBack(_) {
+    step > last.plan.step and (last.reading() * last.plan.step) % step != 0
   }
 
   // The plan starts again from here, on slots that are unworn and can last it.
   claim if succeeds {
     result.plan.moved is some(arrival)
-      and arrival.at == last.reading()
+      and arrival.at == result.reading()
       and arrival.from == from
       and arrival.id == id
       and durability.is_first(result)
@@ -48,10 +65,13 @@ fn successor(last: Record, storage: Storage, from: FileId, id: FileId) -> Record
       and result.rotation.writes_left() >= result.plan.life_steps()
   }
 
+  new_step = storage.step_m else last.plan.step
+  at = display.odometer(last.ledger, new_step)
   plan = Plan {
     ..last.plan,
+    step: new_step,
     life_km: storage.life_km else last.plan.life_km,
-    moved: Arrival { at: last.reading(), from, id },
+    moved: Arrival { at, from, id },
   }
 
   wear = Rotation.formatted(
@@ -60,7 +80,9 @@ fn successor(last: Record, storage: Storage, from: FileId, id: FileId) -> Record
   )
 
   plan.check_lasts(wear)
-  Record { plan, ledger: last.ledger, rotation: wear }
+  first = Record { plan, ledger: last.ledger, rotation: wear }
+  if at * new_step < last.reading() * last.plan.step { fail WouldGoBack { last, first } }
+  first
 }
 
 // One of a move's two files, which is locked, and what was in it when it was opened.
@@ -240,7 +262,7 @@ fn hand_over(edit source: End, edit target: End, to: Path, id: FileId) {
   {
     // This drops what's left of a seal that was torn.
     if source.found.bar() is none { source.unseal() }
-    source.seal(Seal { to: id, at: target.found.newest.reading() })
+    source.seal(Seal { to: id, at: source.found.newest.reading() })
     target.label(id)
     new_file_cache.evict(to)
     if target.file.survey().marks != List.filled(2, some(Mark.label(id))) {
