@@ -1231,3 +1231,46 @@ test "after a change of step, the saves, the reserve and the warning count in th
       """
   })
 }
+
+// A move to that step, after a drive. One that `ends_on_km` can be shown at every step.
+data Leg { meters: u16, ends_on_km: Bool, step: Step }
+type Legs = List<Leg> where it.size <= 4
+
+// That distance as a display with that step prints it.
+fn cut_to_step(meters: Int, step: Step) -> Text {
+  exact = "{meters / 1000}.{(meters % 1000).zero_pad(3)}"
+  dropped = if step == 1000 { 4 } else { "{step}".size - 1 }
+  exact[..exact.size - dropped]
+}
+
+test "through any changes of step, no distance is gained or lost, and the reading never falls" (
+  typed: u32,
+  legs: Legs,
+) {
+  set_time_limit(120s)
+  on_empty_machine(() => {
+    var file = "car", step: Step = 1, total = Int(typed)
+    _ = run_command("{init_small} --step-m 1 --start-km {cut_to_step(typed, 1)}")
+    for index, leg in legs {
+      // This is far enough that the drive is saved, whatever the step.
+      end = total + 1000 + leg.meters
+      driven = (if leg.ends_on_km { end.round_up(1000) } else { end }) - total
+      _ = run_command("run {file}", input: "pulses {driven}\n")
+      total += driven
+
+      moved = run_command("move {file} car{index} --step-m {leg.step}")
+      if total - total % leg.step < total - total % step {
+        expect moved.exit_code == 2 and read_file_bytes("car{index}") is none
+        continue
+      }
+
+      (reading, trip) = (cut_to_step(total, leg.step), cut_to_step(total - typed, leg.step))
+      expect moved.stdout
+        == "odometer={reading} trip_a={trip} trip_b={trip}\n"
+          + "writes_left=2999997 reserved={10_000 / leg.step} slots=3 retired=none "
+          + "entered={cut_to_step(typed, leg.step)} moved={reading}\n"
+      expect run_command("show {file}") == moved_at(cut_to_step(total, step))
+      (file, step) = ("car{index}", leg.step)
+    }
+  })
+}

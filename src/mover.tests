@@ -175,8 +175,8 @@ fn cut_to(path: Path, pages: Int) {
 }
 
 // Leaves the files as a move does that's cut short after that many copies of the seal.
-fn leave_unfinished(seals: Int, to: Path = new_file) {
-  expect try_move(to: to)
+fn leave_unfinished(seals: Int, to: Path = new_file, storage: Storage = Storage {}) {
+  expect try_move(to: to, storage: storage)
   cut_to(to, 4)
   cut_to(old_file, 6 + seals)
   expect start(to) fails Barred { why: :awaited(_), .. }
@@ -226,6 +226,33 @@ test "a repeated move goes by its own options, and changes nothing if they won't
   expect_moved(before)
 }
 
+test "a repeated move goes by its own step, and the old file is closed at its own reading" {
+  install()
+  before = meters(old_file)
+  leave_unfinished(seals: each(0..=2), storage: Storage { step_m: 10, life_km: 1 })
+  files = copy Fs.files
+  expect move(old_file, new_file, Storage { step_m: 1000 }) fails WouldGoBack { .. }
+  expect Fs.files == files
+
+  (step, reading) = each((10, 11), (100, 1))
+  expect move(old_file, new_file, Storage { step_m: step, life_km: 1 }).reading() == reading
+  expect start(old_file) fails Barred { why: :closed(Seal { at: 1, .. }), .. }
+  expect_moved(before)
+}
+
+test "a move to a coarser step isn't finished once the old file has shown more than that could" {
+  install()
+  for _ in 0..8 { drive(old_file) }
+  coarser = Storage { step_m: 1000 }
+  leave_unfinished(seals: 0, storage: coarser)
+  drive(old_file)
+  before = meters(old_file)
+  expect move(old_file, new_file, coarser) fails WouldGoBack { .. }
+  expect meters(old_file) == before and meters(new_file) is none
+  expect try_move()
+  expect_moved(before)
+}
+
 test "a damaged page opens neither file of an unfinished move, and doesn't stop it" {
   install()
   before = meters(old_file)
@@ -267,6 +294,7 @@ data Attempt {
   do_failed_syncs_save: Bool,
   power_cut: (Change, u8)?,
   has_more_slots: Bool,
+  has_finer_step: Bool,
   is_driven: Bool,
 }
 
@@ -281,7 +309,12 @@ test "whatever fails, and however often, just one odometer is left, with all tha
     Fs.failing_changes = attempt.errors.map(change => change)
     Fs.false_sync_failures = if attempt.do_failed_syncs_save { 3 } else { 0 }
     if attempt.power_cut is some((changes, _)) { Fs.power_loss_after = changes }
-    _ = try_move(storage: Storage { slots: if attempt.has_more_slots { 3 } else { 2 } })
+    _ = try_move(storage: Storage {
+      step_m: if attempt.has_finer_step { 10 } else { 100 },
+      life_km: 1,
+      slots: if attempt.has_more_slots { 3 } else { 2 },
+    })
+
     Fs.failing_changes = []
     if attempt.power_cut is some((_, seed)) { Disk.restart(Int(seed)) }
 

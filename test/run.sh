@@ -44,6 +44,14 @@ writes_left=1099511627264 reserved=4294967295 slots=256 retired=none moved=12884
 "$PROGRAM" show link 2> errors && code=0 || code=$?
 expect_equal "$code $(cat errors)" "3 odometer: the odometer was moved at 1288490 km"
 
+# The finest step shows what they had saved, and the coarsest would then turn it back.
+"$PROGRAM" move --step-m 1 --life-km 1000000000 -- -huge fine > out
+expect_equal "$(cat out)" "odometer=1288490.188 trip_a=1288490.188 trip_b=1288490.188
+writes_left=1099511627264 reserved=1000000000000 slots=256 retired=none moved=1288490.188"
+"$PROGRAM" move fine coarse --step-m 1000 2> errors && code=0 || code=$?
+expect_equal "$code $(cat errors)" \
+  "2 odometer: that step would turn the reading back from 1288490.188 to 1288490 km"
+
 # The highest reading that can be typed, in the smallest ticks.
 "$PROGRAM" init typed --tire-mm 1 --pulses-per-turn 65535 --step-m 1 --life-km 1 --start-km 9999999.999
 expect_equal "$("$PROGRAM" move typed retyped)" "odometer=9999999.999 trip_a=0.000 trip_b=0.000
