@@ -44,9 +44,8 @@ type Command =
   | init(file: cli.File, Setup)  // make a new odometer
   | run(file: cli.File)  // read events from standard input, and print the display when it changes
   | show(file: cli.File)  // print the saved readings and the storage's wear
-  // carry the odometer over to a new file, and close the old one
   | evict(file: cli.File)  // drop a file from the page cache (move runs this for itself)
-  | move(old: cli.File, new: cli.File, mover.Storage)
+  | move(old: cli.File, new: cli.File, mover.Storage)  // carry the odometer over, and close OLD
 
 data Setup {
   tire_mm: Millimeters,  // the tire's rolling circumference

@@ -64,6 +64,15 @@ test "init refuses storage that couldn't last, and settings that make no sense" 
   })
 }
 
+test "the help describes move, and its step" {
+  on_empty_machine(() => {
+    expect run_command("--help").stdout
+      .contains("  move OLD NEW  carry the odometer over, and close OLD\n")
+    expect run_command("move --help").stdout
+      .contains("  --step-m M           last digit: 1, 10, 100 or 1000 meters (default: as OLD)\n")
+  })
+}
+
 test "a missing or foreign file isn't taken for a new odometer" {
   on_empty_machine(() => {
     expect run_command("show car") == refusal(3, "\"car\": no such file or folder")
