@@ -83,8 +83,8 @@ command line, and 3 if the storage, the input or the output failed.
     odometer: the odometer was moved at 1.7 km
 
 `move OLD NEW` makes NEW with all of OLD's meters, to the last fraction of a pulse, on unworn slots.
-`--slots`, `--writes-per-slot` and `--life-km` are as OLD's by default. It works on worn-out storage,
-and between file systems. `show` then ends with the reading at the latest move.
+`--step-m`, `--slots`, `--writes-per-slot` and `--life-km` are as OLD's by default. It works on worn-out
+storage, and between file systems. `show` then ends with this file's first reading, as `moved=`.
 
 - **OLD stays where it is, closed for good.** It grows by four pages, and none of its slots is written.
 - **A move is refused with 3** if OLD is in use, can't be written, has no record or may have lost its
@@ -103,6 +103,23 @@ If the old storage can't be moved, `init --start-km 84211.3` starts a new one at
 trips at zero and no countdown. It takes a reading below 10,000,000, with no more decimals than the
 display has, and a digit on each side of any point, so `5.` and `.5` are refused. `show` then adds
 `entered=84211.3`, so that a buyer can tell it from a counted one, and every later move keeps that.
+
+### Changing the step
+    $ tmp/main move new fine --step-m 1 --life-km 10000
+    odometer=1.736 trip_a=0.502 trip_b=1.736 oil=14998.264
+    writes_left=15999984 reserved=10000000 slots=16 retired=none moved=1.736
+    $ tmp/main move fine coarse --step-m 1000
+    odometer: that step would turn the reading back from 1.736 to 1 km
+
+`--step-m` is 1, 10, 100 or 1000, as in `init`. NEW prints that step's decimals, and saves at each of its
+own steps, in which its plan, reserve, pace and warning count too. The distances behind the meters are
+carried exactly, so a finer step shows digits that OLD had saved but didn't display. `entered=` is
+printed as NEW's display would print it, and gets any dropped digits back from a later, finer step.
+
+- **A coarser step can only drop zeros from the odometer,** since the reading never goes back. So 84213.0
+  can become 84213, but at 84213.4 the move exits with 2, and changes nothing. Move once the display
+  has reached such a reading. If OLD is too worn for that, first move it with its own step.
+- **A move also exits with 2** if NEW's slots couldn't last the plan at that step.
 
 ## What's proved
 **A restart never shows less than was shown,** wherever the power was cut, as long as one copy of the
@@ -148,8 +165,11 @@ file. Each step of the induction is a claim on the code, but no one claim spans 
   in that run, or in one that starts from a record of its retirement.
 
 **A move**
-- NEW's record has just the meters, the step and the entered reading of the record that a start would
-  pick from OLD. Its slots are unworn, none is retired, and they can last the plan.
+- NEW's record has just the distances and the entered distance of the record that a start would pick
+  from OLD, and the step that was asked for, or else OLD's. Its slots are unworn, none is retired, and
+  they can last the plan at that step.
+- NEW's first reading is no less than that record's, whatever the two steps. A move is only refused for
+  that if its step is coarser, and can't show OLD's reading.
 - OLD is only sealed once every slot of NEW has been read as that record, and NEW is only opened once
   both copies of a seal that names it have been read from OLD. A move that's taken back shuts NEW
   before it reopens OLD, and removes NEW last. src/mover.stet has the steps.
@@ -184,7 +204,10 @@ aren't proved.
   that a refused one is taken back. Those are tried with simulated power cuts, failed calls, full disks
   and damaged pages on two file systems, with other commands at the same time, and with real kills on
   one file system. So is that NEW is read back from its device, and not from memory.
-- When the warning is printed, how `--start-km` is read, a move's defaults, and how the history is shown.
+- When the warning is printed, how `--start-km` is read, a move's other defaults, how the history is
+  shown, and the reading that a closed file gives.
+- That files from earlier versions open and move, with the reading that was typed. Those versions can't
+  read what this one saves.
 - The lock on the file, and the page cache's C code.
 
 Nothing was tried with a real power cut, and the device has to honor a sync.
