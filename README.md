@@ -124,74 +124,77 @@ printed as NEW's display would print it, and gets any dropped digits back from a
 ## What's proved
 **A restart never shows less than was shown,** wherever the power was cut, as long as one copy of the
 record that was saved or restored last can still be read. src/durability.stet lays the argument out.
-- A save that's reported as verified has written, synced and read back both copies, and a page reads
-  back as the record that was put in it.
+- A save only counts as verified once both copies have been written, synced and read back.
 - A write covers one page of its own slot, which is never the newest record's. It's only made once
-  the slot's other copy has been read. Nothing else changes the file once it's made, but a move,
-  which writes and cuts only beyond the slots, or removes the file that it made.
+  the slot's other copy has been read.
+- Only a save or a move changes a file once it's made. A move writes and cuts only beyond the slots,
+  but it can remove NEW.
 - A start reads every page, and counts an I/O error as one damaged copy. It takes up the distance, the
-  plan and the wear of the newest record there. Unless a move bars the file, it only refuses the
-  records that it has read if there are none, if a slot in service has lost both copies, or if it can't
-  repair a record whose reading it has found could go back. Finding that out is only tested.
-- It does refuse if both are lost from the slot that's next in turn, or from two slots in service.
+  plan and the wear of the newest record there.
+- A start refuses if both copies are lost from the slot that's next in turn, or from two slots in service.
+- While every slot in service has a readable copy, a start finds a record to go on from. It can still be
+  stopped by a move, by a full or read-only disk, or by worn-out storage that can't repair a reading
+  which could go back. Telling which readings could is only tested.
 
-That proof stops at the device. It assumes that a page holds what was read back from it, that a write
-harms no other page, that a torn or damaged page fails its checksum, and that nobody else writes the
-file. Each step of the induction is a claim on the code, but no one claim spans two runs.
+That proof is about one file, and stops at the device. It assumes that a page holds what was read back
+from it, that a write harms no other page, that a torn or damaged page fails its checksum, and that
+nobody else writes the file. Each step of the argument is proved, but no one claim spans two runs.
 
 **The display**
-- While the keeper runs, its odometer never goes back. All its meters come from one saved total, which
-  moves only to a record whose write was verified. `run` and `show` print no reading but the
-  keeper's, `move` only that of the record that it handed over, and the last two add only their line on
-  the wear and the history.
-- Once input has been read, each of its lines is handled unless a save fails, whatever becomes of the
-  display.
-- Once the keeper has handled an event, less than one step of distance is unsaved. If a stop runs out
-  of time, that holds once it has handled the last line that it read.
+- During a run, the odometer never goes back. All the meters come from one saved total, which moves
+  only to a record whose write was verified.
+- `run` and `show` display only that saved reading, and `move` only the one that it gave NEW.
+- Once a run has begun on a batch of input, it handles every line of it unless a save fails, whatever
+  becomes of the display. That it begins on every batch that it reads is only tested.
+- After each event, less than one step of distance is unsaved, unless the save fails. If a stop runs out
+  of time, that holds after the last line that it read.
 - Pulses add their exact distance on the tire that's fitted. Nothing is rounded until it's displayed,
   and then the distance driven is rounded down.
 
 **The writes**
 - If there are enough writes left to reach the plan's current end, no event or optional save changes
-  that, unless a slot fails verification. A start's repairs are outside this.
+  that, unless a slot fails verification. A start's repairs can.
 - The plan and the pace count from the reading at which the storage began.
 - An optional save is made if there's a spare write and the pace allows it, and otherwise it isn't.
   Resets, services and tire changes each ask for one, and the kinds are dropped in the order above.
-- A run only exits with 0 if the tire, the trips' resets and the services that the keeper was given
-  are those in its newest verified record. Which names it prints otherwise is only tested.
-- The rotation counts no slot past its rating, and a save writes each page of its slot at most once.
-  When a record has been verified, the slots that failed on its way are retired by the rule above. The
-  early second try of a slot with no readable copy is only tested. A retired slot isn't picked again
-  in that run, or in one that starts from a record of its retirement.
+- A run only exits with 0 if its newest verified record has every reset, service and tire change that it
+  handled. That doesn't cover distance short of the next step. Which names it prints otherwise is only
+  tested.
+- No slot is counted as written more often than its rating, and a save writes each page of its slot at
+  most once.
+- Once a save is verified, the slots that failed on its way are retired by the rule above, and aren't
+  picked again in that run, or in one that starts from a record of their retirement. Retiring a slot
+  early, because it has no readable copy, is only tested.
 
 **A move**
-- NEW's record has just the distances and the entered distance of the record that a start would pick
-  from OLD, and the step that was asked for, or else OLD's. Its slots are unworn, none is retired, and
-  they can last the plan at that step.
-- NEW's first reading is no less than that record's, whatever the two steps. A move is only refused for
-  that if its step is coarser, and can't show OLD's reading.
-- OLD is only sealed once every slot of NEW has been read as that record, and NEW is only opened once
-  both copies of a seal that names it have been read from OLD. A move that's taken back shuts NEW
-  before it reopens OLD, and removes NEW last. src/mover.stet has the steps.
-- A start refuses a file in which it finds a copy of a seal, or both of a seal's pages, whatever they
-  hold. It also refuses a move's new file until that has been opened. A sealed file is only moved to
-  the unopened file that its seal names.
+- NEW's first record has exactly the distances of OLD's newest, including the one that was typed in.
+  Its slots are unworn, none is retired, and they can last the plan at NEW's step.
+- That record's odometer reads no less than OLD's, whatever the two steps. Only a coarser step that
+  can't show OLD's reading is refused as turning it back.
+- OLD is only closed once NEW has been read back and checked, and NEW is only opened for use once OLD
+  has been closed. A move that's taken back shuts NEW before it reopens OLD, and removes NEW last.
+- A start refuses OLD if it finds either copy of the mark that closed it. If both are damaged, it still
+  refuses, as long as the file has kept its length.
+- A start refuses NEW until it has been opened, as long as nothing else has made it longer.
+- A closed file can only be moved again to finish the move that closed it.
 
-Each of those is about one command, so that they leave just one odometer wherever the power is cut is
-only tested. So is that each step acts on the right file, and that a start finds a seal that's there.
+Those cover what a move decides, and the order of its steps, which src/mover.stet lists. The rest is
+only tested: that `--step-m` and the other options reach NEW, that each step reads or writes the right
+pages of the right file, and that just one odometer is left wherever the power is cut. If NEW is
+truncated before its first save, repeating the move can leave a reading with fewer digits than it showed.
 
 ## What's checked at run time
-That a record fits in its page is checked on every save. So are overflow and ranges, where they
-aren't proved.
+Every save checks that its record fits in a page, and every move that all of NEW's slots read back as
+the right record. Overflow and ranges are checked too, where they aren't proved.
 
 ## What's only tested
 - That a start shows no less, or refuses, when *both* copies of the newest record are lost. The tests
   try the loss of every set of pages in files of up to five slots, after power cuts and I/O errors,
   and down to the storage's last write. The one exception is above, and takes a page that fails to read
   and then recovers.
-- That a save succeeds on a working disk, and that a start succeeds after a power cut. Those are tried
-  with simulated power cuts, torn writes, failed syncs and damaged pages, beside a plain model, and
-  with real kills and signals.
+- That a save or a move succeeds on a working disk, and that a start succeeds after a power cut. Those
+  are tried with simulated power cuts, torn writes, failed syncs and damaged pages, beside a plain model,
+  and with real kills and signals.
 - That a standstill, a signal and the end of the input ask for a save, and with which rank, and the
   exit codes.
 - That a stop finds all the input that's waiting, in a pipe, a socket, a terminal or a file, and keeps
@@ -204,7 +207,7 @@ aren't proved.
   that a refused one is taken back. Those are tried with simulated power cuts, failed calls, full disks
   and damaged pages on two file systems, with other commands at the same time, and with real kills on
   one file system. So is that NEW is read back from its device, and not from memory.
-- When the warning is printed, how `--start-km` is read, a move's other defaults, how the history is
+- When the warning is printed, how `--start-km` is read, a move's defaults, how the history is
   shown, and the reading that a closed file gives.
 - That files from earlier versions open and move, with the reading that was typed. Those versions can't
   read what this one saves.
