@@ -11,23 +11,30 @@ const old_file = "car"
 const new_file = "/tmp/new"
 
 // A worn page takes a write without complaint, and reads back wrong once it has left the cache.
-shared type FakeDevice { worn_page: Int? = none }
+// After `swap_after` more evictions, the file is renamed, and a bystander takes its name.
+shared type FakeDevice { worn_page: Int? = none, swap_after: Int? = none }
 
-fn FakeDevice.drop_cache(self, file: Str) {
+fn FakeDevice.drop_cache(edit self, file: Path) {
+  if @swap_after == 0 {
+    _ = Fs.rename(:path(file), :path("{file}.aside"))
+    _ = Fs.rename(:path("{file}.bystander"), :path(file))
+  }
+
+  @swap_after = @swap_after.map(left => left - 1)
   Disk.drop_cache()
-  if @worn_page is some(page) and page * page_size < Fs.files[file].size {
-    Fs.files[file][page * page_size + 5] = 0xee
+  if @worn_page is some(page) and page * page_size < Fs.files[file.display()].size {
+    Fs.files[file.display()][page * page_size + 5] = 0xee
   }
 }
 
 FakeDevice is PageCache {
   fn attach(self, _file: grants.Readable) {}
 
-  fn evict(self) { @drop_cache(old_file) }
+  fn evict(edit self) { @drop_cache(old_file) }
 }
 
 FakeDevice is NewFileCache {
-  fn evict_file(self, _file: Path) -> NewFileCache.evict_file {
+  fn evict_file(edit self, _file: Path) -> NewFileCache.evict_file {
     @drop_cache(new_file)
     :done
   }
@@ -40,13 +47,13 @@ with Fs, Disk, FileInfo, FileControl = FakeDisk.new(),
 
 fn start(path: Path) -> Keeper { Keeper.restore(slot_file.open_alone(path)) }
 
-// Makes an odometer of two slots, and drives it for a step and a fraction.
-fn install(path: Path = old_file) {
+// Makes an odometer, and drives it for a step and a fraction.
+fn install(path: Path = old_file, slots: SlotCount = 2) {
   Fs.garbles_torn_writes = true
   slot_file.format(path, Record {
     plan: Plan { step: 100, life_km: 2 },
     ledger: Ledger.new(7, 1999),
-    rotation: Rotation.formatted(2, 100),
+    rotation: Rotation.formatted(slots, 100),
   })
 
   drive(path)
@@ -329,4 +336,58 @@ test "whatever fails, and however often, just one odometer is left, with all tha
   Disk.restart(0)
   if meters(new_file) is none { expect try_move() }
   expect meters(new_file) == shown and meters(old_file) is none
+}
+
+// Runs the command while another odometer takes one of the two names, and one change fails. The
+// other odometer has to be left as it was.
+fn with_bystander(name: Path, command: fn()) {
+  install("{name}.bystander", slots: 5)
+  before = io.read("{name}.bystander")
+  Fs.failing_changes = [each(0..=max_changes)]
+  command()
+  Fs.failing_changes = []
+  (PageCache.swap_after, NewFileCache.swap_after) = (none, none)
+  Disk.restart(0)
+
+  if not io.exists("{name}.bystander") {
+    expect io.read(name) == before
+    io.rename(name, "{name}.bystander")
+    if io.exists("{name}.aside") { io.rename("{name}.aside", name) }
+  }
+
+  expect io.read("{name}.bystander") == before
+}
+
+test "whenever another file takes its name, and whatever fails, a run only changes its own" {
+  install(slots: 4)
+  var shown = 0
+  with_bystander(old_file, () => {
+    PageCache.swap_after = each(0..6)
+    {
+      var running = start(old_file)
+      for _ in 0..4 {
+        running.handle(:pulses(401))
+        shown = running.reading()
+      }
+    } catch _ {}
+  })
+
+  expect start(old_file).reading() >= shown
+}
+
+test "whenever another file takes either name, and whatever fails, a move only changes its own" {
+  set_time_limit(120s)
+  install()
+  before = meters(old_file)
+  if each(none, some(0), some(2)) is some(seals) { leave_unfinished(seals) }
+  storage = Storage { slots: each(2, 3) }
+  is_old = each(false, true)
+  with_bystander(if is_old { old_file } else { new_file }, () => {
+    if is_old { PageCache.swap_after = each(0..5) } else { NewFileCache.swap_after = each(0..3) }
+    _ = try_move(storage: storage)
+  })
+
+  // With the names put back, the move is finished, or can be.
+  if meters(new_file) is none { expect try_move() }
+  expect_moved(before)
 }
