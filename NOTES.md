@@ -23,6 +23,7 @@
 9. Wherever a move is cut short, either NEW can be used, or repeating the move finishes it.
 10. A typed reading stays marked as `entered`, and stands for the distance that was typed, through every
     later move.
+11. A command never writes, cuts, replaces or removes anything but the odometers that it opened or made.
 
 ## Other rules
 - The plan and the pace count from the displayed reading at which this storage began, in its own steps.
@@ -68,6 +69,9 @@
   unless the run has also been told to stop.
 - A stop that takes over ten seconds ends the program by its signal.
 - A signal in the first few milliseconds, while the program is being loaded, ends it.
+- If a file's name comes to lead elsewhere, a run goes on in its own file until a write fails, and then
+  stops with 3. A move whose NEW is renamed is taken back, and leaves that file unfinished.
+- A move can be finished through a link to NEW, but is refused with 3 if NEW has to be made again.
 - Only one command can use a file at a time, so `show` is refused during a `run`.
 - Only `init` can use a file under /dev, even in /dev/shm, so a move to or from there is refused.
 - No command can use a file whose path isn't UTF-8, or has one of the private characters U+10FE80 to

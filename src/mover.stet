@@ -95,12 +95,18 @@ fn End.open_old(path: Path) -> End {
 }
 
 fn End.open_new(path: Path) -> End {
+  file = SlotFile.open_cached(path)
+  found = survey_new(file, path)
+  End { file, found }
+}
+
+// Reads the new file from its device.
+fn survey_new(file: SlotFile, path: Path) -> Survey {
   claim before SlotFile.survey(_) { new_file_cache.evict(path) returned _ }
 
-  file = SlotFile.open_cached(path)
   new_file_cache.evict(path)
-  found = file.survey()
-  End { file, found }
+  file.check_name()
+  file.survey()
 }
 
 fn End.holds_only(self, first: Record) -> Bool {
@@ -124,13 +130,14 @@ pub fn move(from: Path, to: Path, storage: Storage) -> Record {
   // No slot is written or cut off, except by making the new file.
   claim never uses files except [
     files.read,
-    io.remove,
     new_file_cache.evict,
     slot_file.format,
+    slot_file.unformat,
     SlotFile.open_cached,
     SlotFile.survey,
     SlotFile.put_mark,
     SlotFile.cut_marks,
+    SlotFile.remove,
   ]
 
   // What's handed over is made from the record that a start would pick from the old file.
@@ -173,7 +180,7 @@ pub fn move(from: Path, to: Path, storage: Storage) -> Record {
     }
 
     // The old file has counted on, the options are different, or the new file is damaged.
-    take_back(edit source, edit target, to)
+    take_back(edit source, edit target)
   }
 
   (label, id) = (source.found.label() else new_id(), new_id())
@@ -223,30 +230,26 @@ fn make(edit source: End, label: FileId, to: Path, first: Record) -> End {
   proved require durability.is_first(first)
   claim if succeeds { result.holds_only(first) }
 
-  var is_made = false
+  var made: io.Stat? = none
   {
     if source.found.label() is none { source.label(label) }
     slot_file.format(to, first)
-    is_made = true
+    made = io.stat_no_follow(to)
 
     target = End.open_new(to)
     if not target.holds_only(first) { fail slot_file.unverified(to) }
     target
   } catch e {
     {
-      // A save that fails may still have made the file. But it may also be another move's.
-      if is_made or begins_with(to, first) { io.remove(to) }
-      if source.found.marks.is_empty() { source.unlabel() }
+      // A new file that was renamed stays, and needs the label if it's ever to be finished.
+      is_gone = slot_file.unformat(to, first, made) or made is none
+      if is_gone and source.found.marks.is_empty() { source.unlabel() }
     } catch trouble {
       report_cut_short(trouble)
     }
 
     fail e
   }
-}
-
-fn begins_with(path: Path, first: Record) -> Bool {
-  io.exists(path) and io.open(path).read_exact(0, record.page_size) == first.to_page()
 }
 
 // Steps 3 and 4.
@@ -264,24 +267,23 @@ fn hand_over(edit source: End, edit target: End, to: Path, id: FileId) {
     if source.found.bar() is none { source.unseal() }
     source.seal(Seal { to: id, at: source.found.newest.reading() })
     target.label(id)
-    new_file_cache.evict(to)
-    if target.file.survey().marks != List.filled(2, some(Mark.label(id))) {
+    if survey_new(target.file, to).marks != List.filled(2, some(Mark.label(id))) {
       fail slot_file.unverified(to)
     }
   } catch e {
-    take_back(edit source, edit target, to) catch trouble { report_cut_short(trouble) }
+    take_back(edit source, edit target) catch trouble { report_cut_short(trouble) }
     fail e
   }
 }
 
-fn take_back(edit source: End, edit target: End, to: Path) {
+fn take_back(edit source: End, edit target: End) {
   // The two never count at once, and the file that a seal names is there for as long as the seal.
   claim before End.unseal(_) { End.unlabel returned _ }
-  claim before io.remove(_, _) { End.unseal returned _ }
+  claim before SlotFile.remove(_) { End.unseal returned _ }
 
   target.unlabel()
   source.unseal()
-  io.remove(to)
+  target.file.remove()
 }
 
 fn report_cut_short(trouble: io.Error) {

@@ -12,7 +12,7 @@ const new_file = "/tmp/new"
 
 // A worn page takes a write without complaint, and reads back wrong once it has left the cache.
 // After `swap_after` more evictions, the file is renamed, and a bystander takes its name.
-shared type FakeDevice { worn_page: Int? = none, swap_after: Int? = none }
+shared type FakeDevice { worn_pages: List<Int> = [], swap_after: Int? = none }
 
 fn FakeDevice.drop_cache(edit self, file: Path) {
   if @swap_after == 0 {
@@ -22,8 +22,9 @@ fn FakeDevice.drop_cache(edit self, file: Path) {
 
   @swap_after = @swap_after.map(left => left - 1)
   Disk.drop_cache()
-  if @worn_page is some(page) and page * page_size < Fs.files[file.display()].size {
-    Fs.files[file.display()][page * page_size + 5] = 0xee
+  for page in @worn_pages {
+    at = page * page_size + 5
+    if at < Fs.files[file.display()].size { Fs.files[file.display()][at] = 0xee }
   }
 }
 
@@ -109,9 +110,9 @@ test "a move is refused if any page that it writes doesn't read back from the de
   install()
   before = meters(old_file)
   if each(false, true) {
-    NewFileCache.worn_page = each(0..6)
+    NewFileCache.worn_pages = if each(false, true) { [each(0..6)] } else { [0, 1, 2, 3] }
   } else {
-    PageCache.worn_page = each(4..8)
+    PageCache.worn_pages = [each(4..8)]
   }
 
   expect not try_move()

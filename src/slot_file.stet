@@ -1,5 +1,8 @@
 // Reads and writes the file's slots. A write counts only once it has been read back from the
 // device.
+//
+// A file's name can come to lead to another file at any time. So every change goes through a
+// handle, and whatever is opened by name a second time is first compared with the locked file.
 import error
 import grants
 import io
@@ -48,6 +51,7 @@ pub fn SlotFile.open(path: Path, cached: grants.Readable) -> SlotFile {
 
   file = SlotFile.open_cached(path)
   PageCache.attach(cached)
+  file.check_name()
   file
 }
 
@@ -62,6 +66,11 @@ pub fn SlotFile.open_cached(path: Path) -> SlotFile {
   // A move may have made the file again before it was locked.
   if not file.stat().is_same_file(lock.stat()) { fail file.error(:busy) }
   SlotFile { path, lock, file }
+}
+
+// Fails unless the name still leads to this file.
+pub fn SlotFile.check_name(self) {
+  if io.stat(@path)?.is_same_file(@lock.stat()) != true { fail @lock.error(:changed) }
 }
 
 pub fn open_alone(path: Path) -> SlotFile {
@@ -167,17 +176,17 @@ fn SlotFile.read_all(self) -> List<Record?> {
 
   var pages = List<Record?>()
   for page in 0..min(@file.size() / page_size, 2 * rotation.max_slots) {
-    pages.push(@read_record(page))
+    pages.push(read_record(@file, page))
   }
 
   pages
 }
 
-fn SlotFile.read_record(self, page: Int) -> Record? {
+fn read_record(file: io.File, page: Int) -> Record? {
   claim if succeeds { was_read(page, result) }
   claim fails == has_refused_read()
 
-  contents = @file.read_exact(page * page_size, page_size) catch io.Error { reason: :other, .. } {
+  contents = file.read_exact(page * page_size, page_size) catch io.Error { reason: :other, .. } {
     return none
   }
 
@@ -187,7 +196,7 @@ fn SlotFile.read_record(self, page: Int) -> Record? {
 // Whether neither of that slot's copies can be read.
 pub fn SlotFile.is_lost(self, slot: Int, slots: Int) -> Bool {
   [main, mirror] = record.pages_of(slot, slots)
-  @read_record(main) is none and @read_record(mirror) is none
+  read_record(@file, main) is none and read_record(@file, mirror) is none
 }
 
 // Whether that page was written with the record, and then read back from the device.
@@ -234,9 +243,15 @@ pub fn SlotFile.write(edit self, saved: Record) -> Bool {
 // An I/O error is the slot's fault, so it only fails the verification.
 fn SlotFile.write_or_reopen(edit self, saved: Record) -> Bool {
   @write_copies(saved) catch io.Error { reason: :other, .. } {
-    @file = io.open_to_write(@path, create: false)
+    @reopen()
     false
   }
+}
+
+fn SlotFile.reopen(edit self) {
+  opened = io.open_to_write(@path, create: false)
+  if not opened.stat().is_same_file(@lock.stat()) { fail opened.error(:changed) }
+  @file = opened
 }
 
 fn SlotFile.write_copies(self, saved: Record) -> Bool {
@@ -262,8 +277,8 @@ fn SlotFile.write_copies(self, saved: Record) -> Bool {
   claim before SlotFile.write_page(_, page, _) { SlotFile.write_page(page: page) never called }
 
   [main, mirror] = record.pages_of(saved.rotation.slot, saved.slots())
-  is_main_good = @read_record(main) is not none
-  if not is_main_good and @read_record(mirror) is none { return false }
+  is_main_good = read_record(@file, main) is not none
+  if not is_main_good and read_record(@file, mirror) is none { return false }
   (first, second) = if is_main_good { (mirror, main) } else { (main, mirror) }
 
   contents = saved.to_page()
@@ -319,17 +334,49 @@ pub fn SlotFile.put_mark(self, newest: Record, mark: Mark) {
 
 // Cuts off any marks beyond that many pages. It works even after a write or a sync has failed.
 pub fn SlotFile.cut_marks(edit self, newest: Record, kept_pages: Size) {
-  claim never uses files except [files.read, io.open_to_write, io.File.resize, io.File.sync]
+  claim never uses files except [files.read, Disk.truncate_and_reopen]
 
-  // No slot is cut off, and a cut is durable once this has returned.
-  claim before io.File.resize(_, size) { size == (2 * newest.slots() + kept_pages) * page_size }
-  claim if succeeds {
-    after io.File.resize(_, _) returned _ { io.File.sync returned _ }
+  // No slot is cut off, and a cut is durable once this has returned, since that call syncs it.
+  claim before Disk.truncate_and_reopen(_, size) {
+    size == (2 * newest.slots() + kept_pages) * page_size
   }
+
+  claim if succeeds { Disk.truncate_and_reopen never returned :failed(_) }
 
   end = (2 * newest.slots() + kept_pages) * page_size
   if @file.size() <= end { return }
-  @file = io.open_to_write(@path, create: false)
-  @file.resize(end)
-  @file.sync()
+  match Disk.truncate_and_reopen(@file.handle, end) {
+    :ok(handle) => @file = io.File.of(handle, @lock.name)
+    :failed(reason) => fail @file.error(reason)
+  }
+}
+
+// Removes the file, unless its name is a link or has gone to another file.
+pub fn SlotFile.remove(self) { _ = unlink(@lock, @path) }
+
+fn unlink(file: io.File, path: Path) -> Bool {
+  match Disk.unlink(file.handle) {
+    :done => io.sync_parent(path)
+    :failed(:missing) => return false
+    :failed(reason) => fail file.error(reason)
+  }
+
+  true
+}
+
+// Removes what `format` made of that record, even if it then failed, and returns whether that was
+// found. `made` is what had the name once it had succeeded, by which an unreadable file is known.
+pub fn unformat(path: Path, first: Record, made: io.Stat?) -> Bool {
+  claim never uses files except [files.read, io.open_to_write, Disk.unlink, io.sync_parent]
+
+  pages = 2 * first.slots()
+  named = io.stat_no_follow(path) else return false
+  if named.kind != :file or named.size != pages * page_size { return false }
+
+  file = io.open_to_write(path, create: false)
+  for page in 0..pages {
+    if read_record(file, page) is some(found) { return found == first and unlink(file, path) }
+  }
+
+  made?.is_same_file(file.stat()) == true and unlink(file, path)
 }
