@@ -139,6 +139,21 @@ def a_stuck_display_does_not_stop_the_count(kind):
         assert keeper.stderr.read() == b""
 
 
+def shown(file):
+    return reading(command("show", file).stdout)
+
+
+def unread_reports_do_not_stop_the_count():
+    install("unread")
+    with start("unread", stderr=subprocess.PIPE) as keeper:
+        keeper.stdout.readline()
+        keeper.stdin.write(b"honk\n" * 2000 + b"pulses 5000\n")
+        is_displayed = select.select([keeper.stdout], [], [], 30)[0]
+        keeper.kill()
+
+    assert is_displayed and shown("unread") == 50
+
+
 def init_makes_a_usable_file_or_none():
     usable = ["é", "車", "\U0001f697", "\ufffd", " ", "\n"]
 
@@ -227,6 +242,7 @@ init_makes_a_usable_file_or_none()
 kills_never_lower_the_reading()
 a_stop_counts_all_that_was_sent()
 a_stop_gives_up_on_endless_input()
+unread_reports_do_not_stop_the_count()
 for kind in ["pipe", "socket", "terminal", "file"]:
     a_stop_finds_waiting_input(kind)
 
