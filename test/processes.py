@@ -1,11 +1,14 @@
 #!/usr/bin/env python3
 # Tests the built program, $PROGRAM, with real signals and the real page cache.
+import concurrent.futures
 import fcntl
+import itertools
 import os
 import random
 import re
 import resource
 import select
+import shutil
 import signal
 import socket
 import subprocess
@@ -14,9 +17,10 @@ import time
 PROGRAM = os.environ["PROGRAM"]
 
 
-def install(file):
+def install(file, *options):
     """Makes an odometer on which each pulse is one meter."""
-    subprocess.run([PROGRAM, "init", file, "--tire-mm=2000", "--pulses-per-turn=2"], check=True)
+    init = [PROGRAM, "init", file, "--tire-mm=2000", "--pulses-per-turn=2"]
+    subprocess.run(init + list(options), check=True)
 
 
 def start(file, **streams):
@@ -154,6 +158,108 @@ def unread_reports_do_not_stop_the_count():
     assert is_displayed and shown("unread") == 50
 
 
+def full_stream(kind):
+    """The two ends of a stream that can take no more."""
+    if kind == "socket":
+        reader, writer = (end.detach() for end in socket.socketpair())
+    else:
+        reader, writer = os.openpty() if kind == "terminal" else os.pipe()
+
+    os.set_blocking(writer, False)
+    for size in [4096, 1, 1]:
+        time.sleep(0.05)  # A terminal makes more room in the background.
+        try:
+            while True:
+                os.write(writer, b"." * size)
+        except BlockingIOError:
+            pass
+
+    os.set_blocking(writer, True)
+    return reader, writer
+
+
+# What makes a run report something: init's options, the input, and the exit code that goes with it.
+CAUSES = {
+    "bad line": ([], b"honk\n", 1),
+    "long line": ([], b"x" * 2000 + b"\n", 1),
+    "bad slot": ([], b"", 0),
+    "wear": (["--life-km=2", "--slots=2", "--writes-per-slot=11"], b"pulses 100\n" * 19, 0),
+    "unsaved": (["--life-km=1", "--slots=2", "--writes-per-slot=6"], b"", 1),
+}
+
+
+def wait_until_saved(file, steps):
+    """Looks at a copy, since the file is in use."""
+    for _ in range(30):
+        time.sleep(0.5)
+        line = command("show", shutil.copy(file, f"copy of {file}")).stdout
+        if line and reading(line) == steps:
+            return
+
+    raise AssertionError(f"the count has stopped: {file}")
+
+
+def no_report_stops_the_count(cause, kind, ending):
+    file = f"{cause} {kind} {ending}"
+    options, events, code = CAUSES[cause]
+    install(file, *options)
+    if cause == "bad slot":
+        with open(file, "r+b") as slots:
+            for page in [5, 37]:
+                os.pwrite(slots.fileno(), b"damage", page * 4096)
+
+    driven = 30 + events.count(b"pulses")
+    reader, writer = full_stream(kind)
+    output = writer if kind == "shared pipe" else subprocess.DEVNULL
+    keeper = start(file, stdout=output, stderr=writer)
+    try:
+        keeper.stdin.write(events + b"pulses 3000\n" + (b"tire 2100\n" if cause == "unsaved" else b""))
+        wait_until_saved(file, driven)
+        if ending == "end":
+            keeper.stdin.close()
+        else:
+            keeper.send_signal(signal.SIGKILL if ending == "kill" else signal.SIGTERM)
+
+        expected = -signal.SIGKILL if ending == "kill" else 3 if kind == "shared pipe" else code
+        assert keeper.wait(30) == expected, (file, keeper.returncode)
+    finally:
+        keeper.kill()
+
+    assert shown(file) == driven, file
+
+
+def no_stuck_reader_stops_the_count():
+    kinds = ["pipe", "socket", "terminal", "shared pipe"]
+    cases = itertools.product(CAUSES, kinds, ["kill", "stop", "end"])
+
+    # At the end of the input, a run waits for its display.
+    cases = [case for case in cases if case[1:] != ("shared pipe", "end")]
+    with concurrent.futures.ThreadPoolExecutor(len(cases)) as pool:
+        for run in [pool.submit(no_report_stops_the_count, *case) for case in cases]:
+            run.result()
+
+
+def a_reader_that_keeps_up_gets_every_report_in_order():
+    install("slow reader")
+    with start("slow reader", stderr=subprocess.STDOUT) as keeper:
+        keeper.stdin.write((b"honk\n" * 99 + b"pulses 100\n") * 30)
+        keeper.stdin.close()
+        output = b""
+        while chunk := keeper.stdout.read(16384):
+            output += chunk
+            time.sleep(0.2)
+
+        assert keeper.wait(30) == 1
+
+    for number, line in enumerate(output.splitlines()):
+        if number % 100 == 0:
+            assert reading(line) == number // 100
+        else:
+            assert line.startswith(f"odometer: skipped line {number}: ".encode()), line
+
+    assert number == 3000
+
+
 def init_makes_a_usable_file_or_none():
     usable = ["é", "車", "\U0001f697", "\ufffd", " ", "\n"]
 
@@ -242,7 +348,9 @@ init_makes_a_usable_file_or_none()
 kills_never_lower_the_reading()
 a_stop_counts_all_that_was_sent()
 a_stop_gives_up_on_endless_input()
+no_stuck_reader_stops_the_count()
 unread_reports_do_not_stop_the_count()
+a_reader_that_keeps_up_gets_every_report_in_order()
 for kind in ["pipe", "socket", "terminal", "file"]:
     a_stop_finds_waiting_input(kind)
 
