@@ -24,6 +24,7 @@
 10. A typed reading stays marked as `entered`, and stands for the distance that was typed, through every
     later move.
 11. A command never writes, cuts, replaces or removes anything but the odometers that it opened or made.
+12. A stuck reader of the display or the reports never stops the count.
 
 ## Other rules
 - The plan and the pace count from the displayed reading at which this storage began, in its own steps.
@@ -63,8 +64,9 @@
 - A stop that runs out of time still counts the lines that it has read, but saves them in one record.
   If they don't advance the odometer, that's the shutdown's optional save.
 - Input that goes on arriving about every millisecond counts as waiting.
-- A full pipe only makes room 4 KB at a time, so a display that takes less in a second counts as stuck.
-- A standard error that's full still blocks the run, once there's something to report.
+- A full pipe only makes room 4 KB at a time, so a reader that takes less in a second counts as stuck.
+- Dropped reports aren't counted or repeated, even the warning of wear. A run doesn't wait to exit for a
+  stuck reader of them, and gives a slow one three seconds for its last.
 - A display that has gone still counts the lines that have been read, but not those that are waiting,
   unless the run has also been told to stop.
 - A stop that takes over ten seconds ends the program by its signal.

@@ -34,6 +34,9 @@ again, it gets the lines that were on their way, and then the newest reading. A 
 ends the run. A run that has saved everything waits to deliver its last reading: for as long as it
 takes at the end of the input, and until five seconds after a stop, which then exits with 3.
 
+Counting and saving also go on once standard error has taken nothing for a second. Reports are then
+dropped until it reads again, which doesn't change the exit code. A reader that keeps up gets them all.
+
 SIGTERM, SIGINT, SIGHUP and the end of the input save and stop. SIGPWR saves and carries on. A stop
 first handles the input that's waiting, and doesn't wait for more. If some is still waiting after
 three seconds, it says so and reads no more.
@@ -201,6 +204,7 @@ the right record. Overflow and ranges are checked too, where they aren't proved.
   to its three seconds.
 - That a stuck display doesn't stop the count, that it then gets the newest reading, and that one which
   keeps up gets every change, in order.
+- That a stuck reader of the reports doesn't stop the count, and that one which keeps up gets them all.
 - That each line of input reaches the keeper as the right event, and how the display is put in words.
 - That the counted wear is the file's real wear over a whole life, and that a full disk retires no slot.
 - That a move which is cut short leaves at most one file that counts, that repeating it finishes it, and

@@ -4,6 +4,6 @@ stet 55 sha384:26ddffcae810c9e652173bd82c143449b901fbec22662ef3d37be99e9c436ea6b
 limits src/main.stet
   may edit args
   may run /proc/self/exe evict -- *
-  only src/new_file_cache may use programs
+  only src/new_file_cache, src/reports may use programs
 
 foreign src/page_cache sandboxed

@@ -18,6 +18,7 @@ import ./marks
 import ./mover
 import ./page_cache { PageCache }
 import ./record { Record }
+import ./reports { Reports }
 import ./rotation { Endurance, Rotation, SlotCount }
 import ./screen
 import ./session { Session }
@@ -106,8 +107,15 @@ fn run(path: Path) -> u8 {
   (exit_code, _) = sockets.until_signal([:term, :int, :hup], shutdown_grace, () => {
     // A failure that got out of here would end the program by the signal, like a clean stop.
     report_failure(() => sockets.receive_signals([:pwr], power_warnings => {
-      // A start may have to save, so no signal may interrupt it either.
-      follow_events(tasks.uncanceled(forever, () => restore(path)), power_warnings)
+      with Log, Reports = reports.Backlog.of_standard_error() {
+        outcome = report_failure(() => {
+          // A start may have to save, so no signal may interrupt it either.
+          follow_events(tasks.uncanceled(forever, () => restore(path)), power_warnings)
+        })
+
+        reports.wait_at_exit()
+        outcome
+      }
     }))
   })
 

@@ -9,6 +9,7 @@ import ./display
 import ./event_line
 import ./keeper { Keeper }
 import ./ledger
+import ./reports
 import ./screen { Screen }
 import ./stop { Stop }
 
@@ -188,6 +189,12 @@ fn Session.handle_line(edit self) {
 fn Session.skip_line(edit self, why: LogLine) {
   Log.line("odometer: skipped line {@lines.number}: {why}")
   @skipped_lines += 1
+  @wait_for_reports()
+}
+
+// A stop that has run out of time saves first, however slow their reader is.
+fn Session.wait_for_reports(self) {
+  if not @is_overdue { reports.wait() }
 }
 
 fn Session.offer_save(edit self, why: Optional) {
@@ -207,5 +214,6 @@ fn Session.refresh_display(self) {
   claim before Screen.post(reading) { reading == @keeper.display() }
   claim Screen.post called
 
+  @wait_for_reports()  // They may share the display's stream, and came first.
   screen.show(@keeper.display())
 }

@@ -1,11 +1,13 @@
 // Runs a session with a display that takes its time, which main.tests' machine doesn't have.
 import grants
+import net
 import sim
 import system { FakeDisk, FakeLog, FakeStdin }
 import ./budget { Plan }
 import ./device { FakeDevice, file_name }
 import ./page_cache { PageCache }
 import ./record { Record }
+import ./reports { Reports }
 import ./rotation { Rotation }
 import ./slot_file { SlotFile }
 
@@ -33,9 +35,19 @@ FakeDisplay is Stdout {
   }
 }
 
+// The log is a fake, so no report ever waits.
+shared type FakeReports {}
+
+FakeReports is Reports {
+  fn awaited(self) -> (net.ConnId, List<u8>)? { none }
+
+  fn finish_wait(self, _taken: Size) {}
+}
+
 with Fs, Disk, FileInfo, FileControl = FakeDisk.new(),
   PageCache = FakeDevice {},
   Log = FakeLog.new(),
+  Reports = FakeReports {},
   Signals = sockets.FakeSignals.new(),
   Stdin = FakeStdin.new(""),
   Stdout = FakeDisplay {}

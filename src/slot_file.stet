@@ -232,6 +232,7 @@ pub fn SlotFile.write(edit self, saved: Record) -> Bool {
   }
 
   is_verified = @write_or_reopen(saved) catch io.Error(problem) {
+    _ = Disk.close(@file.handle)
     @trouble = problem
     fail problem
   }
@@ -249,6 +250,8 @@ fn SlotFile.write_or_reopen(edit self, saved: Record) -> Bool {
 }
 
 fn SlotFile.reopen(edit self) {
+  // If a spoiled handle is just dropped, the runtime says so on standard error, which may be full.
+  _ = Disk.close(@file.handle)
   opened = io.open_to_write(@path, create: false)
   if not opened.stat().is_same_file(@lock.stat()) { fail opened.error(:changed) }
   @file = opened

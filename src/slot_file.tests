@@ -55,6 +55,14 @@ test "after a failed sync, its record isn't read back, and the file can be writt
   expect file.write(second_record())
 }
 
+test "a handle that a sync has spoiled is closed, or the runtime would block to report it" {
+  var file = new_file()
+  Disk.sync.answer_next(:failed(each(:other, :full)))
+  earlier = Disk.close.calls.size
+  _ = file.write(second_record()) catch _ { false }
+  expect Disk.close.calls.size == earlier + 1
+}
+
 test "a slot isn't written if neither of its copies can be read" {
   var file = new_file()
   Fs.files[file_name][2 * page_size] ^= 1
