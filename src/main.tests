@@ -1348,3 +1348,41 @@ fn cut_to(file: Str, pages: Int) {
   contents = read_file_bytes(file) else panic("it was made")
   write_file(file, contents[..pages * record.page_size])
 }
+
+test "short drives add up, even after many shorter ones" {
+  set_time_limit(120s)
+  on_empty_machine(() => {
+    _ = run_command("{init_car} --step-m 1000 --slots 3")
+    for _ in 0..20 { expect drive("pulses 1\n").exit_code == 0 }
+    for _ in 0..50 { expect drive("pulses 900\n").exit_code == 0 }
+    expect last_reading(run_command("show car").stdout) == 45
+  })
+}
+
+const no_spare_write = "odometer: no spare write for the last part of a step\n"
+
+// The cases of the ticket for short drives.
+test "a tenth of a step is saved at a stop whatever the pace, but never with a reserved write" {
+  on_empty_machine(() => {
+    expect run_command("{init_car} --step-m 1000") == CommandResult {}
+    zero = "odometer=0 trip_a=0 trip_b=0\n"
+    for events in [
+      "{"pulses 1\nreset a\n".repeat(20)}pulses 99\n",
+      "pulses 100\n",
+      "pulses 879\n",
+    ] {
+      expect drive(events) == CommandResult { stdout: zero }
+    }
+
+    one = "odometer=1 trip_a=0 trip_b=1\n"
+    expect drive("pulses 1\n") == CommandResult { stdout: zero + one }
+    expect run_command("show car").stdout
+      == "{one}writes_left=31999945 reserved=999999 slots=32 retired=none\n"
+
+    expect run_command(
+      "init tight --tire-mm 2000 --pulses-per-turn 2 --step-m 1000 --life-km 100 --slots 2 --writes-per-slot 51"
+    ) == CommandResult {}
+    expect run_command("run tight", input: "pulses 900\n")
+      == CommandResult { stdout: zero, stderr: no_spare_write }
+  })
+}
