@@ -589,10 +589,12 @@ table Line    | text: Str {
 type Lines = List<Line> where it.size <= 12
 type Runs = List<Lines> where it.size <= 3
 
-fn saved_ledger(file: Str = "car") -> Ledger {
+fn saved_ledger(file: Str = "car") -> Ledger { restored_record(file).ledger }
+
+fn restored_record(file: Str = "car") -> Record {
   contents = read_file_bytes(file) else panic("init made the file")
   pages = contents.chunks(record.page_size).map(page => Record.from_page(page))
-  record.restore(pages).record.ledger
+  record.restore(pages).record
 }
 
 test "a run names just the changes that aren't in the file, and exits with 0 only if there are none" (
@@ -1384,5 +1386,43 @@ test "a tenth of a step is saved at a stop whatever the pace, but never with a r
     ) == CommandResult {}
     expect run_command("run tight", input: "pulses 900\n")
       == CommandResult { stdout: zero, stderr: no_spare_write }
+  })
+}
+
+type Meters = Int where 0 <= it <= 150
+type Ending = end_of_input | stop_signal | power_warning
+type Drives = List<(Meters, Ending)> where it.size <= 6
+
+test "however little the pace allows, a stop loses under a tenth of a step, or no write was spare" (
+  drives: Drives,
+  is_tight: Bool,
+) {
+  set_time_limit(120s)
+  on_empty_machine(() => {
+    // The services leave two spare writes, or 60.
+    _ = run_command(
+      "{init_car} --life-km 20 --slots 2 --writes-per-slot {if is_tight { 142 } else { 171 }}"
+    )
+    spend_writes(80)
+    for (meters, ending) in drives {
+      before = saved_ledger()
+      process = start_command("run car")
+      process.type_text("pulses {meters}\n")
+      wait(100ms)
+      match ending {
+        :end_of_input => process.close_input()
+        :stop_signal => process.signal(:term)
+        :power_warning => process.signal(:pwr)
+      }
+
+      expect process.wait_for_exit(500ms) == if ending == :power_warning { none } else { some(0) }
+      power_loss()
+      saved = restored_record()
+      lost = meters - (saved.ledger.total - before.total) / before.ticks_per_meter()
+      (left, reserved) = (saved.rotation.writes_left(), 200 - saved.reading())
+      expect left >= reserved and (lost < 10 or left == reserved)
+      expect process.stderr()
+        == if lost >= 10 and ending != :power_warning { no_spare_write } else { "" }
+    }
   })
 }
