@@ -25,6 +25,7 @@
     later move.
 11. A command never writes, cuts, replaces or removes anything but the odometers that it opened or made.
 12. A stuck reader of the display or the reports never stops the count.
+13. A stop or SIGPWR leaves less than a tenth of a step unsaved, unless no write is spare or the save fails.
 
 ## Other rules
 - The plan and the pace count from the displayed reading at which this storage began, in its own steps.
@@ -55,6 +56,8 @@
   needs to be able to write the file too.
 - A change whose save is dropped goes out with the next record, and doesn't show until then.
 - `not saved` covers the events that were handled, and not any that follow a failed save.
+- The end of the input, failed input and a display that has gone count as stops for the last part of a
+  step. Its writes count against the pace of the other saves. SIGPWR alone never reports its loss.
 - A standstill is two seconds with no pulse.
 - Trip meters and countdowns move when a record is saved, so they can lag by less than a step.
 - A countdown appears once its service has been recorded, and goes below zero when it's overdue.

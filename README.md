@@ -52,6 +52,10 @@ command line, and 3 if the storage, the input or the output failed.
   running ahead of the distance that this storage has counted. Standstills go first, then shutdowns,
   then trip resets, and then services and tire changes. A run that ends with a reset, a service or a
   tire change unsaved says so, as in `odometer: not saved: tire, trip_a, oil`.
+- **A stop or SIGPWR saves a tenth of a step or more whatever the pace,** so short drives add up. That
+  save is the last to be dropped, but never takes a reserved write either. A run that ends with that
+  much unsaved for that reason says `odometer: no spare write for the last part of a step`, which doesn't
+  change its exit code.
 - **A record is about 100 bytes, and each slot has two copies,** in pages of their own in the two
   halves of the file. Each copy is written, synced, dropped from the page cache and read back. If
   that fails, the next slot takes the record. Even an optional save goes on like that, into the reserve
@@ -160,6 +164,8 @@ nobody else writes the file. Each step of the argument is proved, but no one cla
 - The plan and the pace count from the reading at which the storage began.
 - An optional save is made if there's a spare write and the pace allows it, and otherwise it isn't.
   Resets, services and tire changes each ask for one, and the kinds are dropped in the order above.
+- The save for a stop or SIGPWR leaves less than a tenth of a step unsaved, unless it fails or every
+  write is reserved. Anything shorter is paced.
 - A run only exits with 0 if its newest verified record has every reset, service and tire change that it
   handled. That doesn't cover distance short of the next step. Which names it prints otherwise is only
   tested.
@@ -198,8 +204,8 @@ the right record. Overflow and ranges are checked too, where they aren't proved.
 - That a save or a move succeeds on a working disk, and that a start succeeds after a power cut. Those
   are tried with simulated power cuts, torn writes, failed syncs and damaged pages, beside a plain model,
   and with real kills and signals.
-- That a standstill, a signal and the end of the input ask for a save, and with which rank, and the
-  exit codes.
+- That a standstill, a signal and the end of the input ask for a save, and with which rank, the
+  exit codes, and when a run says that no write was spare.
 - That a stop finds all the input that's waiting, in a pipe, a socket, a terminal or a file, and keeps
   to its three seconds.
 - That a stuck display doesn't stop the count, that it then gets the newest reading, and that one which

@@ -81,19 +81,21 @@ pub fn Plan.is_running_out(self, wear: Rotation) -> Bool {
 }
 
 // The saves that can be dropped. `head_start` is how many writes ahead of the pace each may go, so
-// when writes are scarce, those at the top are dropped first.
-pub table Optional | head_start: Int {
+// when writes are scarce, those at the top are dropped first. With none, it isn't paced.
+pub table Optional | head_start: Int? {
   standstill       | 10
   power_down       | 20
   trip_reset       | 40
-  workshop         | 80  // A service or a tire change.
+  workshop         | 80    // A service or a tire change.
+  last_part        | none  // A power down with a tenth of a step or more unsaved.
 }
 
 pub type Reason = needed | optional(Optional)
 
 // The pace spreads the storage's writes evenly over the planned distance. It's worked out from the
 // wear and the odometer alone, so a restart earns no new writes.
-fn Plan.is_within_pace(self, wear: Rotation, odometer: Size, head_start: Int) -> Bool {
+fn Plan.is_within_pace(self, wear: Rotation, odometer: Size, save: Optional) -> Bool {
+  head_start = save.head_start else return true
   used = wear.capacity() - wear.writes_left()
   (driven, planned) = (odometer - @start(), @end(odometer) - @start())
   i128(used - head_start) * planned < i128(wear.capacity()) * driven
@@ -120,21 +122,22 @@ pub fn Plan.allows(self, reason: Reason, wear: Rotation, odometer: Size) -> Bool
 
   // And the share of the writes that's used hasn't run ahead of the share of this storage's
   // distance.
-  claim if result and reason is :optional(save) {
-    (wear.capacity() - wear.writes_left() - save.head_start) * planned < wear.capacity() * driven
+  claim if result and reason is :optional(save) and save.head_start is some(head_start) {
+    (wear.capacity() - wear.writes_left() - head_start) * planned < wear.capacity() * driven
   }
 
   // Nothing else drops one, however far the car has gone.
   claim if not result and reason is :optional(save) {
     (odometer + wear.writes_left() - 1) * @step < end
-      or (wear.capacity() - wear.writes_left() - save.head_start) * planned
-        >= wear.capacity() * driven
+      or (save.head_start is some(head_start)
+        and (wear.capacity() - wear.writes_left() - head_start) * planned
+          >= wear.capacity() * driven)
   }
 
   match reason {
     :needed => wear.writes_left() > 0
     :optional(save) => {
-      @has_spare_write(wear, odometer) and @is_within_pace(wear, odometer, save.head_start)
+      @has_spare_write(wear, odometer) and @is_within_pace(wear, odometer, save)
     }
   }
 }
@@ -145,8 +148,10 @@ pub proof fn saves_are_dropped_in_order(plan: Plan, wear: Rotation, odometer: Si
   spec power_down = plan.allows(:optional(:power_down), wear, odometer)
   spec trip_reset = plan.allows(:optional(:trip_reset), wear, odometer)
   spec workshop = plan.allows(:optional(:workshop), wear, odometer)
+  spec last_part = plan.allows(:optional(:last_part), wear, odometer)
   claim if standstill { power_down }
   claim if power_down { trip_reset }
   claim if trip_reset { workshop }
-  claim if workshop { plan.allows(:needed, wear, odometer) }
+  claim if workshop { last_part }
+  claim if last_part { plan.allows(:needed, wear, odometer) }
 }

@@ -11,11 +11,11 @@ fn spend(plan: Plan, reason: Reason, edit wear: Rotation, odometer: Int) -> Int 
 
 const hundred_steps = Plan { step: 1000, life_km: 100 }
 
-test "a car that stands still gets only the head starts, and the least useful save goes first" {
+test "while the reading stands, paced saves get only their head starts, and the least useful goes first" {
   var wear = Rotation.formatted(4, 251)
   expect Optional.all.map(save => spend(hundred_steps, :optional(save), edit wear, 0))
-    == [10, 10, 20, 40]
-  expect spend(hundred_steps, :needed, edit wear, 0) == 920
+    == [10, 10, 20, 40, 820]
+  expect spend(hundred_steps, :needed, edit wear, 0) == 100
 }
 
 test "driving earns writes at an even pace" {

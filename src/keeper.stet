@@ -234,6 +234,32 @@ pub fn Keeper.offer_save(edit self, why: Optional) {
   if @live != @saved and @plan.allows(:optional(why), @wear, @reading()) { @save() }
 }
 
+// Whether a tenth of a step or more is unsaved.
+pub fn Keeper.has_last_part(self) -> Bool {
+  @live.total - @saved.total >= @plan.step * @live.ticks_per_meter() / 10
+}
+
+// The save for a stop or a power warning. The pace only earns writes as the reading moves, so
+// drives that are shorter than a step can't wait for it.
+pub fn Keeper.power_down(edit self) {
+  claim @live == old @live
+
+  // Less than a tenth of a step is left unsaved, unless every write is reserved.
+  claim if succeeds {
+    10 * (@live.total - @saved.total) < @plan.step * 1000 * @live.pulses_per_turn
+      or @wear.writes_left() <= @plan_end() - @reading()
+  }
+
+  // Anything shorter is paced.
+  claim before Keeper.offer_save(_, why) {
+    is_short =
+      10 * old (@live.total - @saved.total) < old (@plan.step * 1000 * @live.pulses_per_turn)
+    why == if is_short { Optional.power_down } else { Optional.last_part }
+  }
+
+  @offer_save(if @has_last_part() { :last_part } else { :power_down })
+}
+
 fn Keeper.save(edit self) {
   claim @live == old @live
   claim if succeeds { @saved == @live and SlotFile.write returned true }

@@ -249,17 +249,17 @@ test "two drives at once act as if one ran after the other" {
 }
 
 // Starts a run, and drives 60 m, which is too little to move the display.
-fn start_short_drive() -> HostProcess {
+fn start_short_drive(meters: Int = 60) -> HostProcess {
   process = start_command("run car")
-  process.type_text("pulses 60\n")
+  process.type_text("pulses {meters}\n")
   wait(1s)
   process
 }
 
 // Whether those 60 m outlast a power cut, so that 40 more make a step.
-fn has_kept_short_drive() -> Bool {
+fn has_kept_short_drive(meters: Int = 60) -> Bool {
   power_loss()
-  drive("pulses 40\n").stdout.contains("odometer=0.1")
+  drive("pulses {100 - meters}\n").stdout.contains("odometer=0.1")
 }
 
 test "a power cut while the car moves loses the part of a step" {
@@ -394,8 +394,18 @@ test "each occasion saves until its own allowance is used, and no longer" {
     occasion = each(Occasion.all)
     writes_to_spare = each(0, 1)
     spend_writes(occasion.allowance - writes_to_spare)
-    occasion.cause(start_short_drive())
-    expect has_kept_short_drive() == (writes_to_spare == 1)
+    occasion.cause(start_short_drive(9))
+    expect has_kept_short_drive(9) == (writes_to_spare == 1)
+  })
+}
+
+test "once every allowance is used, only a power down saves a tenth of a step" {
+  with_small_odometer(() => {
+    occasion = each(Occasion.all)
+    spend_writes(80)
+    occasion.cause(start_short_drive(10))
+    expect has_kept_short_drive(10)
+      == (occasion is :power_warning | :stop_signal | :end_of_input | :failed_input)
   })
 }
 
@@ -564,6 +574,7 @@ test "a run names the changes that it couldn't save, and exits with 1" {
           odometer=0.2 trip_a=0.2 trip_b=0.2 oil=4999.9
 
           """,
+        stderr: no_spare_write,
       }
 
     expect drive("service brakes 30000\nreset b\n") == CommandResult {
@@ -629,8 +640,10 @@ test "a run names just the changes that aren't in the file, and exits with 0 onl
 
       expect result.exit_code == if lost.is_empty() { 0 } else { 1 }
       is_spent = run_command("show car").stdout.contains("writes_left=0 ")
-      unsaved = if lost.is_empty() { "" } else { "odometer: not saved: {lost.join(", ")}\n" }
-      expect result.stderr == if is_spent { warning("0.0") + unsaved } else { unsaved }
+      var said = if is_spent { warning("0.0") } else { "" }
+      if sent.total - saved.total >= 10 * saved.ticks_per_meter() { said.add(no_spare_write) }
+      if not lost.is_empty() { said.add("odometer: not saved: {lost.join(", ")}\n") }
+      expect result.stderr == said
     }
   })
 }
@@ -902,20 +915,18 @@ test "an odometer is entered, worn out and moved twice" {
 
     expect run_command("run new", input: "pulses 1\n{"pulses 1\nreset b\n".repeat(60)}")
       == CommandResult {
-        exit_code: 1,
         stdout: """
           odometer=84213.3 trip_a=0.2 trip_b=2.0 oil=14998.0
           odometer=84213.4 trip_a=0.3 trip_b=2.1 oil=14997.9
           odometer=84213.4 trip_a=0.3 trip_b=0.0 oil=14997.9
 
           """,
-        stderr: "odometer: not saved: trip_b\n",
       }
 
     expect run_command("show new") == CommandResult {
       stdout: """
         odometer=84213.4 trip_a=0.3 trip_b=0.0 oil=14997.9
-        writes_left=3952 reserved=999 slots=4 retired=none entered=84211.3 moved=84213.3
+        writes_left=3951 reserved=999 slots=4 retired=none entered=84211.3 moved=84213.3
 
         """,
     }

@@ -4,7 +4,6 @@ import io
 import sockets
 import streams
 import tasks
-import ./budget { Optional }
 import ./display
 import ./event_line
 import ./keeper { Keeper }
@@ -61,11 +60,11 @@ pub fn Session.run(edit self, power_warnings: sockets.SignalQueue) {
 fn Session.run_to_end(edit self, power_warnings: sockets.SignalQueue) {
   @follow_input(power_warnings) catch io.Error(e) {
     // The trouble may be with the input, and the distance can still be kept.
-    @offer_save(:power_down)
+    @make_last_save()
     fail e
   }
 
-  @offer_save(:power_down)
+  @make_last_save()
   @refresh_display()
   tasks.cancel_when(() => screen.wait_while_behind(), () => stop.wait(display_grace))
   if Screen.trouble() is some(problem) { fail problem }
@@ -93,10 +92,11 @@ fn Session.follow_input(edit self, power_warnings: sockets.SignalQueue) {
       :malformed => fail io.error("standard input", :other)
     }
 
-    if warning is not none { @offer_save(:power_down) }
+    if warning is not none { @power_down() }
     if @until_standstill() == 0s {
       @last_pulse = none
-      @offer_save(:standstill)
+      @keeper.offer_save(:standstill)
+      @warn_of_wear()
     }
   }
 }
@@ -197,9 +197,16 @@ fn Session.wait_for_reports(self) {
   if not @is_overdue { reports.wait() }
 }
 
-fn Session.offer_save(edit self, why: Optional) {
-  @keeper.offer_save(why)
+fn Session.power_down(edit self) {
+  @keeper.power_down()
   @warn_of_wear()
+}
+
+fn Session.make_last_save(edit self) {
+  @power_down()
+  if @keeper.has_last_part() {
+    Log.line("odometer: no spare write for the last part of a step")
+  }
 }
 
 // This is called at the start, and after anything that may have saved.
