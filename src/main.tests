@@ -1437,3 +1437,39 @@ test "however little the pace allows, a stop loses under a tenth of a step, or n
     }
   })
 }
+
+// "new" has shown 1.999, and has then been cut to that many of its 66 pages. "old" had shown 1.
+fn with_cut_new_file(pages: Int, scene: fn()) {
+  on_empty_machine(() => {
+    _ = run_command("init old --tire-mm 2000 --pulses-per-turn 2 --life-km 100 --step-m 1000")
+    _ = run_command("run old", input: "pulses 1999\n")
+    expect run_command("move old new --step-m 1").stdout.starts_with("odometer=1.999 ")
+    cut_to("new", pages)
+    expect run_command("show new")
+      == refusal(3, "the move to this file was cut short, so repeat it")
+    scene()
+
+    expect run_command("show old") == moved_at("1")
+    expect run_command("move old new --step-m 1").stdout.starts_with("odometer=1.999 ")
+    expect run_command("show new").stdout.starts_with("odometer=1.999 ")
+  })
+}
+
+test "a repeated move doesn't drop the digits that its new file may have shown" {
+  with_cut_new_file(each(64, 33), () => {
+    before = (read_file_bytes("old"), read_file_bytes("new"))
+    expect run_command("move old new")
+      == refusal(2, "that step would turn the reading back from 1.999 to 1 km")
+    expect (read_file_bytes("old"), read_file_bytes("new")) == before
+  })
+}
+
+test "a repeated move that finds the disk full leaves the old file closed, and can be repeated" {
+  with_cut_new_file(each(64, 33), () => {
+    before = (read_file_bytes("old"), read_file_bytes("new"))
+    main_host().edit_disk(disk => { disk.free_bytes = 0 })
+    expect run_command("move old new --step-m 1") == refusal(3, "\"new\": the disk is full")
+    expect (read_file_bytes("old"), read_file_bytes("new")) == before
+    main_host().edit_disk(disk => { disk.free_bytes = 1_000_000_000 })
+  })
+}
