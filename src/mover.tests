@@ -392,3 +392,55 @@ test "whenever another file takes either name, and whatever fails, a move only c
   if meters(new_file) is none { expect try_move() }
   expect_moved(before)
 }
+
+// What a start would display, in meters, or none if it's refused.
+fn displayed(path: Path) -> Int? {
+  running = start(path) catch _ { return none }
+  running.reading() * running.plan.step
+}
+
+type KeptPages = Int where 2 <= it <= 6
+type FineStep = Int where 0 <= it <= 2
+
+// One more try at the move, after the new file has been cut down to some of its pages.
+data Repeat {
+  kept_pages: KeptPages?,
+  step: FineStep,
+  errors: Errors,
+  power_cut: (Change, u8)?,
+  is_disk_full: Bool,
+}
+
+type Repeats = List<Repeat> where it.size <= 5
+
+test "however the new file is cut and the move repeated, no file shows less than either has" (
+  first_step: FineStep,
+  repeats: Repeats,
+) {
+  install()
+  steps: [Step; 3] = [1, 10, 100]
+  roomy = Storage { life_km: 1, writes_per_slot: 1000 }
+  expect try_move(storage: Storage { ..roomy, step_m: steps[first_step] })
+  var shown = displayed(new_file) else panic("it was moved")
+  for repeat in repeats {
+    if repeat.kept_pages is some(pages) and pages * page_size < Fs.files[new_file].size {
+      cut_to(new_file, pages)
+    }
+
+    Fs.failing_changes = repeat.errors.map(change => change)
+    if repeat.power_cut is some((changes, _)) { Fs.power_loss_after = changes }
+    if repeat.is_disk_full { Fs.free_bytes = 0 }
+    _ = try_move(storage: Storage { ..roomy, step_m: steps[repeat.step] })
+    (Fs.failing_changes, Fs.free_bytes) = ([], 1_000_000_000)
+    Disk.restart(Int(repeat.power_cut?.1 else 0))
+
+    expect displayed(old_file) is none
+    if displayed(new_file) is some(reading) {
+      expect reading >= shown
+      shown = reading
+    }
+  }
+
+  if displayed(new_file) is none { expect try_move(storage: Storage { ..roomy, step_m: 1 }) }
+  expect displayed(new_file) is some(reading) and reading >= shown
+}
