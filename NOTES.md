@@ -1,11 +1,7 @@
 # Notes
 
 ## Open questions
-- **May a coarser step lower the reading?** At 84213.4 km, `move --step-m 1000` would show 84213, which
-  breaks rule 1, and 84214 would be distance that wasn't driven. So that move is refused with 2, and
-  only works while the digits that it drops are all zero, as at 84213.0. From 1 m to 1000 m, that's one
-  reading in a thousand, and worn-out storage can't be driven to the next. If dropped digits don't count
-  as a lower reading, reword rule 1, and remove the check in `mover.successor`.
+None.
 
 ## Rules that must always hold
 1. No file shows less than the odometer has shown, on this storage or any that it was moved from,
@@ -33,14 +29,15 @@
   and nor does a start that's refused.
 - A move writes none of OLD's slots, not even to repair one. NEW gets OLD's newest record, even if that
   was never finished or shown.
-- A refused move leaves OLD as usable as it was, and makes no NEW.
+- A refused move leaves OLD as usable as it was, and makes no NEW. One that found OLD closed removes none.
 - Only the odometer can stop a move to a coarser step. The trips, the countdowns and `entered` just lose
   digits, which a finer step brings back.
 - A closed file is refused with its own reading at the move, in its own decimals. So is one that has
   lost both pages that would say whether it's closed.
 - A repeated move goes by its own options, and by OLD's newest record. So if OLD has counted on, a coarser
   step may now be refused, and the move is finished with another. Once NEW can be used, it's refused.
-- A moved file that's cut down to its slots before its first save is taken for an unfinished move.
+- A moved file that's cut down to its slots before its first save is taken for an unfinished move. Its
+  reading counts as shown if OLD has either copy of its seal.
 - NEW can be used even if the move then fails to print it, and exits with 3.
 - A retirement is forgotten if the run ends before it's saved, which is by the second write below.
 - A start forgets that a slot has failed once. One with no readable copy gets its second try as soon as
@@ -76,7 +73,8 @@
 - A signal in the first few milliseconds, while the program is being loaded, ends it.
 - If a file's name comes to lead elsewhere, a run goes on in its own file until a write fails, and then
   stops with 3. A move whose NEW is renamed is taken back, and leaves that file unfinished.
-- A move can be finished through a link to NEW, but is refused with 3 if NEW has to be made again.
+- A move can be finished through a link to NEW, but is refused with 3 if NEW has to be made again. Once
+  OLD is closed, that goes for a NEW with a second hard link too.
 - Only one command can use a file at a time, so `show` is refused during a `run`.
 - Only `init` can use a file under /dev, even in /dev/shm, so a move to or from there is refused.
 - No command can use a file whose path isn't UTF-8, or has one of the private characters U+10FE80 to

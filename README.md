@@ -100,6 +100,13 @@ storage, and between file systems. `show` then ends with this file's first readi
 - **If a move is cut short, repeat it,** unless NEW can already be shown. At most one of the two can be
   used meanwhile, and what OLD counts is carried over. **Don't delete NEW first,** since OLD may be
   closed already, and then only that file can take over.
+- **Once OLD is closed, a repeat only goes forward.** A NEW that has lost its end before its first save
+  looks unfinished, so its reading is taken to have been shown. A repeat that would lower it exits with
+  2 and changes nothing, so give the same `--step-m` again. One that fails leaves OLD closed and NEW in
+  place. If NEW is damaged or the options differ, it needs room for a second NEW beside the first.
+  The limits are that no other storage can finish that move, and that nothing can if NEW has lost both
+  copies of its first or last slot, or of any two. `init --start-km` is then the way on, and OLD's error
+  only has OLD's digits.
 - **Copies made by hand are outside these rules.** A copy counts by itself, and no move closes it.
   Nor do they cover a closed file that's truncated, or given to a version from before `move`.
 
@@ -135,7 +142,7 @@ record that was saved or restored last can still be read. src/durability.stet la
 - A write covers one page of its own slot, which is never the newest record's. It's only made once
   the slot's other copy has been read.
 - Only a save or a move changes a file once it's made. A move writes and cuts only beyond the slots,
-  but it can remove NEW.
+  but it can remove or replace NEW.
 - A start reads every page, and counts an I/O error as one damaged copy. It takes up the distance, the
   plan and the wear of the newest record there.
 - A start refuses if both copies are lost from the slot that's next in turn, or from two slots in service.
@@ -185,12 +192,12 @@ nobody else writes the file. Each step of the argument is proved, but no one cla
 - A start refuses OLD if it finds either copy of the mark that closed it. If both are damaged, it still
   refuses, as long as the file has kept its length.
 - A start refuses NEW until it has been opened, as long as nothing else has made it longer.
-- A closed file can only be moved again to finish the move that closed it.
+- A closed file can only be moved again to finish the move that closed it. That repeat never reopens it,
+  never removes NEW, and never makes NEW again with a lower reading.
 
 Those cover what a move decides, and the order of its steps, which src/mover.stet lists. The rest is
 only tested: that `--step-m` and the other options reach NEW, that each step reads or writes the right
-pages of the right file, and that just one odometer is left wherever the power is cut. If NEW is
-truncated before its first save, repeating the move can leave a reading with fewer digits than it showed.
+pages of the right file, and that just one odometer is left wherever the power is cut.
 
 ## What's checked at run time
 Every save checks that its record fits in a page, and every move that all of NEW's slots read back as

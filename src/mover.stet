@@ -7,6 +7,9 @@
 //
 // If a step fails, those that were made are taken back, from the last to the first. A move
 // that's cut short can be repeated, since its new file is known by the label or the seal.
+//
+// A new file that has lost its label looks unfinished, but may have been shown. So a repeat that
+// finds the old file sealed only goes forward: it never unseals that, nor lowers the new reading.
 import cli
 import io
 import ./budget { Arrival, FileId, Plan }
@@ -81,8 +84,16 @@ fn successor(last: Record, storage: Storage, from: FileId, id: FileId) -> Record
 
   plan.check_lasts(wear)
   first = Record { plan, ledger: last.ledger, rotation: wear }
-  if at * new_step < last.reading() * last.plan.step { fail WouldGoBack { last, first } }
+  check_not_lower(last, first)
   first
+}
+
+fn check_not_lower(last: Record, first: Record) {
+  claim fails == (first.reading() * first.plan.step < last.reading() * last.plan.step)
+
+  if first.reading() * first.plan.step < last.reading() * last.plan.step {
+    fail WouldGoBack { last, first }
+  }
 }
 
 // One of a move's two files, which is locked, and what was in it when it was opened.
@@ -108,6 +119,8 @@ fn survey_new(file: SlotFile, path: Path) -> Survey {
   file.check_name()
   file.survey()
 }
+
+fn End.was_closed(self) -> Bool { @found.bar() is not none }
 
 fn End.holds_only(self, first: Record) -> Bool {
   @found.newest == first and @found.pages == List.filled(2 * first.slots(), some(first))
@@ -137,6 +150,7 @@ pub fn move(from: Path, to: Path, storage: Storage) -> Record {
     SlotFile.survey,
     SlotFile.put_mark,
     SlotFile.cut_marks,
+    SlotFile.reformat,
     SlotFile.remove,
   ]
 
@@ -163,6 +177,18 @@ pub fn move(from: Path, to: Path, storage: Storage) -> Record {
     }
   }
 
+  // A file that was closed stays closed, and the file that it was moved to stays.
+  claim before End.unseal(source) { not source.was_closed() }
+  claim before SlotFile.remove(_) {
+    every End.open_old(_) returned source { not source.was_closed() }
+  }
+
+  // That file may have been shown, so it's never made again with a lower reading.
+  claim before make_again(target, _, first) {
+    first.reading() * first.plan.step
+      >= target.found.newest.reading() * target.found.newest.plan.step
+  }
+
   var source = End.open_old(from)
   unfinished = find_unfinished(source.found, to)
   if unfinished is none and source.found.bar() is some(why) {
@@ -174,6 +200,11 @@ pub fn move(from: Path, to: Path, storage: Storage) -> Record {
   if take unfinished is some((found, arrival)) {
     var target = found
     first = successor(last, storage, arrival.from, arrival.id)
+    if source.was_closed() {
+      check_not_lower(target.found.newest, first)
+      if not target.holds_only(first) { target = make_again(target, to, first) }
+    }
+
     if target.holds_only(first) {
       hand_over(edit source, edit target, to, arrival.id)
       return first
@@ -235,10 +266,7 @@ fn make(edit source: End, label: FileId, to: Path, first: Record) -> End {
     if source.found.label() is none { source.label(label) }
     slot_file.format(to, first)
     made = io.stat_no_follow(to)
-
-    target = End.open_new(to)
-    if not target.holds_only(first) { fail slot_file.unverified(to) }
-    target
+    open_made(to, first)
   } catch e {
     {
       // A new file that was renamed stays, and needs the label if it's ever to be finished.
@@ -250,6 +278,23 @@ fn make(edit source: End, label: FileId, to: Path, first: Record) -> End {
 
     fail e
   }
+}
+
+// Step 2, once the old file is sealed. The seal names the new file, so that's never missing.
+fn make_again(target: End, to: Path, first: Record) -> End {
+  proved require durability.is_first(first)
+  claim if succeeds { result.holds_only(first) }
+
+  target.file.reformat(first)
+  open_made(to, first)
+}
+
+fn open_made(path: Path, first: Record) -> End {
+  claim if succeeds { result.holds_only(first) }
+
+  made = End.open_new(path)
+  if not made.holds_only(first) { fail slot_file.unverified(path) }
+  made
 }
 
 // Steps 3 and 4.
@@ -264,7 +309,7 @@ fn hand_over(edit source: End, edit target: End, to: Path, id: FileId) {
 
   {
     // This drops what's left of a seal that was torn.
-    if source.found.bar() is none { source.unseal() }
+    if not source.was_closed() { source.unseal() }
     source.seal(Seal { to: id, at: source.found.newest.reading() })
     target.label(id)
     if survey_new(target.file, to).marks != List.filled(2, some(Mark.label(id))) {
@@ -282,6 +327,7 @@ fn take_back(edit source: End, edit target: End) {
   claim before SlotFile.remove(_) { End.unseal returned _ }
 
   target.unlabel()
+  if source.was_closed() { return }
   source.unseal()
   target.file.remove()
 }

@@ -1,6 +1,8 @@
 // Moves an odometer between two file systems, while the devices and the power fail.
+import file_details
 import grants
 import system { FakeDisk, FakeLog }
+import tasks
 import ./keeper { Keeper }
 import ./ledger { Ledger }
 import ./new_file_cache { NewFileCache }
@@ -237,13 +239,26 @@ test "a repeated move goes by its own options, and changes nothing if they won't
 test "a repeated move goes by its own step, and the old file is closed at its own reading" {
   install()
   before = meters(old_file)
-  leave_unfinished(seals: each(0..=2), storage: Storage { step_m: 10, life_km: 1 })
+  seals = each(0..=2)
+  leave_unfinished(seals, storage: Storage { step_m: 10, life_km: 1 })
   files = copy Fs.files
   expect move(old_file, new_file, Storage { step_m: 1000 }) fails WouldGoBack { .. }
   expect Fs.files == files
 
-  (step, reading) = each((10, 11), (100, 1))
-  expect move(old_file, new_file, Storage { step_m: step, life_km: 1 }).reading() == reading
+  // Once the old file is sealed, the new one may have shown its own digits.
+  if seals > 0 {
+    expect move(old_file, new_file, Storage { step_m: 100 }) fails WouldGoBack { .. }
+    expect Fs.files == files
+  }
+
+  (step, reading) = if seals > 0 { each((10, 11), (1, 114)) } else { each((10, 11), (100, 1)) }
+  storage = Storage {
+    step_m: step,
+    life_km: 1,
+    writes_per_slot: if step == 1 { 1000 } else { 100 },
+  }
+
+  expect move(old_file, new_file, storage).reading() == reading
   expect start(old_file) fails Barred { why: :closed(Seal { at: 1, .. }), .. }
   expect_moved(before)
 }
@@ -335,7 +350,14 @@ test "whatever fails, and however often, just one odometer is left, with all tha
   }
 
   Disk.restart(0)
-  if meters(new_file) is none { expect try_move() }
+  if meters(new_file) is none {
+    // A new file that may have shown a finer reading is only finished with that step.
+    _ = move(old_file, new_file, Storage {}) catch WouldGoBack(change) {
+      expect change.last.plan.step == 10 and meters(old_file) is none
+      move(old_file, new_file, Storage { step_m: 10, life_km: 1 })
+    }
+  }
+
   expect meters(new_file) == shown and meters(old_file) is none
 }
 
@@ -443,4 +465,31 @@ test "however the new file is cut and the move repeated, no file shows less than
 
   if displayed(new_file) is none { expect try_move(storage: Storage { ..roomy, step_m: 1 }) }
   expect displayed(new_file) is some(reading) and reading >= shown
+}
+
+test "a new file with two names isn't made again, since each could then be finished" {
+  install()
+  before = meters(old_file)
+  leave_unfinished(seals: 2, to: "one")
+  file_details.make_hard_link("one", "other")
+  expect move(old_file, "one", Storage { slots: 3 }) fails io.Error { reason: :exists, .. }
+  expect try_move(to: "one") and not try_move(to: "other")
+  expect meters("one") == before
+}
+
+test "a file that takes the new one's name while that's being made again isn't replaced" {
+  install()
+  leave_unfinished(seals: 2)
+  install("/tmp/bystander", slots: 5)
+  before = io.read("/tmp/bystander")
+  free = Fs.free_bytes
+  (is_moved, _) = tasks.all(
+    () => try_move(storage: Storage { slots: 3 }),
+    () => {
+      while Fs.free_bytes == free { _ = tasks.sleep(0s) }
+      _ = Fs.rename(:path("/tmp/bystander"), :path(new_file))
+    },
+  )
+
+  expect not is_moved and io.read(new_file) == before
 }

@@ -4,6 +4,8 @@
 // A file's name can come to lead to another file at any time. So every change goes through a
 // handle, and whatever is opened by name a second time is first compared with the locked file.
 import error
+import file_changes
+import file_details
 import grants
 import io
 import ./durability { can_follow, is_first, is_safe_pick, is_safe_write }
@@ -23,16 +25,17 @@ pub type SlotFile {
   pub readonly newest: ProofOnly<Record?> = proof_only(none),
 }
 
-// Makes the whole file or none of it, and never replaces one. Every page gets the first record, so
-// the file's space is allocated now, and a page with no record is always a damaged one.
-pub fn format(path: Path, first: Record) {
-  proved require is_first(first)
-  claim never uses files except [io.save_new]
-  claim before io.save_new(_, saved, _) {
-    saved.size == 2 * first.slots() * page_size and every at in 0..2 * first.slots() {
-      Record.from_page(saved[at * page_size..(at + 1) * page_size]) == first
-    }
+// Whether every page of a file has that record.
+spec fn is_filled_with(contents: [u8], first: Record) -> Bool {
+  contents.size == 2 * first.slots() * page_size and every at in 0..2 * first.slots() {
+    Record.from_page(contents[at * page_size..(at + 1) * page_size]) == first
   }
+}
+
+// Every page gets the first record, so the file's space is allocated now, and a page with no record
+// is always a damaged one.
+fn new_contents(first: Record) -> List<u8> {
+  claim is_filled_with(result, first)
 
   page = first.to_page()
   var contents = List<u8>()
@@ -42,7 +45,40 @@ pub fn format(path: Path, first: Record) {
     contents.extend(page)
   }
 
-  io.save_new(path, contents)
+  contents
+}
+
+// Makes the whole file or none of it, and never replaces one.
+pub fn format(path: Path, first: Record) {
+  proved require is_first(first)
+  claim never uses files except [io.save_new]
+  claim before io.save_new(_, saved, _) { is_filled_with(saved, first) }
+
+  io.save_new(path, new_contents(first))
+}
+
+// Puts a whole new file in this one's place, or leaves it as it is.
+pub fn SlotFile.reformat(self, first: Record) {
+  proved require is_first(first)
+  claim before file_changes.Writer.add(_, saved) { is_filled_with(saved, first) }
+
+  // The syncs are made here, so that nothing slow comes between the last check and the rename.
+  @check_only_name()
+  file_changes.save_by_writer(@path, durable: false, out => {
+    out.add(new_contents(first))
+    out.sync()
+    @check_only_name()
+  })
+
+  io.sync_parent(@path)
+}
+
+// Under another name, the file would outlive its replacement, and a move could finish both.
+fn SlotFile.check_only_name(self) {
+  own = file_details.metadata_of(@lock)
+  if file_details.metadata(@path, follow: false)?.is_same_file(own) != true or own.links > 1 {
+    fail @lock.error(:exists)
+  }
 }
 
 // Fails with `busy` if another keeper has the file. `cached` has to be the same file as `path`.
