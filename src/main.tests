@@ -1473,3 +1473,48 @@ test "a repeated move that finds the disk full leaves the old file closed, and c
     main_host().edit_disk(disk => { disk.free_bytes = 1_000_000_000 })
   })
 }
+
+fn make_read_only(file: Path) {
+  main_host().run_function(() => file_details.chmod(file, 0o444))
+}
+
+fn unwritable(why: Str, km: Str) -> CommandResult {
+  refusal(3, "\"car\": {why}, and the odometer reads {km} km")
+}
+
+test "a read-only odometer can be shown, and run and move refuse it with its reading" {
+  with_small_odometer(() => {
+    _ = drive("pulses 5000\n")
+    (before, usual) = (read_file_bytes("car"), run_command("show car"))
+    make_read_only("car")
+    expect usual.exit_code == 0 and run_command("show car") == usual
+    expect run_command(each("run car", "move car new")) == unwritable("access is denied", "5.0")
+    expect read_file_bytes("car") == before and read_file_bytes("new") is none
+  })
+}
+
+test "if a repair can't be written, show prints a reading that's safe, and reports any other" {
+  with_small_odometer(() => {
+    before = read_file_bytes("car") else panic("init made the file")
+    _ = drive("pulses 5000\n")
+    after = read_file_bytes("car") else panic("init made the file")
+    usual = run_command("show car")
+
+    // A copy that was never written could hide the loss of the other, but a damaged one can't.
+    is_safe = each(false, true)
+    if is_safe {
+      damage([0])
+    } else {
+      write_file("car", concat([before[..record.page_size], after[record.page_size..]]))
+    }
+
+    unrepaired = read_file_bytes("car")
+
+    is_full = each(false, true)
+    if is_full { Disk.write_at.answer_next(:failed(:full)) } else { make_read_only("car") }
+    refused = unwritable(if is_full { "the disk is full" } else { "access is denied" }, "5.0")
+    command = each("show car", "run car")
+    expect run_command(command) == if is_safe and command == "show car" { usual } else { refused }
+    expect read_file_bytes("car") == unrepaired
+  })
+}
