@@ -1518,3 +1518,59 @@ test "if a repair can't be written, show prints a reading that's safe, and repor
     expect read_file_bytes("car") == unrepaired
   })
 }
+
+type Page = Int where 0 <= it < 10
+type Pages = List<Page> where it.size <= 3
+type State = counting | in_use | closed | unfinished
+
+test "whatever state a file is in, making it read-only changes no refusal, and hides no reading" (
+  state: State,
+  damaged: Pages,
+) {
+  set_time_limit(120s)
+  on_empty_machine(() => {
+    _ = run_command("init first --tire-mm 2000 --pulses-per-turn 2 --slots 3 --life-km 10")
+    _ = run_command("run first", input: "pulses 4800\n")
+    _ = run_command("move first car")
+    if state == :unfinished {
+      cut_to("car", pages: 6)
+    } else {
+      _ = drive("pulses 100\npulses 100\n")
+    }
+
+    if state == :closed { _ = run_command("move car last") }
+    before = read_file_bytes("car") else panic("it was made")
+    damage(damaged.filter(page => page * record.page_size < before.size))
+
+    unrepaired = read_file_bytes("car") else panic("it was made")
+    usual = if state == :in_use {
+      write_file("car", before)
+      _ = start_command("run car")
+      wait(1s)
+      refusal(3, "another odometer is using the file")
+    } else {
+      shown = run_command("show car")
+      write_file("car", unrepaired)
+      shown
+    }
+
+    make_read_only("car")
+    unchanged = read_file_bytes("car")
+    shown = run_command("show car")
+    if usual.exit_code == 0 {
+      expect shown.exit_code == 0 and last_reading(shown.stdout) == 50
+    } else {
+      expect shown == usual
+    }
+
+    for command in ["run car", "move car new"] {
+      refused = run_command(command)
+      expected = if usual.exit_code == 0 { unwritable("access is denied", "5.0") } else { usual }
+      expect refused.exit_code == 3
+        and refused.stdout == ""
+        and refused.stderr.ends_with(expected.stderr)
+    }
+
+    expect read_file_bytes("car") == unchanged and read_file_bytes("new") is none
+  })
+}

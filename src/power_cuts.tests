@@ -1,4 +1,5 @@
 // Drives a keeper through power cuts and failing slots, beside a plain model of the car.
+import file_details
 import grants
 import io
 import system { FakeDisk, FakeLog }
@@ -370,4 +371,25 @@ test "after three failures in a row, no loss of pages goes unnoticed, down to th
     running.handle(:pulses(400))
     expect find_unnoticed_loss(running.reading()) is none
   }
+}
+
+test "wherever a save was cut short, a read-only start shows no reading that could go back" {
+  var running = install()
+  for _ in 0..each(1, 6) { running.handle(:pulses(400)) }
+  shown = running.reading()
+  Fs.failing_changes = each<List<Int>>([], [1], [3])
+  Fs.power_loss_after = each(0..=10)
+  running.handle(:pulses(400)) catch _ {}
+  Fs.failing_changes = []
+  Disk.restart(each(0..3))
+
+  file_details.chmod(file_name, 0o444)
+  before = saved_pages()
+  reading = start().reading() catch _ {
+    // All that it may hold back is a reading that nobody has seen.
+    expect record.restore(before).record.reading() > shown
+    return
+  }
+
+  expect reading >= shown and saved_pages() == before and find_unnoticed_loss(reading) is none
 }
