@@ -34,6 +34,7 @@ None.
   digits, which a finer step brings back.
 - A closed file is refused with its own reading at the move, in its own decimals. So is one that has
   lost both pages that would say whether it's closed.
+- A read-only OLD that's closed is refused as closed, even if its move is unfinished.
 - A repeated move goes by its own options, and by OLD's newest record. So if OLD has counted on, a coarser
   step may now be refused, and the move is finished with another. Once NEW can be used, it's refused.
 - A moved file that's cut down to its slots before its first save is taken for an unfinished move. Its
@@ -49,8 +50,10 @@ None.
 - An older slot that has lost both copies is retired at the next start, or when its turn comes.
 - The last slot in service is never written, so storage with one good slot is worn out.
 - `init` refuses slots that couldn't last the plan, and never replaces a file.
-- A full or read-only disk retires no slot. It stops the run, and no other save is tried. `show`
-  needs to be able to write the file too.
+- A full or read-only disk retires no slot. It stops the run, and no other save is tried. A run
+  that meets one in a start's repair is refused, with the reading.
+- A reading is safe without a repair if no loss of pages could lower it unnoticed. On read-only storage
+  that refuses a sync, it needs both its copies too.
 - A change whose save is dropped goes out with the next record, and doesn't show until then.
 - `not saved` covers the events that were handled, and not any that follow a failed save.
 - The end of the input, failed input and a display that has gone count as stops for the last part of a
@@ -75,7 +78,8 @@ None.
   stops with 3. A move whose NEW is renamed is taken back, and leaves that file unfinished.
 - A move can be finished through a link to NEW, but is refused with 3 if NEW has to be made again. Once
   OLD is closed, that goes for a NEW with a second hard link too.
-- Only one command can use a file at a time, so `show` is refused during a `run`.
+- Only one command can use a file at a time, so `show` is refused during a `run`. Commands that can only
+  read it may overlap.
 - Only `init` can use a file under /dev, even in /dev/shm, so a move to or from there is refused.
 - No command can use a file whose path isn't UTF-8, or has one of the private characters U+10FE80 to
   U+10FEFF. So `init` and `move` refuse to make one, and exit with 2.

@@ -76,11 +76,15 @@ command line, and 3 if the storage, the input or the output failed.
   slot that may have held a later record, or from two slots in service. It also refuses if a save was
   left unfinished, and the storage is too worn to repair it, as a power cut in its last few writes can
   leave it for good. The error gives the reading, and there's no command to override it.
+- **Read-only storage still gives its reading.** `show` prints as usual and writes nothing, if the reading
+  is safe without a repair. Otherwise it exits with 3, as `run` and `move` always do there, and the error
+  has the reading: `odometer: "car": access is denied, and the odometer reads 5.0 km`. The same goes for
+  `show` when a full disk stops a repair.
 - **One unreadable page doesn't stop a start.** If it holds a record that was never shown, and recovers
   before it's overwritten, a later start may take that record up, until the car has driven past it.
   That undoes the resets, services, tire changes and retirements that were saved meanwhile. Such a page
   can also keep a start from noticing that the newest record has been lost, but only if writes have
-  failed too or are spent.
+  failed too, are spent or can't be made.
 
 ## Replacing the storage
     $ tmp/main move car new --slots 16
@@ -147,8 +151,8 @@ record that was saved or restored last can still be read. src/durability.stet la
   plan and the wear of the newest record there.
 - A start refuses if both copies are lost from the slot that's next in turn, or from two slots in service.
 - While every slot in service has a readable copy, a start finds a record to go on from. It can still be
-  stopped by a move, by a full or read-only disk, or by worn-out storage that can't repair a reading
-  which could go back. Telling which readings could is only tested.
+  stopped by a move, by a failed sync, or by worn-out, full or read-only storage that can't repair a
+  reading which could go back. Telling which readings could is only tested.
 
 That proof is about one file, and stops at the device. It assumes that a page holds what was read back
 from it, that a write harms no other page, that a torn or damaged page fails its checksum, and that
@@ -224,6 +228,9 @@ the right record. Overflow and ranges are checked too, where they aren't proved.
   that a refused one is taken back. Those are tried with simulated power cuts, failed calls, full disks
   and damaged pages on two file systems, with other commands at the same time, and with real kills on
   one file system. So is that NEW is read back from its device, and not from memory.
+- That a command changes no other file when a name comes to lead elsewhere. Linux has no way to remove or
+  replace a name only if it leads to a given file, so a move checks that in the instant before it does.
+- That a read-only file gives its reading, and is otherwise refused as a writable one is.
 - When the warning is printed, how `--start-km` is read, a move's defaults, how the history is
   shown, and the reading that a closed file gives.
 - That files from earlier versions open and move, with the reading that was typed. Those versions can't

@@ -1,4 +1,5 @@
 // Decides when to save, and holds the display to what has been saved.
+import io
 import ./budget { Optional, Plan }
 import ./display { Display }
 import ./durability { keeps }
@@ -6,7 +7,7 @@ import ./ledger { Event, Ledger }
 import ./record { Record }
 import ./retirement { without_bad_slots }
 import ./rotation { Rotation, Slot }
-import ./slot_file { SlotFile }
+import ./slot_file { SlotFile, Unwritable }
 
 // A record had to be written, and every slot was spent or failed.
 pub data WornOut {}
@@ -108,7 +109,7 @@ pub fn Keeper.restore(take file: SlotFile) -> Keeper {
       and if found.repairs() == 0 {
         result.wear == found.record.rotation and SlotFile.write never called
       } else {
-        SlotFile.write returned true or result.has_given_up
+        SlotFile.write returned true or result.has_given_up or result.file.trouble is not none
       }
   }
 
@@ -134,17 +135,32 @@ pub fn Keeper.restore(take file: SlotFile) -> Keeper {
   for done in 0..restored.repairs() {
     // A repair only adds wear.
     invariant keeper.saved == saved and keeper.live == saved and keeper.wear.follows(wear)
-    invariant done == 0 or SlotFile.write returned true or keeper.has_given_up
+    invariant done == 0
+      or SlotFile.write returned true
+      or keeper.has_given_up
+      or keeper.file.trouble is not none
 
-    // If nothing can be written, a reading that can't go back is still the right one to show, and
-    // the first step that's driven will report the trouble.
-    keeper.save() catch WornOut(_) {
-      if restored.could_go_back { fail Unfinished { record: restored.record } }
+    // If nothing can be written, a reading that can't go back is still the right one to show.
+    keeper.save() catch e {
+      match e {
+        WornOut(_) => if restored.could_go_back { fail Unfinished { record: restored.record } }
+        io.Error(cause) if keeper.file.trouble is not none and is_unwritable(cause) => {
+          if restored.could_go_back { fail Unwritable { cause, record: restored.record } }
+        }
+        else => fail e
+      }
     }
   }
 
   keeper
 }
+
+fn is_unwritable(problem: io.Error) -> Bool {
+  slot_file.is_read_only(problem) or problem.reason is :full | :too_large
+}
+
+// Fails if the start found the disk read-only or full.
+pub fn Keeper.check_writable(self) { @file.check_writable(@record()) }
 
 spec fn has_failed_write() -> Bool { SlotFile.write returned false }
 

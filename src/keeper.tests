@@ -336,3 +336,14 @@ test "three failed writes that reached the device retire no slot, and no other s
   keeper = after_power_cut()
   expect keeper.reading() == 1 and keeper.wear.retired() == []
 }
+
+test "read-only storage that refuses a sync only shows a record that has both its copies" {
+  var keeper = install(3, 100)
+  keeper.handle(:pulses(100))
+  is_damaged = each(false, true)
+  if is_damaged { damage(0) }
+  Disk.restart(0)
+  Disk.open.answer_next(:failed(:read_only))
+  Fs.failing_syncs = 1
+  if is_damaged { expect start() fails Unwritable { .. } } else { expect start().reading() == 1 }
+}

@@ -29,6 +29,7 @@ claim never uses files except [
   files.read,
   slot_file.format,
   SlotFile.open_cached,
+  SlotFile.open_to_read,
   SlotFile.survey,
   SlotFile.put_mark,
   SlotFile.cut_marks,
@@ -110,7 +111,9 @@ fn run(path: Path) -> u8 {
       with Log, Reports = reports.Backlog.of_standard_error() {
         outcome = report_failure(() => {
           // A start may have to save, so no signal may interrupt it either.
-          follow_events(tasks.uncanceled(forever, () => restore(path)), power_warnings)
+          restored = tasks.uncanceled(forever, () => restore(path))
+          restored.check_writable()
+          follow_events(restored, power_warnings)
         })
 
         reports.wait_at_exit()
@@ -217,7 +220,7 @@ fn explain_bar(why: marks.Bar, newest: Record) -> LogLine {
 
 // Returns the work's exit code, or the code for its failure.
 fn report_failure(
-  work: fn() -> u8 fails budget.TooFewWrites | mover.WouldGoBack | record.Unrecoverable | marks.Barred | keeper.WornOut | keeper.Unfinished | glue.LibraryError | io.Error | error.Error,
+  work: fn() -> u8 fails budget.TooFewWrites | mover.WouldGoBack | record.Unrecoverable | marks.Barred | keeper.WornOut | keeper.Unfinished | slot_file.Unwritable | glue.LibraryError | io.Error | error.Error,
 ) -> u8 {
   work() catch e {
     match e {
@@ -235,6 +238,12 @@ fn report_failure(
       keeper.Unfinished(last) => {
         reading = kilometers_in(last.record)
         io.report(3, "odometer: the storage is worn out, and can't finish saving {reading} km")
+      }
+      slot_file.Unwritable(file) => {
+        io.report(
+          3,
+          "odometer: {file.cause}, and the odometer reads {kilometers_in(file.record)} km",
+        )
       }
       glue.LibraryError(cause) => io.report(3, "odometer: can't bypass the page cache: {cause}")
       io.Error(cause) => io.report(3, "odometer: {cause}")

@@ -1574,3 +1574,12 @@ test "whatever state a file is in, making it read-only changes no refusal, and h
     expect read_file_bytes("car") == unchanged and read_file_bytes("new") is none
   })
 }
+
+test "storage that opens the file, and then refuses to write it, still gives the reading" {
+  with_small_odometer(() => {
+    _ = drive("pulses 5000\n")
+    Disk.write_at.answer_next(:failed(:read_only))
+    expect run_command("move car new") == unwritable("the disk is read-only", "5.0")
+    expect read_file_bytes("new") is none and run_command("show car").exit_code == 0
+  })
+}

@@ -32,7 +32,8 @@ pub fn Mark.to_page(self) -> List<u8> {
 pub fn Mark.from_page(page: [u8]) -> Mark? { bytes.try_decode<Mark>(try record.body_of(page)) }
 
 // What could be read from a file: the record in each page, and the mark in each after the slots.
-pub data Survey { pages: List<Record?>, newest: Record, marks: List<Mark?> }
+// Unless it `is_synced`, a page may have been read from memory.
+pub data Survey { pages: List<Record?>, newest: Record, marks: List<Mark?>, is_synced: Bool = true }
 
 // Why a file can't count.
 pub type Bar = awaited(Arrival) | closed(Seal) | may_be_closed

@@ -20,7 +20,7 @@ import ./marks { Barred, Mark, Seal, Survey }
 import ./new_file_cache
 import ./record { Record }
 import ./rotation { Endurance, Rotation, SlotCount }
-import ./slot_file { SlotFile }
+import ./slot_file { SlotFile, Unwritable }
 
 // What's left out is as the old storage had it.
 pub data Storage {
@@ -126,9 +126,17 @@ fn End.holds_only(self, first: Record) -> Bool {
   @found.newest == first and @found.pages == List.filled(2 * first.slots(), some(first))
 }
 
-fn End.label(self, id: FileId) { @file.put_mark(@found.newest, :label(id)) }
+fn End.label(self, id: FileId) { @put_mark(:label(id)) }
 
-fn End.seal(self, seal: Seal) { @file.put_mark(@found.newest, :seal(seal)) }
+fn End.seal(self, seal: Seal) { @put_mark(:seal(seal)) }
+
+// Storage that has let the file be opened may still refuse its first write.
+fn End.put_mark(self, mark: Mark) {
+  @file.put_mark(@found.newest, mark) catch io.Error(cause) {
+    if slot_file.is_read_only(cause) { fail Unwritable { cause, record: @found.newest } }
+    fail cause
+  }
+}
 
 fn End.unlabel(edit self) { @file.cut_marks(@found.newest, 0) }
 
@@ -147,6 +155,7 @@ pub fn move(from: Path, to: Path, storage: Storage) -> Record {
     slot_file.format,
     slot_file.unformat,
     SlotFile.open_cached,
+    SlotFile.open_to_read,
     SlotFile.survey,
     SlotFile.put_mark,
     SlotFile.cut_marks,
@@ -190,13 +199,14 @@ pub fn move(from: Path, to: Path, storage: Storage) -> Record {
   }
 
   var source = End.open_old(from)
-  unfinished = find_unfinished(source.found, to)
+  unfinished = find_unfinished(source, to)
   if unfinished is none and source.found.bar() is some(why) {
     fail Barred { why, newest: source.found.newest }
   }
 
   // This isn't a start, since worn-out storage couldn't make a start's repairs.
   last = record.restore(source.found.pages).record
+  source.file.check_writable(last)
   if take unfinished is some((found, arrival)) {
     var target = found
     first = successor(last, storage, arrival.from, arrival.id)
@@ -249,10 +259,10 @@ fn awaited_from(source: Survey, target: Survey) -> Arrival? {
 }
 
 // A file that can't be opened and read isn't known to be this move's, so it's left alone.
-fn find_unfinished(source: Survey, to: Path) -> (End, Arrival)? {
-  if source.marks.is_empty() { return none }
+fn find_unfinished(source: End, to: Path) -> (End, Arrival)? {
+  if source.found.marks.is_empty() or source.file.trouble is not none { return none }
   target = End.open_new(to) catch _ { return none }
-  arrival = try awaited_from(source, target.found)
+  arrival = try awaited_from(source.found, target.found)
   (target, arrival)
 }
 

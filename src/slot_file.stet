@@ -15,15 +15,21 @@ import ./record { Record, Restored, page_size }
 import ./rotation
 
 // A handle is useless after a failed sync, so the lock is held on one of its own. `trouble` is a
-// write's failure that wasn't its slot's fault. `newest` is the record that was last restored or
-// verified, which the file has to keep (see durability.stet).
+// write's failure that wasn't its slot's fault, or why the file could only be opened to read.
+// `newest` is the record that was last restored or verified, which the file has to keep (see
+// durability.stet).
 pub type SlotFile {
   path: Path,
   lock: io.File,
   file: io.File,
-  trouble: io.Error? = none,
+  pub readonly trouble: io.Error? = none,
   pub readonly newest: ProofOnly<Record?> = proof_only(none),
 }
+
+// A command had to write, and couldn't. `record` is the file's newest.
+pub data Unwritable { cause: io.Error, record: Record }
+
+pub fn is_read_only(problem: io.Error) -> Bool { problem.reason is :denied | :read_only }
 
 // Whether every page of a file has that record.
 spec fn is_filled_with(contents: [u8], first: Record) -> Bool {
@@ -81,11 +87,16 @@ fn SlotFile.check_only_name(self) {
   }
 }
 
-// Fails with `busy` if another keeper has the file. `cached` has to be the same file as `path`.
+// Fails with `busy` if another keeper has the file. `cached` has to be the same file as `path`. One
+// that can't be written is opened to read, and then every write fails.
 pub fn SlotFile.open(path: Path, cached: grants.Readable) -> SlotFile {
   claim never uses files except [files.read, io.open_to_write, io.File.lock]
 
-  file = SlotFile.open_cached(path)
+  file = SlotFile.open_cached(path) catch problem {
+    if not is_read_only(problem) { fail problem }
+    SlotFile.open_to_read(path, problem)
+  }
+
   PageCache.attach(cached)
   file.check_name()
   file
@@ -102,6 +113,22 @@ pub fn SlotFile.open_cached(path: Path) -> SlotFile {
   // A move may have made the file again before it was locked.
   if not file.stat().is_same_file(lock.stat()) { fail file.error(:busy) }
   SlotFile { path, lock, file }
+}
+
+// A shared lock is all that a reader can take, and it keeps out any command that can write.
+fn SlotFile.open_to_read(path: Path, take trouble: io.Error) -> SlotFile {
+  lock = file_details.open_regular_file(path)
+  lock.lock(0s, shared: true)
+  file = file_details.open_regular_file(path)
+  if not file.stat().is_same_file(lock.stat()) { fail file.error(:busy) }
+  SlotFile { path, lock, file, trouble }
+}
+
+// `newest` is the file's newest record, whose reading the failure gives.
+pub fn SlotFile.check_writable(self, newest: Record) {
+  claim fails == (@trouble is not none)
+
+  if @trouble is some(cause) { fail Unwritable { cause, record: newest } }
 }
 
 // Fails unless the name still leads to this file.
@@ -135,6 +162,9 @@ pub fn SlotFile.restore(edit self) -> Restored {
   if surveyed.bar() is some(why) { fail Barred { why, newest: surveyed.newest } }
   restored = record.restore(surveyed.pages)
 
+  // A second copy is only written once the first has been synced, but a lone one may be in memory.
+  if not surveyed.is_synced and not restored.has_both_copies { @check_writable(restored.record) }
+
   // No readable record is newer, and a file that keeps a record has a readable copy of it.
   proof durability.newest_is_safe(surveyed.pages, restored.record)
   @newest = proof_only(restored.record)
@@ -149,6 +179,9 @@ pub fn SlotFile.survey(self) -> Survey {
     last SlotFile.read_all(_) returned pages and result.pages == pages
   }
 
+  claim before SlotFile.read_all(_) { SlotFile.sync returned _ }
+
+  is_synced = @sync()
   pages = @read_all()
   newest = record.find_newest(pages) else fail record.Unrecoverable.no_record
 
@@ -159,7 +192,23 @@ pub fn SlotFile.survey(self) -> Survey {
     found.push(@read_mark(page))
   }
 
-  Survey { pages, newest, marks: found }
+  Survey { pages, newest, marks: found, is_synced }
+}
+
+// A run that was killed may have left a record, or even the file's name, only in memory. Showing
+// that reading would let a power cut take it back. Returns false if read-only storage refuses.
+fn SlotFile.sync(self) -> Bool {
+  claim if succeeds and result { io.File.sync returned _ and io.sync_parent returned _ }
+  claim if succeeds and not result { @trouble is not none }
+
+  {
+    @file.sync()
+    io.sync_parent(@path)
+    true
+  } catch problem {
+    if @trouble is none { fail problem }
+    false
+  }
 }
 
 fn SlotFile.read_mark(self, page: Int) -> Mark? {
@@ -187,9 +236,7 @@ spec fn has_refused_read() -> Bool {
 
 // Returns the record that the device holds in each page.
 fn SlotFile.read_all(self) -> List<Record?> {
-  claim before io.File.read_exact(_, _, _) {
-    io.File.sync returned _ and io.sync_parent returned _ and PageCache.evict returned _
-  }
+  claim before io.File.read_exact(_, _, _) { PageCache.evict returned _ }
 
   // No page is left out, up to the last copy in the largest file.
   claim if succeeds {
@@ -204,10 +251,6 @@ fn SlotFile.read_all(self) -> List<Record?> {
   // Once it has begun reading, an I/O error can't stop it.
   claim if fails { io.File.read_exact never called or has_refused_read() }
 
-  // A run that was killed may have left a record, or even the file's name, only in memory. Showing
-  // that reading would let a power cut take it back.
-  @file.sync()
-  io.sync_parent(@path)
   PageCache.evict()
 
   var pages = List<Record?>()

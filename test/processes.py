@@ -1,6 +1,7 @@
 #!/usr/bin/env python3
 # Tests the built program, $PROGRAM, with real signals and the real page cache.
 import concurrent.futures
+import ctypes
 import fcntl
 import itertools
 import os
@@ -312,6 +313,37 @@ def command(*arguments):
     return subprocess.run([PROGRAM, *arguments], capture_output=True)
 
 
+def obey_modes():
+    """Gives up root's right to write a read-only file, if this user has it."""
+    pr_capbset_drop, cap_dac_override = 24, 1
+    ctypes.CDLL(None).prctl(pr_capbset_drop, cap_dac_override, 0, 0, 0)
+
+
+def a_read_only_file_gives_its_reading():
+    def attempt(*words):
+        streams = {"stdin": subprocess.DEVNULL, "capture_output": True}
+        return subprocess.run(words, preexec_fn=obey_modes, **streams)
+
+    install("worn")
+    reading_after("worn", b"pulses 5000\n")
+    usual = command("show", "worn").stdout
+    with start("worn") as keeper:
+        keeper.stdout.readline()
+        os.chmod("worn", 0o444)
+        assert b"another odometer" in attempt(PROGRAM, "show", "worn").stderr
+
+    if attempt("sh", "-c", ": >> worn").returncode == 0:
+        return print("not checked here: a file that can't be written")
+
+    done = attempt(PROGRAM, "show", "worn")
+    assert (done.returncode, done.stdout, done.stderr) == (0, usual, b"")
+    for words in [["run", "worn"], ["move", "worn", "unmade"]]:
+        done = attempt(PROGRAM, *words)
+        assert (done.returncode, done.stdout) == (3, b"") and b"reads 5.0 km" in done.stderr
+
+    assert not os.path.exists("unmade")
+
+
 def a_new_file_is_read_back_from_the_device():
     install("small")
     before = resource.getrusage(resource.RUSAGE_CHILDREN).ru_inblock
@@ -361,6 +393,7 @@ for kind in [signal.SIGTERM, signal.SIGINT, signal.SIGHUP, signal.SIGPWR]:
     a_signal_to_every_process_still_saves(kind)
 
 kills_never_leave_two_odometers()
+a_read_only_file_gives_its_reading()
 if has_device():
     each_copy_is_read_back_from_the_device()
     a_new_file_is_read_back_from_the_device()
