@@ -158,6 +158,11 @@ pub fn SlotFile.restore(edit self) -> Restored {
     last SlotFile.survey(_) returned surveyed and surveyed.bar() is none
   }
 
+  // A record that may only be in memory isn't gone on from.
+  claim if succeeds {
+    last SlotFile.sync(_) returned is_synced and (is_synced or result.has_both_copies)
+  }
+
   surveyed = @survey()
   if surveyed.bar() is some(why) { fail Barred { why, newest: surveyed.newest } }
   restored = record.restore(surveyed.pages)
