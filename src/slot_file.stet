@@ -14,10 +14,10 @@ import ./page_cache { PageCache }
 import ./record { Record, Restored, page_size }
 import ./rotation
 
-// A handle is useless after a failed sync, so the lock is held on one of its own. `trouble` is a
-// write's failure that wasn't its slot's fault, or why the file could only be opened to read.
-// `newest` is the record that was last restored or verified, which the file has to keep (see
-// durability.stet).
+// A handle is useless after a failed sync, so the lock is held on one of its own, which a survey
+// reads through. `trouble` is a write's failure that wasn't its slot's fault, or why the file could
+// only be opened to read. `newest` is the record that was last restored or verified, which the file
+// has to keep (see durability.stet).
 pub type SlotFile {
   path: Path,
   lock: io.File,
@@ -163,7 +163,11 @@ pub fn SlotFile.restore(edit self) -> Restored {
     last SlotFile.sync(_) returned is_synced and (is_synced or result.has_both_copies)
   }
 
-  surveyed = @survey()
+  surveyed = @survey() catch io.Error(problem) {
+    @close_spoiled()
+    fail problem
+  }
+
   if surveyed.bar() is some(why) { fail Barred { why, newest: surveyed.newest } }
   restored = record.restore(surveyed.pages)
 
@@ -193,7 +197,7 @@ pub fn SlotFile.survey(self) -> Survey {
   // One page more than a seal takes is enough to tell that something else has padded the file.
   end = 2 * newest.slots()
   var found = List<Mark?>()
-  for page in end..min(@file.size() / page_size, end + marks.sealed_size + 1) {
+  for page in end..min(@lock.size() / page_size, end + marks.sealed_size + 1) {
     found.push(@read_mark(page))
   }
 
@@ -212,12 +216,13 @@ fn SlotFile.sync(self) -> Bool {
     true
   } catch problem {
     if @trouble is none { fail problem }
+    @close_spoiled()
     false
   }
 }
 
 fn SlotFile.read_mark(self, page: Int) -> Mark? {
-  contents = @file.read_exact(page * page_size, page_size) catch io.Error { reason: :other, .. } {
+  contents = @lock.read_exact(page * page_size, page_size) catch io.Error { reason: :other, .. } {
     return none
   }
 
@@ -259,8 +264,8 @@ fn SlotFile.read_all(self) -> List<Record?> {
   PageCache.evict()
 
   var pages = List<Record?>()
-  for page in 0..min(@file.size() / page_size, 2 * rotation.max_slots) {
-    pages.push(read_record(@file, page))
+  for page in 0..min(@lock.size() / page_size, 2 * rotation.max_slots) {
+    pages.push(read_record(@lock, page))
   }
 
   pages
@@ -316,7 +321,7 @@ pub fn SlotFile.write(edit self, saved: Record) -> Bool {
   }
 
   is_verified = @write_or_reopen(saved) catch io.Error(problem) {
-    _ = Disk.close(@file.handle)
+    @close_spoiled()
     @trouble = problem
     fail problem
   }
@@ -333,9 +338,12 @@ fn SlotFile.write_or_reopen(edit self, saved: Record) -> Bool {
   }
 }
 
+// If a handle is just dropped after a failed sync, the runtime says so on standard error, and
+// blocks if that's full.
+fn SlotFile.close_spoiled(self) { _ = Disk.close(@file.handle) }
+
 fn SlotFile.reopen(edit self) {
-  // If a spoiled handle is just dropped, the runtime says so on standard error, which may be full.
-  _ = Disk.close(@file.handle)
+  @close_spoiled()
   opened = io.open_to_write(@path, create: false)
   if not opened.stat().is_same_file(@lock.stat()) { fail opened.error(:changed) }
   @file = opened

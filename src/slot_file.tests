@@ -57,9 +57,15 @@ test "after a failed sync, its record isn't read back, and the file can be writt
 
 test "a handle that a sync has spoiled is closed, or the runtime would block to report it" {
   var file = new_file()
-  Disk.sync.answer_next(:failed(each(:other, :full)))
   earlier = Disk.close.calls.size
-  _ = file.write(second_record()) catch _ { false }
+  if each(false, true) {
+    Fs.failing_syncs = 1
+    expect file.restore() fails io.Error { reason: :other, .. }
+  } else {
+    Disk.sync.answer_next(:failed(each(:other, :full)))
+    _ = file.write(second_record()) catch _ { false }
+  }
+
   expect Disk.close.calls.size == earlier + 1
 }
 
