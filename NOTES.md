@@ -52,8 +52,8 @@ None.
 - `init` refuses slots that couldn't last the plan, and never replaces a file.
 - A full or read-only disk retires no slot. It stops the run, and no other save is tried. A run
   that meets one in a start's repair is refused, with the reading.
-- A reading is safe without a repair if no loss of pages could lower it unnoticed. On read-only storage
-  that refuses a sync, it needs both its copies too.
+- A reading is safe without a repair if no loss of pages could lower it unnoticed. On read-only or full
+  storage that refuses a sync, it needs both its copies too.
 - A change whose save is dropped goes out with the next record, and doesn't show until then.
 - `not saved` covers the events that were handled, and not any that follow a failed save.
 - The end of the input, failed input and a display that has gone count as stops for the last part of a

@@ -144,7 +144,7 @@ pub fn Keeper.restore(take file: SlotFile) -> Keeper {
     keeper.save() catch e {
       match e {
         WornOut(_) => if restored.could_go_back { fail Unfinished { record: restored.record } }
-        io.Error(cause) if keeper.file.trouble is not none and is_unwritable(cause) => {
+        io.Error(cause) if keeper.file.trouble is not none and slot_file.is_unwritable(cause) => {
           if restored.could_go_back { fail Unwritable { cause, record: restored.record } }
         }
         else => fail e
@@ -153,10 +153,6 @@ pub fn Keeper.restore(take file: SlotFile) -> Keeper {
   }
 
   keeper
-}
-
-fn is_unwritable(problem: io.Error) -> Bool {
-  slot_file.is_read_only(problem) or problem.reason is :full | :too_large
 }
 
 // Fails if the start found the disk read-only or full.

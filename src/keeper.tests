@@ -337,13 +337,13 @@ test "three failed writes that reached the device retire no slot, and no other s
   expect keeper.reading() == 1 and keeper.wear.retired() == []
 }
 
-test "read-only storage that refuses a sync only shows a record that has both its copies" {
+test "read-only or full storage that refuses a sync only shows a record that has both its copies" {
   var keeper = install(3, 100)
   keeper.handle(:pulses(100))
   is_damaged = each(false, true)
   if is_damaged { damage(0) }
   Disk.restart(0)
-  Disk.open.answer_next(:failed(:read_only))
-  Fs.failing_syncs = 1
+  if each(false, true) { Disk.open.answer_next(:failed(:read_only)) }
+  Disk.sync_yielding.answer_next(:failed(each(:read_only, :full)))
   if is_damaged { expect start() fails Unwritable { .. } } else { expect start().reading() == 1 }
 }

@@ -100,8 +100,8 @@ fn check_not_lower(last: Record, first: Record) {
 type End { file: SlotFile, found: Survey }
 
 fn End.open_old(path: Path) -> End {
-  file = slot_file.open_alone(path)
-  found = file.survey()
+  var file = slot_file.open_alone(path)
+  found = file.first_survey()
   End { file, found }
 }
 

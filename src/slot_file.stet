@@ -31,6 +31,10 @@ pub data Unwritable { cause: io.Error, record: Record }
 
 pub fn is_read_only(problem: io.Error) -> Bool { problem.reason is :denied | :read_only }
 
+pub fn is_unwritable(problem: io.Error) -> Bool {
+  is_read_only(problem) or problem.reason is :full | :too_large
+}
+
 // Whether every page of a file has that record.
 spec fn is_filled_with(contents: [u8], first: Record) -> Bool {
   contents.size == 2 * first.slots() * page_size and every at in 0..2 * first.slots() {
@@ -163,11 +167,7 @@ pub fn SlotFile.restore(edit self) -> Restored {
     last SlotFile.sync(_) returned is_synced and (is_synced or result.has_both_copies)
   }
 
-  surveyed = @survey() catch io.Error(problem) {
-    @close_spoiled()
-    fail problem
-  }
-
+  surveyed = @first_survey()
   if surveyed.bar() is some(why) { fail Barred { why, newest: surveyed.newest } }
   restored = record.restore(surveyed.pages)
 
@@ -178,6 +178,17 @@ pub fn SlotFile.restore(edit self) -> Restored {
   proof durability.newest_is_safe(surveyed.pages, restored.record)
   @newest = proof_only(restored.record)
   restored
+}
+
+// A disk that turns out to be full or read-only at the sync is then read like any that can't be
+// written.
+pub fn SlotFile.first_survey(edit self) -> Survey {
+  @survey() catch io.Error(problem) {
+    @close_spoiled()
+    if not is_unwritable(problem) { fail problem }
+    @trouble = problem
+    @survey()
+  }
 }
 
 // Reads the whole file from the device.
@@ -205,7 +216,7 @@ pub fn SlotFile.survey(self) -> Survey {
 }
 
 // A run that was killed may have left a record, or even the file's name, only in memory. Showing
-// that reading would let a power cut take it back. Returns false if read-only storage refuses.
+// that reading would let a power cut take it back. Returns false if unwritable storage refuses.
 fn SlotFile.sync(self) -> Bool {
   claim if succeeds and result { io.File.sync returned _ and io.sync_parent returned _ }
   claim if succeeds and not result { @trouble is not none }
