@@ -126,6 +126,11 @@ pub fn Keeper.restore(take file: SlotFile) -> Keeper {
     last record.restore(_) returned found and found.could_go_back
   }
 
+  claim if fails Unwritable(_) {
+    last record.restore(_) returned found
+      and (found.could_go_back or last SlotFile.sync(_) returned false)
+  }
+
   restored = file.restore()
   Record { plan, ledger: saved, rotation: wear } = restored.record
   var keeper = Keeper { file, plan, wear, saved, live: saved }

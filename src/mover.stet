@@ -106,6 +106,8 @@ fn End.open_old(path: Path) -> End {
 }
 
 fn End.open_new(path: Path) -> End {
+  claim before SlotFile.survey(_) { new_file_cache.evict(path) returned _ }
+
   file = SlotFile.open_cached(path)
   found = survey_new(file, path)
   End { file, found }
@@ -193,6 +195,7 @@ pub fn move(from: Path, to: Path, storage: Storage) -> Record {
   }
 
   // That file may have been shown, so it's never made again with a lower reading.
+  claim never uses SlotFile.reformat except [make_again]
   claim before make_again(target, _, first) {
     first.reading() * first.plan.step
       >= target.found.newest.reading() * target.found.newest.plan.step
