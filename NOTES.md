@@ -1,7 +1,9 @@
 # Notes
 
 ## Open questions
-None.
+- **What should happen if NEW's storage fails for good once a move has closed OLD?** NEW may have been
+  shown, so OLD stays closed, and only `init --start-km` can go on, without the trips and countdowns.
+  Reopening OLD would break rule 1 only if NEW's step shows more digits, but it's refused in every case.
 
 ## Rules that must always hold
 1. No file shows less than the odometer has shown, on this storage or any that it was moved from,
@@ -21,7 +23,8 @@ None.
     later move.
 11. A command never writes, cuts, replaces or removes anything but the odometers that it opened or made.
 12. A stuck reader of the display or the reports never stops the count.
-13. A stop or SIGPWR leaves less than a tenth of a step unsaved, unless no write is spare or the save fails.
+13. A stop or SIGPWR leaves less than a tenth of a step unsaved of the pulses that have been read, unless
+    no write is spare or the save fails.
 
 ## Other rules
 - The plan and the pace count from the displayed reading at which this storage began, in its own steps.

@@ -111,6 +111,7 @@ storage, and between file systems. `show` then ends with this file's first readi
   The limits are that no other storage can finish that move, and that nothing can if NEW has lost both
   copies of its first or last slot, or of any two. `init --start-km` is then the way on, and OLD's error
   only has OLD's digits.
+- **A command keeps to the files that it opened,** even if their names come to lead elsewhere.
 - **Copies made by hand are outside these rules.** A copy counts by itself, and no move closes it.
   Nor do they cover a closed file that's truncated, or given to a version from before `move`.
 
@@ -175,8 +176,8 @@ nobody else writes the file. Each step of the argument is proved, but no one cla
 - The plan and the pace count from the reading at which the storage began.
 - An optional save is made if there's a spare write and the pace allows it, and otherwise it isn't.
   Resets, services and tire changes each ask for one, and the kinds are dropped in the order above.
-- The save for a stop or SIGPWR leaves less than a tenth of a step unsaved, unless it fails or every
-  write is reserved. Anything shorter is paced.
+- The save for a stop or SIGPWR leaves less than a tenth of a step of the counted distance unsaved, unless
+  it fails or every write is reserved. Anything shorter is paced. That each asks for it is only tested.
 - A run only exits with 0 if its newest verified record has every reset, service and tire change that it
   handled. That doesn't cover distance short of the next step. Which names it prints otherwise is only
   tested.
