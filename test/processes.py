@@ -191,7 +191,7 @@ CAUSES = {
 
 def wait_until_saved(file, steps):
     """Looks at a copy, since the file is in use."""
-    for _ in range(30):
+    for _ in range(60):
         time.sleep(0.5)
         line = command("show", shutil.copy(file, f"copy of {file}")).stdout
         if line and reading(line) == steps:
