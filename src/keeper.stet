@@ -80,6 +80,14 @@ spec fn Keeper.plan_end(self) -> Int { @plan.end(@reading()) }
 // Whether the writes that are left will take the display to that reading.
 spec fn Keeper.can_reach(self, end: Int) -> Bool { @wear.writes_left() >= end - @reading() }
 
+// Whether the counted distance has gone a step or more beyond that reading.
+spec fn Keeper.has_passed(self, reading: Int) -> Bool {
+  @live.total >= (reading + 1) * @plan.step * 1000 * @live.pulses_per_turn
+}
+
+// Whether there's a write to be had. There's none once every slot has failed in a row.
+spec fn Keeper.has_write(self) -> Bool { @wear.writes_left() > 0 and not @has_given_up }
+
 pub fn Keeper.restore(take file: SlotFile) -> Keeper {
   // It shows no less than any record that the file has kept.
   claim if succeeds {
@@ -196,6 +204,13 @@ pub fn Keeper.handle(edit self, event: Event) {
     @live.total - @saved.total < @plan.step * 1000 * @live.pulses_per_turn
   }
 
+  // The write for a step is never dropped while there's a write to be had.
+  claim if @has_passed((old self).reading()) and (old self).has_write() {
+    SlotFile.write called or fails ledger.Full(_)
+  }
+
+  claim if fails WornOut(_) { not (old self).has_write() or has_failed_write() }
+
   // A reset, a service or a tire change is saved if there's room for it. Otherwise a write is only
   // made to advance the display.
   claim if succeeds and (old self).has_room_for(event) { @saved == @live }
@@ -234,6 +249,10 @@ pub fn Keeper.catch_up(edit self) {
   claim @live == old @live
   claim if succeeds { @reading() == display.odometer(@live, @plan.step) }
   claim if succeeds and @reading() == (old self).reading() { SlotFile.write never called }
+
+  // This write isn't dropped either.
+  claim if @has_passed((old self).reading()) and (old self).has_write() { SlotFile.write called }
+  claim if fails WornOut(_) { not (old self).has_write() or has_failed_write() }
 
   if display.odometer(@live, @plan.step) > @reading() { @save() }
 }
@@ -283,6 +302,10 @@ fn Keeper.save(edit self) {
   claim if fails WornOut { @has_given_up }
   claim retires_only_on_failure(old @wear, @wear)
 
+  // It's tried if there's a write to be had, whatever the budget says, and otherwise it isn't.
+  claim (SlotFile.write called) == (old self).has_write()
+  claim if fails WornOut(_) { not (old self).has_write() or has_failed_write() }
+
   // It takes one write, unless a slot fails.
   claim if succeeds and not has_failed_write() {
     @wear.writes_left() == (old @wear).writes_left() - 1
@@ -327,7 +350,8 @@ fn Keeper.write_record(edit self) -> List<Slot> {
   claim if fails WornOut { @has_given_up }
   claim retires_only_on_failure(old @wear, @wear)
 
-  // It never gives up while there are writes left and none has failed.
+  // It tries if there's a write to be had, and never gives up while none has failed.
+  claim (SlotFile.write called) == (old self).has_write()
   claim if @has_given_up and not old @has_given_up {
     fails WornOut and ((old @wear).writes_left() == 0 or has_failed_write())
   }

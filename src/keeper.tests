@@ -79,6 +79,21 @@ test "a stuck trip button can't stop the display short of the plan" {
   expect keeper.reading() == 20 and after_power_cut().reading() == 20
 }
 
+test "the display gets every write that's left, even if a retirement has left too few for the plan" {
+  var keeper = install(3, 8)
+  Fs.failing_syncs = 1
+  keeper.handle(:pulses(100))
+  left = keeper.wear.writes_left()
+  expect 0 < left < keeper.plan.reserved(1)
+
+  for _ in 0..left {
+    keeper.handle(:reset(:a))
+    keeper.handle(:pulses(100))
+  }
+
+  expect keeper.reading() == 1 + left and keeper.handle(:pulses(100)) fails WornOut {}
+}
+
 test "a slot that fails verification is retired for good, and the next takes its record" {
   var keeper = install(3, 100)
   PageCache.worn_pages = [each(1, 4)]
