@@ -1,4 +1,5 @@
-// Decides whether a save is worth one of the storage's writes.
+// Decides whether an optional save is worth one of the storage's writes. A save that advances the
+// display doesn't ask (see `Keeper.save`).
 import bytes { Bytes }
 import ./display { Step }
 import ./ledger { Kilometers }
@@ -90,8 +91,6 @@ pub table Optional | head_start: Int? {
   last_part        | none  // A power down with a tenth of a step or more unsaved.
 }
 
-pub type Reason = needed | optional(Optional)
-
 // The pace spreads the storage's writes evenly over the planned distance. It's worked out from the
 // wear and the odometer alone, so a restart earns no new writes.
 fn Plan.is_within_pace(self, wear: Rotation, odometer: Size, save: Optional) -> Bool {
@@ -106,52 +105,44 @@ fn Plan.has_spare_write(self, wear: Rotation, odometer: Size) -> Bool {
   wear.writes_left() > @reserved(odometer)
 }
 
-pub fn Plan.allows(self, reason: Reason, wear: Rotation, odometer: Size) -> Bool {
+pub fn Plan.allows(self, save: Optional, wear: Rotation, odometer: Size) -> Bool {
   spec end = @end_in_meters(odometer)
   spec planned = end - @start() * @step
   spec driven = (odometer - @start()) * @step
   claim never panics
 
-  // A needed write is never dropped while there's a write to be had.
-  claim if reason is :needed { result == (wear.writes_left() > 0) }
-
-  // After an optional one, there's still a write for every step to the end of the plan.
-  claim if result and reason is :optional(_) {
+  // After it, there's still a write for every step to the end of the plan.
+  claim if result {
     wear.writes_left() > 1 and (odometer + wear.writes_left() - 1) * @step >= end
   }
 
   // And the share of the writes that's used hasn't run ahead of the share of this storage's
   // distance.
-  claim if result and reason is :optional(save) and save.head_start is some(head_start) {
+  claim if result and save.head_start is some(head_start) {
     (wear.capacity() - wear.writes_left() - head_start) * planned < wear.capacity() * driven
   }
 
   // Nothing else drops one, however far the car has gone.
-  claim if not result and reason is :optional(save) {
+  claim if not result {
     (odometer + wear.writes_left() - 1) * @step < end
       or (save.head_start is some(head_start)
         and (wear.capacity() - wear.writes_left() - head_start) * planned
           >= wear.capacity() * driven)
   }
 
-  match reason {
-    :needed => wear.writes_left() > 0
-    :optional(save) => {
-      @has_spare_write(wear, odometer) and @is_within_pace(wear, odometer, save)
-    }
-  }
+  @has_spare_write(wear, odometer) and @is_within_pace(wear, odometer, save)
 }
 
 // No save is dropped while a less important one would still be made.
 pub proof fn saves_are_dropped_in_order(plan: Plan, wear: Rotation, odometer: Size) {
-  spec standstill = plan.allows(:optional(:standstill), wear, odometer)
-  spec power_down = plan.allows(:optional(:power_down), wear, odometer)
-  spec trip_reset = plan.allows(:optional(:trip_reset), wear, odometer)
-  spec workshop = plan.allows(:optional(:workshop), wear, odometer)
-  spec last_part = plan.allows(:optional(:last_part), wear, odometer)
+  spec standstill = plan.allows(:standstill, wear, odometer)
+  spec power_down = plan.allows(:power_down, wear, odometer)
+  spec trip_reset = plan.allows(:trip_reset, wear, odometer)
+  spec workshop = plan.allows(:workshop, wear, odometer)
+  spec last_part = plan.allows(:last_part, wear, odometer)
   claim if standstill { power_down }
   claim if power_down { trip_reset }
   claim if trip_reset { workshop }
   claim if workshop { last_part }
-  claim if last_part { plan.allows(:needed, wear, odometer) }
+  claim if last_part { wear.writes_left() > 0 }  // Then a step is saved too (`Keeper.handle`).
 }

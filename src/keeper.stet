@@ -181,8 +181,8 @@ spec fn retires_only_on_failure(before: Rotation, after: Rotation) -> Bool {
 spec fn Keeper.has_room_for(self, event: Event) -> Bool {
   match event {
     :pulses(_) => false
-    :reset(_) => @plan.allows(:optional(:trip_reset), @wear, @reading())
-    :serviced(_, _) | :tire(_) => @plan.allows(:optional(:workshop), @wear, @reading())
+    :reset(_) => @plan.allows(:trip_reset, @wear, @reading())
+    :serviced(_, _) | :tire(_) => @plan.allows(:workshop, @wear, @reading())
   }
 }
 
@@ -260,14 +260,14 @@ pub fn Keeper.catch_up(edit self) {
 // Saves any changes, if the budget allows it. Otherwise they wait for the next record.
 pub fn Keeper.offer_save(edit self, why: Optional) {
   claim @live == old @live
-  claim before SlotFile.write(_, _) { old @plan.allows(:optional(why), @wear, @reading()) }
-  claim if succeeds and old @plan.allows(:optional(why), @wear, @reading()) { @saved == @live }
+  claim before SlotFile.write(_, _) { old @plan.allows(why, @wear, @reading()) }
+  claim if succeeds and old @plan.allows(why, @wear, @reading()) { @saved == @live }
   claim retires_only_on_failure(old @wear, @wear)
   claim if succeeds and (old self).can_reach((old self).plan_end()) and not has_failed_write() {
     @can_reach((old self).plan_end())
   }
 
-  if @live != @saved and @plan.allows(:optional(why), @wear, @reading()) { @save() }
+  if @live != @saved and @plan.allows(why, @wear, @reading()) { @save() }
 }
 
 // Whether a tenth of a step or more is unsaved.
