@@ -117,7 +117,7 @@ pub fn Keeper.restore(take file: SlotFile) -> Keeper {
       and if found.repairs() == 0 {
         result.wear == found.record.rotation and SlotFile.write never called
       } else {
-        SlotFile.write returned true or result.has_given_up or result.file.trouble is not none
+        SlotFile.write returned true or result.has_given_up or not result.file.is_writable()
       }
   }
 
@@ -151,13 +151,13 @@ pub fn Keeper.restore(take file: SlotFile) -> Keeper {
     invariant done == 0
       or SlotFile.write returned true
       or keeper.has_given_up
-      or keeper.file.trouble is not none
+      or not keeper.file.is_writable()
 
     // If nothing can be written, a reading that can't go back is still the right one to show.
     keeper.save() catch e {
       match e {
         WornOut(_) => if restored.could_go_back { fail Unfinished { record: restored.record } }
-        io.Error(cause) if keeper.file.trouble is not none and slot_file.is_unwritable(cause) => {
+        io.Error(cause) if keeper.file.is_full_or_read_only() => {
           if restored.could_go_back { fail Unwritable { cause, record: restored.record } }
         }
         else => fail e

@@ -20,7 +20,7 @@ import ./marks { Barred, Mark, Seal, Survey }
 import ./new_file_cache
 import ./record { Record }
 import ./rotation { Endurance, Rotation, SlotCount }
-import ./slot_file { SlotFile, Unwritable }
+import ./slot_file { SlotFile }
 
 // What's left out is as the old storage had it.
 pub data Storage {
@@ -128,17 +128,9 @@ fn End.holds_only(self, first: Record) -> Bool {
   @found.newest == first and @found.pages == List.filled(2 * first.slots(), some(first))
 }
 
-fn End.label(self, id: FileId) { @put_mark(:label(id)) }
+fn End.label(self, id: FileId) { @file.put_mark(@found.newest, :label(id)) }
 
-fn End.seal(self, seal: Seal) { @put_mark(:seal(seal)) }
-
-// Storage that has let the file be opened may still refuse its first write.
-fn End.put_mark(self, mark: Mark) {
-  @file.put_mark(@found.newest, mark) catch io.Error(cause) {
-    if slot_file.is_read_only(cause) { fail Unwritable { cause, record: @found.newest } }
-    fail cause
-  }
-}
+fn End.seal(self, seal: Seal) { @file.put_mark(@found.newest, :seal(seal)) }
 
 fn End.unlabel(edit self) { @file.cut_marks(@found.newest, 0) }
 
@@ -263,7 +255,7 @@ fn awaited_from(source: Survey, target: Survey) -> Arrival? {
 
 // A file that can't be opened and read isn't known to be this move's, so it's left alone.
 fn find_unfinished(source: End, to: Path) -> (End, Arrival)? {
-  if source.found.marks.is_empty() or source.file.trouble is not none { return none }
+  if source.found.marks.is_empty() or not source.file.is_writable() { return none }
   target = End.open_new(to) catch _ { return none }
   arrival = try awaited_from(source.found, target.found)
   (target, arrival)

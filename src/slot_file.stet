@@ -17,29 +17,50 @@ import ./record { Record, Restored, page_size }
 import ./rotation
 
 // A handle is useless after a failed sync, so the lock is held on one of its own, which a survey
-// reads through. `trouble` is a write's failure that wasn't its slot's fault, or why the file could
-// only be opened to read. `newest` is the record that was last restored or verified, which the file
-// has to keep (see durability.stet).
+// reads through. `newest` is the record that was last restored or verified, which the file has to
+// keep (see durability.stet).
 pub type SlotFile {
   path: Path,
   lock: io.File,
   file: io.File,
-  pub readonly trouble: io.Error? = none,
+  access: Access = :writable,
   pub readonly newest: ProofOnly<Record?> = proof_only(none),
 }
+
+type Access =
+  | writable
+  | opened_to_read(io.Error)  // This is why it couldn't be opened to write.
+  | write_failed(io.Error)    // A write or a sync failed, and that wasn't a slot's fault.
+
+// Why no write is tried, unless the file is writable.
+fn Access.refusal(self) -> io.Error? {
+  match self {
+    :writable => none
+    :opened_to_read(cause) | :write_failed(cause) => cause
+  }
+}
+
+pub fn SlotFile.is_writable(self) -> Bool { @access is :writable }
 
 // A command had to write, and couldn't. `record` is the file's newest.
 pub data Unwritable { cause: io.Error, record: Record }
 
-pub fn is_read_only(problem: io.Error) -> Bool { problem.reason is :denied | :read_only }
-
-pub fn is_unwritable(problem: io.Error) -> Bool {
-  is_read_only(problem) or problem.reason is :full | :too_large
-}
-
 // `newest` is the file's newest record, whose reading the failure gives.
 pub fn SlotFile.check_writable(self, newest: Record) {
-  claim fails == (@trouble is not none)
+  claim fails == not @is_writable()
 
-  if @trouble is some(cause) { fail Unwritable { cause, record: newest } }
+  if @access.refusal() is some(cause) { fail Unwritable { cause, record: newest } }
+}
+
+// Whether the storage has turned out to be full or read-only. What it holds can still be read.
+pub fn SlotFile.is_full_or_read_only(self) -> Bool {
+  claim if result { not @is_writable() }
+
+  @access.refusal() is some(cause) and means_full_or_read_only(cause)
+}
+
+fn means_read_only(problem: io.Error) -> Bool { problem.reason is :denied | :read_only }
+
+fn means_full_or_read_only(problem: io.Error) -> Bool {
+  means_read_only(problem) or problem.reason is :full | :too_large
 }

@@ -22,7 +22,15 @@ pub fn SlotFile.put_mark(self, newest: Record, mark: Mark) {
 
   for offset in mark.pages() {
     page = 2 * newest.slots() + offset
-    if @read_mark(page) != mark and not @write_page(page, mark.to_page()) { fail unverified(@path) }
+
+    // Storage that has let the file be opened may still refuse its first write.
+    is_there = (@read_mark(page) == mark
+        or @write_page(page, mark.to_page())) catch io.Error(cause) {
+      if means_read_only(cause) { fail Unwritable { cause, record: newest } }
+      fail cause
+    }
+
+    if not is_there { fail unverified(@path) }
   }
 }
 

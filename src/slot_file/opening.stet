@@ -7,7 +7,7 @@ pub fn SlotFile.open(path: Path, cached: grants.Readable) -> SlotFile {
   claim never uses files except [files.read, io.open_to_write, io.File.lock]
 
   file = SlotFile.open_cached(path) catch problem {
-    if not is_read_only(problem) { fail problem }
+    if not means_read_only(problem) { fail problem }
     SlotFile.open_to_read(path, problem)
   }
 
@@ -30,12 +30,12 @@ pub fn SlotFile.open_cached(path: Path) -> SlotFile {
 }
 
 // A shared lock is all that a reader can take, and it keeps out any command that can write.
-fn SlotFile.open_to_read(path: Path, take trouble: io.Error) -> SlotFile {
+fn SlotFile.open_to_read(path: Path, take cause: io.Error) -> SlotFile {
   lock = file_details.open_regular_file(path)
   lock.lock(0s, shared: true)
   file = file_details.open_regular_file(path)
   if not file.stat().is_same_file(lock.stat()) { fail file.error(:busy) }
-  SlotFile { path, lock, file, trouble }
+  SlotFile { path, lock, file, access: :opened_to_read(cause) }
 }
 
 // Fails unless the name still leads to this file.

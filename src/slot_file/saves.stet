@@ -9,14 +9,14 @@ spec fn was_verified(page: Int, saved: Record) -> Bool {
 }
 
 // Writes both copies in the record's own slot, and returns whether both were verified. It fails if
-// the trouble isn't that slot's, as when the disk is full or read-only, and then so does every
+// the fault isn't that slot's, as when the disk is full or read-only, and then so does every
 // later write. Trying again could wear the slot twice, or blame it for the spoiled handle.
 pub fn SlotFile.write(edit self, saved: Record) -> Bool {
   proved require @newest is some(kept) and can_follow(saved, kept)
   claim never uses files except [files.read, io.open_to_write, io.File.write_at, Disk.sync]
   claim @newest == if succeeds and result { some(saved) } else { old @newest }
-  claim if fails io.Error { @trouble is not none }
-  claim if old @trouble is not none { fails and io.File.write_at never called }
+  claim if fails io.Error(_) { not @is_writable() }
+  claim if not (old self).is_writable() { fails and io.File.write_at never called }
 
   // Wherever the power is cut, the file still keeps the newest record.
   claim before io.File.write_at(_, at, _) {
@@ -28,14 +28,14 @@ pub fn SlotFile.write(edit self, saved: Record) -> Bool {
     every page in record.pages_of(saved.rotation.slot, saved.slots()) { was_verified(page, saved) }
   }
 
-  if @trouble is some(earlier) { fail earlier }
+  if @access.refusal() is some(earlier) { fail earlier }
   proof {
     if @newest is some(kept) { durability.own_pages_are_safe(saved, kept) }
   }
 
   is_verified = @write_or_reopen(saved) catch io.Error(problem) {
     @close_spoiled()
-    @trouble = problem
+    @access = :write_failed(problem)
     fail problem
   }
 

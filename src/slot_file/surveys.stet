@@ -40,8 +40,8 @@ pub fn SlotFile.restore(edit self) -> Restored {
 pub fn SlotFile.first_survey(edit self) -> Survey {
   @survey() catch io.Error(problem) {
     @close_spoiled()
-    if not is_unwritable(problem) { fail problem }
-    @trouble = problem
+    if not means_full_or_read_only(problem) { fail problem }
+    @access = :write_failed(problem)
     @survey()
   }
 }
@@ -74,14 +74,14 @@ pub fn SlotFile.survey(self) -> Survey {
 // that reading would let a power cut take it back. Returns false if unwritable storage refuses.
 fn SlotFile.sync(self) -> Bool {
   claim if succeeds and result { io.File.sync returned _ and io.sync_parent returned _ }
-  claim if succeeds and not result { @trouble is not none }
+  claim if succeeds and not result { not @is_writable() }
 
   {
     @file.sync()
     io.sync_parent(@path)
     true
   } catch problem {
-    if @trouble is none { fail problem }
+    if @is_writable() { fail problem }
     @close_spoiled()
     false
   }
