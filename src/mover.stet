@@ -101,7 +101,7 @@ type End { file: SlotFile, found: Survey }
 
 fn End.open_old(path: Path) -> End {
   var file = slot_file.open_alone(path)
-  found = file.first_survey()
+  found = file.survey_retrying_if_unwritable()
   End { file, found }
 }
 

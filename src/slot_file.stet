@@ -10,6 +10,7 @@ import file_changes
 import file_details
 import grants
 import io
+import system
 import ./durability { can_follow, is_first, is_safe_pick, is_safe_write }
 import ./marks { Barred, Mark, Survey }
 import ./page_cache { PageCache }

@@ -20,19 +20,14 @@ fn read_record(file: io.File, page: Int) -> Record? {
   claim if succeeds { was_read(page, result) }
   claim fails == has_refused_read()
 
-  contents = file.read_exact(page * page_size, page_size) catch io.Error { reason: :other, .. } {
-    return none
-  }
-
-  Record.from_page(try contents)
+  Record.from_page(try read_page(file, page))
 }
 
-fn SlotFile.read_mark(self, page: Int) -> Mark? {
-  contents = @lock.read_exact(page * page_size, page_size) catch io.Error { reason: :other, .. } {
-    return none
-  }
+fn SlotFile.read_mark(self, page: Int) -> Mark? { Mark.from_page(try read_page(@lock, page)) }
 
-  Mark.from_page(try contents)
+// Returns none if the file ends first, or if the device gives an I/O error.
+fn read_page(file: io.File, page: Int) -> List<u8>? {
+  file.read_exact(page * page_size, page_size) catch io.Error { reason: :other, .. } { none }
 }
 
 fn SlotFile.write_page(self, page: Int, contents: [u8]) -> Bool {

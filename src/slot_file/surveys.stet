@@ -22,7 +22,7 @@ pub fn SlotFile.restore(edit self) -> Restored {
     last SlotFile.sync(_) returned is_synced and (is_synced or result.has_both_copies)
   }
 
-  surveyed = @first_survey()
+  surveyed = @survey_retrying_if_unwritable()
   if surveyed.bar() is some(why) { fail Barred { why, newest: surveyed.newest } }
   restored = record.restore(surveyed.pages)
 
@@ -37,7 +37,7 @@ pub fn SlotFile.restore(edit self) -> Restored {
 
 // A disk that turns out to be full or read-only at the sync is then read like any that can't be
 // written.
-pub fn SlotFile.first_survey(edit self) -> Survey {
+pub fn SlotFile.survey_retrying_if_unwritable(edit self) -> Survey {
   @survey() catch io.Error(problem) {
     @close_spoiled()
     if not means_full_or_read_only(problem) { fail problem }
