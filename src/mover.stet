@@ -5,11 +5,9 @@
 // 3. The old file is sealed. Now neither can count.
 // 4. The new file gets its label, and can count.
 //
-// If a step fails, those that were made are taken back, from the last to the first. A move
-// that's cut short can be repeated, since its new file is known by the label or the seal.
-//
-// A new file that has lost its label looks unfinished, but may have been shown. So a repeat that
-// finds the old file sealed only goes forward: it never unseals that, nor lowers the new reading.
+// A move that's cut short can be repeated, since its new file is known by the label or the seal.
+// So there are three kinds of move, and each has a function: a fresh one, a repeat while the old
+// file is open, and a repeat once it's closed.
 import cli
 import io
 import ./budget { Arrival, FileId, Plan }
@@ -106,8 +104,6 @@ fn End.open_old(path: Path) -> End {
 }
 
 fn End.open_new(path: Path) -> End {
-  claim before SlotFile.survey(_) { new_file_cache.evict(path) returned _ }
-
   file = SlotFile.open_cached(path)
   found = survey_new(file, path)
   End { file, found }
@@ -122,8 +118,6 @@ fn survey_new(file: SlotFile, path: Path) -> Survey {
   file.survey()
 }
 
-fn End.was_closed(self) -> Bool { @found.bar() is not none }
-
 fn End.holds_only(self, first: Record) -> Bool {
   @found.newest == first and @found.pages == List.filled(2 * first.slots(), some(first))
 }
@@ -135,6 +129,9 @@ fn End.seal(self, seal: Seal) { @file.put_mark(@found.newest, :seal(seal)) }
 fn End.unlabel(edit self) { @file.cut_marks(@found.newest, 0) }
 
 fn End.unseal(edit self) { @file.cut_marks(@found.newest, marks.labeled_size) }
+
+// What a move that was cut short has left at `to`.
+type EarlierMove { target: End, to: Path, arrival: Arrival }
 
 fn new_id() -> FileId {
   Random.bytes(8).le64(0) else panic("eight bytes make a number")
@@ -180,10 +177,13 @@ pub fn move(from: Path, to: Path, storage: Storage) -> Record {
     }
   }
 
+  // The new file is only ever read from its device.
+  claim never uses SlotFile.survey except [End.open_old, survey_new]
+
   // A file that was closed stays closed, and the file that it was moved to stays.
-  claim before End.unseal(source) { not source.was_closed() }
+  claim before End.unseal(source) { source.found.bar() is none }
   claim before SlotFile.remove(_) {
-    every End.open_old(_) returned source { not source.was_closed() }
+    every End.open_old(_) returned source { source.found.bar() is none }
   }
 
   // That file may have been shown, so it's never made again with a lower reading.
@@ -194,37 +194,80 @@ pub fn move(from: Path, to: Path, storage: Storage) -> Record {
   }
 
   var source = End.open_old(from)
-  unfinished = find_unfinished(source, to)
-  if unfinished is none and source.found.bar() is some(why) {
+  earlier_move = find_earlier_move(source, to)
+  if earlier_move is none and source.found.bar() is some(why) {
     fail Barred { why, newest: source.found.newest }
   }
 
   // This isn't a start, since worn-out storage couldn't make a start's repairs.
   last = record.restore(source.found.pages).record
   source.file.check_writable(last)
-  if take unfinished is some((found, arrival)) {
-    var target = found
-    first = successor(last, storage, arrival.from, arrival.id)
-    if source.was_closed() {
-      check_not_lower(target.found.newest, first)
-      if not target.holds_only(first) { target = make_again(target, to, first) }
-    }
-
-    if target.holds_only(first) {
-      hand_over(edit source, edit target, to, arrival.id)
-      return first
-    }
-
-    // The old file has counted on, the options are different, or the new file is damaged.
-    take_back(edit source, edit target)
+  match take earlier_move {
+    none => move_afresh(edit source, last, to, storage)
+    some(earlier) if source.found.bar() is none =>
+      repeat_while_open(edit source, last, earlier, storage)
+    some(earlier) => repeat_once_closed(source, last, earlier, storage)
   }
+}
 
+// `last` is the old file's newest record. If a step fails, the move is taken back.
+fn move_afresh(edit source: End, last: Record, to: Path, storage: Storage) -> Record {
   (label, id) = (source.found.label() else new_id(), new_id())
   first = successor(last, storage, label, id)
   if io.exists(to) { fail io.error(to, :exists) }
 
-  var target = make(edit source, label, to, first)
-  hand_over(edit source, edit target, to, id)
+  var made: io.Stat? = none
+  target = make(source, label, to, first, edit made) catch e {
+    give_up(edit source, to, :making(first, made))
+    fail e
+  }
+
+  hand_over_or_give_up(edit source, target, to, id)
+  first
+}
+
+// The earlier move is finished if its file is still the right one, and otherwise it's taken back.
+fn repeat_while_open(
+  edit source: End,
+  last: Record,
+  take earlier: EarlierMove,
+  storage: Storage,
+) -> Record {
+  EarlierMove { target, to, arrival } = take earlier
+  first = successor(last, storage, arrival.from, arrival.id)
+  if target.holds_only(first) {
+    hand_over_or_give_up(edit source, target, to, arrival.id)
+    return first
+  }
+
+  // The old file has counted on, the options are different, or the new file is damaged.
+  var progress = Progress.checked(target)
+  take_back(edit source, to, edit progress)
+  _ = take progress  // This closes the removed file, and so frees its space.
+  move_afresh(edit source, last, to, storage)
+}
+
+// A new file that has lost its label looks unfinished, but may have been shown. So this only goes
+// forward: it never unseals the old file, nor lowers the new reading.
+fn repeat_once_closed(
+  source: End,
+  last: Record,
+  take earlier: EarlierMove,
+  storage: Storage,
+) -> Record {
+  claim never uses take_back
+
+  EarlierMove { target: waiting, to, arrival } = take earlier
+  first = successor(last, storage, arrival.from, arrival.id)
+  check_not_lower(waiting.found.newest, first)
+
+  var target = if waiting.holds_only(first) { waiting } else { make_again(waiting, to, first) }
+  hand_over(source, target, to, arrival.id) catch e {
+    // The new file mustn't count on a label that wasn't verified. Another repeat can finish it.
+    target.unlabel() catch trouble { report_cut_short(trouble) }
+    fail e
+  }
+
   first
 }
 
@@ -254,39 +297,27 @@ fn awaited_from(source: Survey, target: Survey) -> Arrival? {
 }
 
 // A file that can't be opened and read isn't known to be this move's, so it's left alone.
-fn find_unfinished(source: End, to: Path) -> (End, Arrival)? {
+fn find_earlier_move(source: End, to: Path) -> EarlierMove? {
   if source.found.marks.is_empty() or not source.file.is_writable() { return none }
   target = End.open_new(to) catch _ { return none }
   arrival = try awaited_from(source.found, target.found)
-  (target, arrival)
+  EarlierMove { target, to, arrival }
 }
 
-// Steps 1 and 2.
-fn make(edit source: End, label: FileId, to: Path, first: Record) -> End {
+// Steps 1 and 2. Even if it fails, `made` says what had the new name once the file was saved.
+fn make(source: End, label: FileId, to: Path, first: Record, edit made: io.Stat?) -> End {
   proved require durability.is_first(first)
   claim if succeeds { result.holds_only(first) }
 
-  var made: io.Stat? = none
-  {
-    if source.found.label() is none { source.label(label) }
-    slot_file.format(to, first)
-    made = io.stat_no_follow(to)
-    open_made(to, first)
-  } catch e {
-    {
-      // A new file that was renamed stays, and needs the label if it's ever to be finished.
-      is_gone = slot_file.unformat(to, first, made) or made is none
-      if is_gone and source.found.marks.is_empty() { source.unlabel() }
-    } catch trouble {
-      report_cut_short(trouble)
-    }
-
-    fail e
-  }
+  if source.found.label() is none { source.label(label) }
+  slot_file.format(to, first)
+  made = io.stat_no_follow(to)
+  open_made(to, first)
 }
 
 // Step 2, once the old file is sealed. The seal names the new file, so that's never missing.
-fn make_again(target: End, to: Path, first: Record) -> End {
+// Dropping `target` frees the replaced file's space, which the marks may need.
+fn make_again(take target: End, to: Path, first: Record) -> End {
   proved require durability.is_first(first)
   claim if succeeds { result.holds_only(first) }
 
@@ -303,38 +334,61 @@ fn open_made(path: Path, first: Record) -> End {
 }
 
 // Steps 3 and 4.
-fn hand_over(edit source: End, edit target: End, to: Path, id: FileId) {
+fn hand_over(source: End, target: End, to: Path, id: FileId) {
   // The new file can't count until the old one's seal has been verified, and names it.
   claim before End.label(_, given) {
     given == id and any End.seal(_, seal) returned _ { seal.to == id }
   }
 
+  claim if succeeds { End.label returned _ }
+
+  source.seal(Seal { to: id, at: source.found.newest.reading() })
+  target.label(id)
+  if survey_new(target.file, to).marks != List.filled(2, some(Mark.label(id))) {
+    fail slot_file.unverified(to)
+  }
+}
+
+// The same, for an old file that was found open.
+fn hand_over_or_give_up(edit source: End, take target: End, to: Path, id: FileId) {
   claim before End.unseal(_) { End.seal never called or End.unlabel returned _ }
-  claim if succeeds { End.label returned _ and take_back never called }
+  claim if succeeds { hand_over returned _ and take_back never called }
 
   {
-    // This drops what's left of a seal that was torn.
-    if not source.was_closed() { source.unseal() }
-    source.seal(Seal { to: id, at: source.found.newest.reading() })
-    target.label(id)
-    if survey_new(target.file, to).marks != List.filled(2, some(Mark.label(id))) {
-      fail slot_file.unverified(to)
-    }
+    source.unseal()  // This drops what's left of a seal that was torn.
+    hand_over(source, target, to, id)
   } catch e {
-    take_back(edit source, edit target) catch trouble { report_cut_short(trouble) }
+    give_up(edit source, to, :checked(target))
     fail e
   }
 }
 
-fn take_back(edit source: End, edit target: End) {
+// How far a move has got. Its new file only has a handle once it's been made and read back.
+type Progress = making(first: Record, made: io.Stat?) | checked(End)
+
+// Takes back a move whose step has failed. That failure is still the one to pass on.
+fn give_up(edit source: End, to: Path, take progress: Progress) {
+  take_back(edit source, to, edit progress) catch trouble { report_cut_short(trouble) }
+}
+
+// Undoes a move that found the old file open, from its last step to its first.
+fn take_back(edit source: End, to: Path, edit progress: Progress) {
   // The two never count at once, and the file that a seal names is there for as long as the seal.
   claim before End.unseal(_) { End.unlabel returned _ }
   claim before SlotFile.remove(_) { End.unseal returned _ }
 
-  target.unlabel()
-  if source.was_closed() { return }
-  source.unseal()
-  target.file.remove()
+  match edit progress {
+    :making(first, made) => {
+      // A new file that was renamed stays, and needs the label if it's ever to be finished.
+      is_gone = slot_file.unformat(to, first, made) or made is none
+      if is_gone and source.found.marks.is_empty() { source.unlabel() }
+    }
+    :checked(target) => {
+      target.unlabel()
+      source.unseal()
+      target.file.remove()
+    }
+  }
 }
 
 fn report_cut_short(trouble: io.Error) {
