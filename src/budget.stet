@@ -85,7 +85,7 @@ pub fn Plan.is_running_out(self, wear: Rotation) -> Bool {
 // when writes are scarce, those at the top are dropped first. With none, it isn't paced.
 pub table Optional | head_start: Int? {
   standstill       | 10
-  power_down       | 20
+  small_last_part  | 20  // A power down with less than a tenth of a step unsaved.
   trip_reset       | 40
   workshop         | 80    // A service or a tire change.
   last_part        | none  // A power down with a tenth of a step or more unsaved.
@@ -136,12 +136,12 @@ pub fn Plan.allows(self, save: Optional, wear: Rotation, odometer: Size) -> Bool
 // No save is dropped while a less important one would still be made.
 pub proof fn saves_are_dropped_in_order(plan: Plan, wear: Rotation, odometer: Size) {
   spec standstill = plan.allows(:standstill, wear, odometer)
-  spec power_down = plan.allows(:power_down, wear, odometer)
+  spec small_last_part = plan.allows(:small_last_part, wear, odometer)
   spec trip_reset = plan.allows(:trip_reset, wear, odometer)
   spec workshop = plan.allows(:workshop, wear, odometer)
   spec last_part = plan.allows(:last_part, wear, odometer)
-  claim if standstill { power_down }
-  claim if power_down { trip_reset }
+  claim if standstill { small_last_part }
+  claim if small_last_part { trip_reset }
   claim if trip_reset { workshop }
   claim if workshop { last_part }
   claim if last_part { wear.writes_left() > 0 }  // Then a step is saved too (`Keeper.handle`).

@@ -290,10 +290,10 @@ pub fn Keeper.power_down(edit self) {
   claim before Keeper.offer_save(_, why) {
     is_short =
       10 * old (@live.total - @saved.total) < old (@plan.step * 1000 * @live.pulses_per_turn)
-    why == if is_short { Optional.power_down } else { Optional.last_part }
+    why == if is_short { Optional.small_last_part } else { Optional.last_part }
   }
 
-  @offer_save(if @has_last_part() { :last_part } else { :power_down })
+  @offer_save(if @has_last_part() { :last_part } else { :small_last_part })
 }
 
 fn Keeper.save(edit self) {

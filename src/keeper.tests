@@ -41,7 +41,7 @@ test "pulses cost one write for each step of the display, and a restart costs no
 test "a save keeps the fraction of a step" {
   var keeper = install(4, 100)
   keeper.handle(:pulses(99))
-  keeper.offer_save(:power_down)
+  keeper.offer_save(:small_last_part)
   keeper = after_power_cut()
   keeper.handle(:pulses(1))
   expect keeper.reading() == 1
@@ -50,7 +50,7 @@ test "a save keeps the fraction of a step" {
 test "nothing is written when nothing has changed" {
   var keeper = install(4, 100)
   for event in [Event.reset(:a), :tire(2000), :pulses(0)] { keeper.handle(event) }
-  keeper.offer_save(:power_down)
+  keeper.offer_save(:small_last_part)
   expect keeper.wear.writes_left() == 396
 }
 
@@ -189,7 +189,7 @@ test "a sync that finds the disk full retires no slot, even if another save is t
   Disk.sync.answer_next(:failed(:full))
   expect keeper.handle(:pulses(100)) fails io.Error { reason: :full, .. }
   writes = Disk.write_at.calls.size
-  expect keeper.offer_save(:power_down) fails io.Error { reason: :full, .. }
+  expect keeper.offer_save(:small_last_part) fails io.Error { reason: :full, .. }
   expect keeper.wear.retired() == [] and Disk.write_at.calls.size == writes
   expect after_power_cut().wear.retired() == []
 }
@@ -251,7 +251,7 @@ test "if the file can't be opened again after an I/O error, no other save is tri
   (Fs.failing_syncs, Fs.denied) = (1, [file_name])
   expect keeper.handle(:pulses(100)) fails io.Error { reason: :denied, .. }
   writes = Disk.write_at.calls.size
-  expect keeper.offer_save(:power_down) fails io.Error { reason: :denied, .. }
+  expect keeper.offer_save(:small_last_part) fails io.Error { reason: :denied, .. }
   expect Disk.write_at.calls.size == writes
 }
 
@@ -345,7 +345,7 @@ test "three failed writes that reached the device retire no slot, and no other s
   (Fs.failing_syncs, Fs.false_sync_failures) = (3, 3)
   expect keeper.handle(:pulses(100)) fails WornOut {}
   writes = Disk.write_at.calls.size
-  expect keeper.offer_save(:power_down) fails WornOut {}
+  expect keeper.offer_save(:small_last_part) fails WornOut {}
   expect keeper.wear.retired() == [] and Disk.write_at.calls.size == writes
 
   keeper = after_power_cut()

@@ -9,17 +9,17 @@ const patience = 1s
 
 const changed = tasks.Notify.new()
 
-pub shared port Screen = Backlog { post, begin, finish, mark_stuck, is_behind, is_stuck, trouble }
+pub shared port Screen = Mailbox { post, begin, finish, mark_stuck, is_behind, is_stuck, trouble }
 
 type Printer = idle | printing | stuck | failed(io.Error)
 
-// `begun` is the last reading that the printer took.
-pub type Backlog { newest: Display? = none, begun: Display? = none, printer: Printer = :idle }
+// It holds just the newest reading. `begun` is the last reading that the printer took.
+pub type Mailbox { newest: Display? = none, begun: Display? = none, printer: Printer = :idle }
 
-pub fn Backlog.new() -> Backlog { Backlog {} }
+pub fn Mailbox.new() -> Mailbox { Mailbox {} }
 
 // This replaces any reading that the printer hasn't taken.
-fn Backlog.post(edit self, reading: Display) {
+fn Mailbox.post(edit self, reading: Display) {
   claim @newest == reading
 
   if @newest == reading { return }
@@ -28,7 +28,7 @@ fn Backlog.post(edit self, reading: Display) {
 }
 
 // Returns the reading to print next, if there is one.
-fn Backlog.begin(edit self) -> Display? {
+fn Mailbox.begin(edit self) -> Display? {
   claim result == old (if @printer is :idle and @newest != @begun { @newest } else { none })
 
   if @printer is not :idle or @newest == @begun { return none }
@@ -36,17 +36,17 @@ fn Backlog.begin(edit self) -> Display? {
   @begun
 }
 
-fn Backlog.finish(edit self, take trouble: io.Error?) {
+fn Mailbox.finish(edit self, take trouble: io.Error?) {
   @printer = if trouble is some(problem) { :failed(problem) } else { :idle }
   changed.wake_all()
 }
 
-fn Backlog.mark_stuck(edit self) {
+fn Mailbox.mark_stuck(edit self) {
   if @printer is :printing { @printer = :stuck }
 }
 
 // Whether a display that's still there has yet to take the newest reading.
-fn Backlog.is_behind(self) -> Bool {
+fn Mailbox.is_behind(self) -> Bool {
   match @printer {
     :idle => @newest != @begun
     :printing | :stuck => true
@@ -54,9 +54,9 @@ fn Backlog.is_behind(self) -> Bool {
   }
 }
 
-fn Backlog.is_stuck(self) -> Bool { @printer is :stuck }
+fn Mailbox.is_stuck(self) -> Bool { @printer is :stuck }
 
-fn Backlog.trouble(self) -> io.Error? {
+fn Mailbox.trouble(self) -> io.Error? {
   if @printer is :failed(problem) { problem } else { none }
 }
 

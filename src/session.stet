@@ -47,7 +47,7 @@ pub fn Session.new(take restored: Keeper) -> Session {
 // saves what's left if the budget allows. A signal in `power_warnings` asks for that save early.
 pub fn Session.run(edit self, power_warnings: sockets.SignalQueue) {
   @warn_of_wear()
-  with Stop = stop.Request {}, Screen = screen.Backlog.new() {
+  with Stop = stop.Request {}, Screen = screen.Mailbox.new() {
     tasks.cancel_when(
       () => tasks.uncanceled(forever, () => {
         tasks.cancel_when(() => @run_to_end(power_warnings), () => screen.print_readings())
