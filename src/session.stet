@@ -84,13 +84,8 @@ fn Session.follow_input(edit self, power_warnings: sockets.SignalQueue) {
       () => power_warnings.next(timeout),
       () => Stdin.read(chunk_bytes),
     )
-    match input {
-      :ok(chunk) => @handle_input(chunk, is_last: false)
-      :closed => return @handle_input([], is_last: true)
-      :timed_out | :canceled => {}
-      :failed(reason) => fail io.error("standard input", reason)
-      :malformed => fail io.error("standard input", :other)
-    }
+    if input is :closed { return @handle_input([], is_last: true) }
+    if take chunk_from(input) is some(chunk) { @handle_input(chunk, is_last: false) }
 
     if warning is not none { @power_down() }
     if @until_standstill() == 0s {
@@ -111,16 +106,20 @@ fn Session.handle_waiting_input(edit self) {
   while not @is_overdue {
     // A race starts the read first. A deadline could pass on a busy machine before it was tried.
     (_, input) = tasks.race(() => tasks.sleep(timeout), () => Stdin.read(chunk_bytes))
-    match input {
-      :ok(chunk) => {
-        timeout = if chunk.size < chunk_bytes { short_read_time } else { read_time }
-        @check_overdue()
-        @handle_input(chunk, is_last: false)
-      }
-      :closed | :timed_out | :canceled => return @handle_input([], is_last: true)
-      :failed(reason) => fail io.error("standard input", reason)
-      :malformed => fail io.error("standard input", :other)
-    }
+    chunk = chunk_from(input) else return @handle_input([], is_last: true)
+    timeout = if chunk.size < chunk_bytes { short_read_time } else { read_time }
+    @check_overdue()
+    @handle_input(chunk, is_last: false)
+  }
+}
+
+// Returns none if the input has ended, or if nothing came in time.
+fn chunk_from(take input: Stdin.read) -> List<u8>? {
+  match take input {
+    :ok(chunk) => chunk
+    :closed | :timed_out | :canceled => none
+    :failed(reason) => fail io.error("standard input", reason)
+    :malformed => fail io.error("standard input", :other)
   }
 }
 
