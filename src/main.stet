@@ -3,8 +3,6 @@
 // odometer show FILE
 // odometer move OLD NEW
 import cli
-import error
-import glue
 import grants
 import io
 import sockets
@@ -14,7 +12,6 @@ import ./budget { Plan }
 import ./display { Display, Step }
 import ./keeper { Keeper }
 import ./ledger { Kilometers, Ledger, Millimeters, PulsesPerTurn }
-import ./marks
 import ./mover
 import ./page_cache { PageCache }
 import ./record { Record }
@@ -23,6 +20,7 @@ import ./rotation { Endurance, Rotation, SlotCount }
 import ./screen
 import ./session { Session }
 import ./slot_file { SlotFile }
+import ./wording { BadArgument, report_failure, wear_line }
 
 // The proofs in durability.stet cover every way in which the file is changed.
 claim never uses files except [
@@ -69,11 +67,9 @@ Setup is cli.Cli {
 }
 
 // page_cache.c is given the path as text, in which other bytes are escaped, so it couldn't open it.
-fn is_utf8(file: cli.File) -> Bool {
-  file.setting().exact_bytes() == file.setting().path_text().bytes
+fn check_utf8(file: cli.File) {
+  if file.setting().exact_bytes() != file.setting().path_text().bytes { fail BadArgument.path }
 }
-
-fn refuse_path() -> u8 { io.report(2, "odometer: the file's path has to be UTF-8") }
 
 fn init(file: cli.File, setup: Setup) -> u8 {
   // No odometer is made that couldn't last its planned life.
@@ -81,17 +77,12 @@ fn init(file: cli.File, setup: Setup) -> u8 {
     first.rotation.writes_left() >= first.plan.life_steps()
   }
 
-  if not is_utf8(file) { return refuse_path() }
+  check_utf8(file)
 
   var plan = Plan { step: setup.step_m, life_km: setup.life_km }
   if setup.start_km is some(typed) {
     plan.entered_m = display.parse_kilometers(typed, plan.step).map(steps => steps * plan.step)
-    if plan.entered_m is none {
-      return io.report(
-        2,
-        "odometer: --start-km has to be digits below 10000000, with no more decimals than the display",
-      )
-    }
+    if plan.entered_m is none { fail BadArgument.start_km }
   }
 
   wear = Rotation.formatted(setup.slots, setup.writes_per_slot)
@@ -157,21 +148,6 @@ fn show(saved: Record) -> u8 {
   0
 }
 
-fn wear_line(saved: Record) -> Text {
-  Record { plan, rotation: wear, .. } = saved
-  retired = wear.retired().map(slot => "{slot}")
-  var fields: List<Text> = [
-    "writes_left={wear.writes_left()}",
-    "reserved={plan.reserved(saved.reading())}",
-    "slots={saved.slots()}",
-    "retired={if retired.is_empty() { "none" } else { retired.join(",") }}",
-  ]
-
-  if plan.entered() is some(at) { fields.push("entered={display.kilometers(at, plan.step)}") }
-  if plan.moved?.at is some(at) { fields.push("moved={display.kilometers(at, plan.step)}") }
-  fields.join(" ")
-}
-
 fn restore(path: Path) -> Keeper { Keeper.restore(slot_file.open_alone(path)) }
 
 fn evict(path: Path) -> u8 {
@@ -192,63 +168,10 @@ fn perform(command: Command) -> u8 {
     :run(file) => run(file.path())
     :show(file) => show(restore(file.path()).record())
     :move(from, to, storage) => {
-      if is_utf8(to) { show(mover.move(from.path(), to.path(), storage)) } else { refuse_path() }
+      check_utf8(to)
+      show(mover.move(from.path(), to.path(), storage))
     }
     :evict(file) => evict(file.path())
-  }
-}
-
-fn kilometers_in(saved: Record) -> Text { display.kilometers(saved.reading(), saved.plan.step) }
-
-fn explain(problem: record.Unrecoverable) -> LogLine {
-  match problem {
-    :no_record => "the file has no odometer record"
-    :may_be_stale(newest) => {
-      reading = kilometers_in(newest)
-      "the newest record may have been lost, and the best that's left reads {reading} km"
-    }
-  }
-}
-
-fn explain_bar(why: marks.Bar, newest: Record) -> LogLine {
-  match why {
-    :awaited(_) => "the move to this file was cut short, so repeat it"
-    :closed(seal) => "the odometer was moved at {display.kilometers(seal.at, newest.plan.step)} km"
-    :may_be_closed => "the file is damaged, and may have been moved at {kilometers_in(newest)} km"
-  }
-}
-
-// Returns the work's exit code, or the code for its failure.
-fn report_failure(
-  work: fn() -> u8 fails budget.TooFewWrites | mover.WouldGoBack | record.Unrecoverable | marks.Barred | keeper.WornOut | keeper.Unfinished | slot_file.Unwritable | glue.LibraryError | io.Error | error.Error,
-) -> u8 {
-  work() catch e {
-    match e {
-      budget.TooFewWrites(writes) => io.report(
-        2,
-        "odometer: the display needs {writes.needed} writes, and the slots have {writes.available}",
-      )
-      mover.WouldGoBack(change) => {
-        (from, to) = (kilometers_in(change.last), kilometers_in(change.first))
-        io.report(2, "odometer: that step would turn the reading back from {from} to {to} km")
-      }
-      record.Unrecoverable(problem) => io.report(3, "odometer: {explain(problem)}")
-      marks.Barred(file) => io.report(3, "odometer: {explain_bar(file.why, file.newest)}")
-      keeper.WornOut(_) => io.report(3, "odometer: the storage is worn out, so the display is held")
-      keeper.Unfinished(last) => {
-        reading = kilometers_in(last.record)
-        io.report(3, "odometer: the storage is worn out, and can't finish saving {reading} km")
-      }
-      slot_file.Unwritable(file) => {
-        io.report(
-          3,
-          "odometer: {file.cause}, and the odometer reads {kilometers_in(file.record)} km",
-        )
-      }
-      glue.LibraryError(cause) => io.report(3, "odometer: can't bypass the page cache: {cause}")
-      io.Error(cause) => io.report(3, "odometer: {cause}")
-      error.Error(cause) => io.report(3, "odometer: {cause}")
-    }
   }
 }
 

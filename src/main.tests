@@ -9,6 +9,7 @@ import server/scenarios {
 }
 import unix
 import ./event_line
+import ./marks
 import ./page_cache { PageCache }
 
 shared type FakePageCache { failing_call: Text? = none }
