@@ -100,11 +100,12 @@ pub fn kilometers(steps: Int, step: Step) -> Text {
 
 const max_typed_km = 9_999_999
 
-// Reads a typed distance, such as "84211.3", as a number of steps.
+// Reads a typed distance, such as "84211.3", as a number of meters. It can't have more decimals
+// than a display with that step.
 pub fn parse_kilometers(text: Str, step: Step) -> Size? {
   (whole, rest) = text.cut('.')
   km = try whole.parse_digits_max(10, max_typed_km)
-  fraction = rest else return km * (1000 / step)
+  fraction = rest else return km * 1000
   if not (1 <= fraction.size <= decimals(step)) { return none }
-  km * (1000 / step) + try fraction.pad_end(decimals(step), '0').parse_digits(10)
+  km * 1000 + try fraction.pad_end(3, '0').parse_digits(10)
 }

@@ -34,12 +34,12 @@ test kilometers {
 
 test parse_kilometers {
   "0", 100                       => 0
-  "84211", 100                   => 842_110
-  "84211.3", 100                 => 842_113
+  "84211", 100                   => 84_211_000
+  "84211.3", 100                 => 84_211_300
   "1.5", 1                       => 1500
-  "1.05", 10                     => 105
+  "1.05", 10                     => 1050
   "9999999.999", 1               => 9_999_999_999
-  "000000000000000000000007", 10 => 700
+  "000000000000000000000007", 10 => 7000
   "10000000", 1000               => none
   "99999999999999999999", 1000   => none
   "1.0", 1000                    => none
@@ -70,5 +70,5 @@ test "a typed distance is only digits and a point between them" {
 test "a typed distance reads back from the display" (meters: u32) {
   step = each(1, 10, 100, 1000)
   steps = Int(meters) / step
-  expect parse_kilometers(kilometers(steps, step), step) == steps
+  expect parse_kilometers(kilometers(steps, step), step) == steps * step
 }

@@ -81,13 +81,12 @@ fn init(file: cli.File, setup: Setup) -> u8 {
 
   var plan = Plan { step: setup.step_m, life_km: setup.life_km }
   if setup.start_km is some(typed) {
-    plan.entered_m = display.parse_kilometers(typed, plan.step).map(steps => steps * plan.step)
-    if plan.entered_m is none { fail BadArgument.start_km }
+    plan.entered_m = display.parse_kilometers(typed, plan.step) else fail BadArgument.start_km
   }
 
   wear = Rotation.formatted(setup.slots, setup.writes_per_slot)
   plan.check_lasts(wear)
-  book = Ledger.new(setup.pulses_per_turn, setup.tire_mm).starting_at(plan.start() * plan.step)
+  book = Ledger.new(setup.pulses_per_turn, setup.tire_mm).starting_at(plan.entered_m else 0)
   slot_file.format(file.path(), Record { plan, ledger: book, rotation: wear })
   0
 }
