@@ -6,7 +6,6 @@ import cli
 import grants
 import io
 import sockets
-import system
 import tasks
 import ./budget { Plan }
 import ./display { Display, Step }
@@ -18,7 +17,7 @@ import ./record { Record }
 import ./reports { Reports }
 import ./rotation { Endurance, Rotation, SlotCount }
 import ./screen
-import ./session { Session }
+import ./session
 import ./slot_file { SlotFile }
 import ./wording { BadArgument, report_failure, wear_line }
 
@@ -37,7 +36,7 @@ claim never uses files except [
 
 // Apart from the help, only two functions print, and only a verified reading reaches either.
 claim never uses Stdout except [cli.read, cli.report, show, screen.print_readings]
-claim never uses screen.Screen.post except [Session.refresh_display]
+claim never uses screen.Screen.post except [session.Session.refresh_display]
 
 // Keeps an odometer, trip meters and service countdowns in storage that wears out.
 type Command =
@@ -103,7 +102,7 @@ fn run(path: Path) -> u8 {
           // A start may have to save, so no signal may interrupt it either.
           restored = tasks.uncanceled(forever, () => restore(path))
           restored.check_writable()
-          follow_events(restored, power_warnings)
+          session.follow_events(restored, power_warnings)
         })
 
         reports.wait_at_exit()
@@ -113,27 +112,6 @@ fn run(path: Path) -> u8 {
   })
 
   exit_code
-}
-
-fn follow_events(take restored: Keeper, power_warnings: sockets.SignalQueue) -> u8 {
-  // An exit code of 0 means that every reset, service and tire change was saved in the end.
-  claim if result == 0 {
-    Session.run returned _
-      and after Session.run(_, _) returned _ {
-        last Keeper.unsaved(_) returned names and names.is_empty()
-      }
-  }
-
-  var drive = Session.new(restored)
-  exit_code = report_failure(() => {
-    drive.run(power_warnings)
-    if drive.skipped_lines > 0 or drive.is_overdue { 1 } else { 0 }
-  })
-
-  drive.warn_of_wear()  // A save that failed may have retired slots.
-  unsaved = drive.keeper.unsaved()
-  if unsaved.is_empty() { return exit_code }
-  io.report(max(exit_code, 1), "odometer: not saved: {system.unquoted_line(unsaved.join(", "))}")
 }
 
 fn show(saved: Record) -> u8 {

@@ -3,6 +3,7 @@
 import io
 import sockets
 import streams
+import system
 import tasks
 import ./display
 import ./event_line
@@ -10,7 +11,9 @@ import ./keeper { Keeper }
 import ./ledger
 import ./reports
 import ./screen { Screen }
+import ./slot_file { SlotFile }
 import ./stop { Stop }
+import ./wording
 
 // This is far longer than any event. It keeps noise with no newline from filling memory.
 const max_line_bytes = 1024
@@ -30,23 +33,50 @@ const short_read_time = 1ms
 const input_grace = 3s
 const display_grace = 5s
 
-pub type Session {
-  pub readonly keeper: Keeper,
+type Session {
+  keeper: Keeper,
   lines: streams.LineReader,
   last_pulse: MonotonicTime? = none,  // This is none while the car stands still.
   has_warned: Bool = false,
-  pub readonly skipped_lines: Int = 0,
-  pub readonly is_overdue: Bool = false,  // Input was still waiting when a stop's time ran out.
+  skipped_lines: Int = 0,
+  is_overdue: Bool = false,  // Input was still waiting when a stop's time ran out.
 }
 
-pub fn Session.new(take restored: Keeper) -> Session {
+fn Session.new(take restored: Keeper) -> Session {
   Session { keeper: restored, lines: streams.LineReader.new(max_line_bytes) }
+}
+
+// Makes the run and its closing reports, and returns the exit code.
+pub fn follow_events(take restored: Keeper, power_warnings: sockets.SignalQueue) -> u8 {
+  // An exit code of 0 means that every reset, service and tire change was saved in the end.
+  claim if result == 0 {
+    Session.run returned _
+      and after Session.run(_, _) returned _ {
+        last Keeper.unsaved(_) returned names and names.is_empty()
+      }
+  }
+
+  // No save gets past the warning of wear.
+  claim never uses SlotFile.write except [Session.respond_to]
+
+  var drive = Session.new(restored)
+  drive.warn_of_wear()
+
+  // A failure is reported here, since the closing reports follow it.
+  exit_code = wording.report_failure(() => {
+    drive.run(power_warnings)
+    if drive.skipped_lines > 0 or drive.is_overdue { 1 } else { 0 }
+  })
+
+  drive.warn_of_wear()  // A save that failed may have retired slots.
+  unsaved = drive.keeper.unsaved()
+  if unsaved.is_empty() { return exit_code }
+  io.report(max(exit_code, 1), "odometer: not saved: {system.unquoted_line(unsaved.join(", "))}")
 }
 
 // Runs until the input ends, or until the task has been canceled and no input is waiting. It then
 // saves what's left if the budget allows. A signal in `power_warnings` asks for that save early.
-pub fn Session.run(edit self, power_warnings: sockets.SignalQueue) {
-  @warn_of_wear()
+fn Session.run(edit self, power_warnings: sockets.SignalQueue) {
   with Stop = stop.Request {}, Screen = screen.Mailbox.new() {
     tasks.cancel_when(
       () => tasks.uncanceled(forever, () => {
@@ -87,11 +117,10 @@ fn Session.follow_input(edit self, power_warnings: sockets.SignalQueue) {
     if input is :closed { return @handle_input([], is_last: true) }
     if take chunk_from(input) is some(chunk) { @handle_input(chunk, is_last: false) }
 
-    if warning is not none { @power_down() }
+    if warning is not none { @respond_to(:power_warning) }
     if @until_standstill() == 0s {
       @last_pulse = none
-      @keeper.offer_save(:standstill)
-      @warn_of_wear()
+      @respond_to(:standstill)
     }
   }
 }
@@ -147,13 +176,11 @@ fn Session.handle_input(edit self, take chunk: List<u8>, is_last: Bool) {
     invariant @is_overdue or Keeper.enter never called
 
     @check_overdue()
-    @handle_line()
-    @warn_of_wear()
+    @respond_to(:line)
     @refresh_display()
   }
 
-  if @is_overdue { @keeper.catch_up() }
-  @warn_of_wear()
+  if @is_overdue { @respond_to(:overdue_lines) }
 }
 
 // Returns false once the chunk has no more whole lines.
@@ -196,20 +223,28 @@ fn Session.wait_for_reports(self) {
   if not @is_overdue { reports.wait() }
 }
 
-fn Session.power_down(edit self) {
-  @keeper.power_down()
-  @warn_of_wear()
-}
-
 fn Session.make_last_save(edit self) {
-  @power_down()
+  @respond_to(:end_of_run)
   if @keeper.has_last_part() {
     Log.line("odometer: no spare write for the last part of a step")
   }
 }
 
-// This is called at the start, and after anything that may have saved.
-pub fn Session.warn_of_wear(edit self) {
+// All that can lead to a save. `overdue_lines` are those that were counted without one.
+type Occasion = line | overdue_lines | standstill | power_warning | end_of_run
+
+fn Session.respond_to(edit self, occasion: Occasion) {
+  match occasion {
+    :line => @handle_line()
+    :overdue_lines => @keeper.catch_up()
+    :standstill => @keeper.offer_save(:standstill)
+    :power_warning | :end_of_run => @keeper.power_down()
+  }
+
+  @warn_of_wear()
+}
+
+fn Session.warn_of_wear(edit self) {
   if @has_warned or not @keeper.plan.is_running_out(@keeper.wear) { return }
   distance = display.kilometers(@keeper.wear.writes_left(), @keeper.plan.step)
   Log.line("odometer: replace the storage within {distance} km")

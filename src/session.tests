@@ -9,7 +9,6 @@ import ./page_cache { PageCache }
 import ./record { Record }
 import ./reports { Reports }
 import ./rotation { Rotation }
-import ./slot_file { SlotFile }
 
 // How long the display takes over one line.
 table Pace | time: Duration {
