@@ -94,24 +94,30 @@ fn init(file: cli.File, setup: Setup) -> u8 {
 const shutdown_grace = 10s
 
 fn run(path: Path) -> u8 {
-  (exit_code, _) = sockets.until_signal([:term, :int, :hup], shutdown_grace, () => {
-    // A failure that got out of here would end the program by the signal, like a clean stop.
-    report_failure(() => sockets.receive_signals([:pwr], power_warnings => {
-      with Log, Reports = reports.Backlog.of_standard_error() {
-        outcome = report_failure(() => {
-          // A start may have to save, so no signal may interrupt it either.
-          restored = tasks.uncanceled(forever, () => restore(path))
-          restored.check_writable()
-          session.follow_events(restored, power_warnings)
-        })
+  sockets.receive_signals([:pwr], power_warnings => {
+    (exit_code, _) = sockets.until_signal([:term, :int, :hup], shutdown_grace, () => {
+      run_with_reports(path, power_warnings)
+    })
 
-        reports.wait_at_exit()
-        outcome
-      }
-    }))
+    exit_code
   })
+}
 
-  exit_code
+// A failure has to be reported in here. After a stop, one that got out would end the program by the
+// signal, like a clean stop. And main's report would block if nobody was reading.
+fn run_with_reports(path: Path, power_warnings: sockets.SignalQueue) -> u8 fails nothing {
+  with Log, Reports = reports.Backlog.of_standard_error() {
+    exit_code = report_failure(() => session.follow_events(start_run(path), power_warnings))
+    reports.wait_at_exit()
+    exit_code
+  }
+}
+
+fn start_run(path: Path) -> Keeper {
+  // A start may have to save, so no signal may interrupt it either.
+  restored = tasks.uncanceled(forever, () => restore(path))
+  restored.check_writable()
+  restored
 }
 
 fn show(saved: Record) -> u8 {
