@@ -1,7 +1,6 @@
-import grants
 import io
 import system { FakeDisk, FakeLog }
-import ./device { FakeDevice, file_name }
+import ./device { FakeDevice, Vehicle, file_name, start }
 import ./record { page_size }
 import ./page_cache { PageCache }
 
@@ -9,20 +8,8 @@ with Fs, Disk, FileInfo, FileControl = FakeDisk.new(),
   PageCache = FakeDevice {},
   Log = FakeLog.new()
 
-fn start() -> Keeper {
-  Keeper.restore(SlotFile.open(file_name, grants.readable(file_name)))
-}
-
 // Each pulse is one meter, and the plan is 20 steps of 100 m.
-fn install(slots: rotation.SlotCount, endurance: rotation.Endurance) -> Keeper {
-  slot_file.format(file_name, Record {
-    plan: Plan { step: 100, life_km: 2 },
-    ledger: Ledger.new(2, 2000),
-    rotation: Rotation.formatted(slots, endurance),
-  })
-
-  start()
-}
+const vehicle = Vehicle { life_km: 2 }
 
 fn after_power_cut() -> Keeper {
   Disk.restart(0)
@@ -30,7 +17,7 @@ fn after_power_cut() -> Keeper {
 }
 
 test "pulses cost one write for each step of the display, and a restart costs none" {
-  var keeper = install(4, 100)
+  var keeper = vehicle.install(4, 100)
   for _ in 0..399 { keeper.handle(:pulses(1)) }
   expect keeper.reading() == 3 and keeper.wear.writes_left() == 396 - 3
 
@@ -39,7 +26,7 @@ test "pulses cost one write for each step of the display, and a restart costs no
 }
 
 test "a save keeps the fraction of a step" {
-  var keeper = install(4, 100)
+  var keeper = vehicle.install(4, 100)
   keeper.handle(:pulses(99))
   keeper.offer_save(:small_last_part)
   keeper = after_power_cut()
@@ -48,14 +35,14 @@ test "a save keeps the fraction of a step" {
 }
 
 test "nothing is written when nothing has changed" {
-  var keeper = install(4, 100)
+  var keeper = vehicle.install(4, 100)
   for event in [Event.reset(:a), :tire(2000), :pulses(0)] { keeper.handle(event) }
   keeper.offer_save(:small_last_part)
   expect keeper.wear.writes_left() == 396
 }
 
 test "a reset whose save is dropped shows with the next step, from where it was made" {
-  var keeper = install(2, 11)
+  var keeper = vehicle.install(2, 11)
 
   // Four steps in two writes leave two to spare, and the services take them.
   for _ in 0..2 { keeper.handle(:pulses(200)) }
@@ -68,7 +55,7 @@ test "a reset whose save is dropped shows with the next step, from where it was 
 }
 
 test "a stuck trip button can't stop the display short of the plan" {
-  var keeper = install(3, 11)
+  var keeper = vehicle.install(3, 11)
   for _ in 0..2000 {
     keeper.handle(:pulses(1))
     keeper.handle(:reset(:a))
@@ -80,7 +67,7 @@ test "a stuck trip button can't stop the display short of the plan" {
 }
 
 test "the display gets every write that's left, even if a retirement has left too few for the plan" {
-  var keeper = install(3, 8)
+  var keeper = vehicle.install(3, 8)
   Fs.failing_syncs = 1
   keeper.handle(:pulses(100))
   left = keeper.wear.writes_left()
@@ -95,7 +82,7 @@ test "the display gets every write that's left, even if a retirement has left to
 }
 
 test "a slot that fails verification is retired for good, and the next takes its record" {
-  var keeper = install(3, 100)
+  var keeper = vehicle.install(3, 100)
   PageCache.worn_pages = [each(1, 4)]
   for _ in 0..2 { keeper.handle(:pulses(100)) }
   expect keeper.reading() == 2 and keeper.wear.retired() == [1]
@@ -109,7 +96,7 @@ test "a slot that fails verification is retired for good, and the next takes its
 }
 
 test "when every slot fails, the display holds, and a restart tries them again" {
-  var keeper = install(4, 100)
+  var keeper = vehicle.install(4, 100)
   keeper.handle(:pulses(100))
   Fs.failing_syncs = 3
   expect keeper.handle(:pulses(100)) fails WornOut {}
@@ -126,7 +113,7 @@ fn damage(page: Int) {
 }
 
 test "a record that's down to one copy is saved twice more" {
-  var keeper = install(3, 100)
+  var keeper = vehicle.install(3, 100)
   keeper.handle(:pulses(100))
   damage(each(0, 3))
   keeper = after_power_cut()
@@ -134,7 +121,7 @@ test "a record that's down to one copy is saved twice more" {
 }
 
 test "a half-written record is saved twice more, so that the loss of its repair is noticed" {
-  var keeper = install(5, 100)
+  var keeper = vehicle.install(5, 100)
   keeper.handle(:pulses(100))
   Fs.power_loss_after = 2
   expect keeper.handle(:pulses(100)) fails io.Error { .. }
@@ -148,7 +135,7 @@ test "a half-written record is saved twice more, so that the loss of its repair 
 }
 
 test "an I/O error in one copy of the newest record doesn't stop the start" {
-  var keeper = install(3, 100)
+  var keeper = vehicle.install(3, 100)
   keeper.handle(:pulses(100))
   Disk.read_at.answer_next(:failed(:other))
   keeper = after_power_cut()
@@ -156,7 +143,7 @@ test "an I/O error in one copy of the newest record doesn't stop the start" {
 }
 
 test "an older slot that has lost both copies is retired, and the reading stands" {
-  var keeper = install(4, 100)
+  var keeper = vehicle.install(4, 100)
   for _ in 0..3 { keeper.handle(:pulses(100)) }
   for page in [0, 4] { damage(page) }
   for _ in 0..2 {
@@ -166,7 +153,7 @@ test "an older slot that has lost both copies is retired, and the reading stands
 }
 
 test "the loss of the newest slot is noticed, even just after a retirement" {
-  var keeper = install(4, 100)
+  var keeper = vehicle.install(4, 100)
   keeper.handle(:pulses(100))
   Fs.failing_syncs = each(0, 1)
   keeper.handle(:pulses(100))
@@ -176,7 +163,7 @@ test "the loss of the newest slot is noticed, even just after a retirement" {
 
 test "the largest file has the use of its last second copy" {
   slots = rotation.max_slots
-  var keeper = install(slots, 100)
+  var keeper = vehicle.install(slots, 100)
   while keeper.reading() < slots { keeper.handle(:pulses(100)) }
   expect keeper.wear.slot == slots - 1
   damage(slots - 1)
@@ -185,7 +172,7 @@ test "the largest file has the use of its last second copy" {
 }
 
 test "a sync that finds the disk full retires no slot, even if another save is tried" {
-  var keeper = install(4, 100)
+  var keeper = vehicle.install(4, 100)
   Disk.sync.answer_next(:failed(:full))
   expect keeper.handle(:pulses(100)) fails io.Error { reason: :full, .. }
   writes = Disk.write_at.calls.size
@@ -195,7 +182,7 @@ test "a sync that finds the disk full retires no slot, even if another save is t
 }
 
 test "worn-out storage still shows a record that it can't repair" {
-  var keeper = install(2, 2)
+  var keeper = vehicle.install(2, 2)
   for _ in 0..2 { keeper.handle(:pulses(100)) }
   damage(each(1, 3))
   keeper = after_power_cut()
@@ -204,7 +191,7 @@ test "worn-out storage still shows a record that it can't repair" {
 }
 
 test "a step that takes the last write after a retirement is shown" {
-  var keeper = install(3, 2)
+  var keeper = vehicle.install(3, 2)
   keeper.handle(:pulses(100))
   Fs.failing_syncs = 1
   keeper.handle(:pulses(100))
@@ -214,7 +201,7 @@ test "a step that takes the last write after a retirement is shown" {
 }
 
 test "the loss of the last write is noticed, even just after a retirement" {
-  var keeper = install(3, 2)
+  var keeper = vehicle.install(3, 2)
   keeper.handle(:pulses(100))
   Fs.failing_syncs = 1
   keeper.handle(:pulses(100))
@@ -223,7 +210,7 @@ test "the loss of the last write is noticed, even just after a retirement" {
 }
 
 test "a half-written record that can't be saved again isn't shown" {
-  var keeper = install(2, 2)
+  var keeper = vehicle.install(2, 2)
   keeper.handle(:pulses(100))
   Fs.power_loss_after = 2
   expect keeper.handle(:pulses(100)) fails io.Error { .. }
@@ -233,7 +220,7 @@ test "a half-written record that can't be saved again isn't shown" {
 }
 
 test "over a whole life with restarts, each page of the file gets exactly its rated writes" {
-  var keeper = install(4, 8)
+  var keeper = vehicle.install(4, 8)
   formatting = Disk.write_at.calls.size
   while keeper.wear.writes_left() > 0 {
     keeper.handle(:pulses(100))
@@ -247,7 +234,7 @@ test "over a whole life with restarts, each page of the file gets exactly its ra
 }
 
 test "if the file can't be opened again after an I/O error, no other save is tried" {
-  var keeper = install(4, 100)
+  var keeper = vehicle.install(4, 100)
   (Fs.failing_syncs, Fs.denied) = (1, [file_name])
   expect keeper.handle(:pulses(100)) fails io.Error { reason: :denied, .. }
   writes = Disk.write_at.calls.size
@@ -256,7 +243,7 @@ test "if the file can't be opened again after an I/O error, no other save is tri
 }
 
 test "thirty failed syncs in a row retire no slot" {
-  var keeper = install(32, 100)
+  var keeper = vehicle.install(32, 100)
   Fs.failing_syncs = 30
   steps = each(1, 70)
   for _ in 0..steps { keeper.handle(:pulses(100)) }
@@ -293,7 +280,7 @@ fn Ring.save(edit self, failures: Int) {
 test "whatever fails, a slot is retired for failing among fewer than three, or twice running" (
   bursts: Bursts,
 ) {
-  var keeper = install(8, 100), ring = Ring { health: List.filled(8, Health.good), at: 7 }
+  var keeper = vehicle.install(8, 100), ring = Ring { health: List.filled(8, Health.good), at: 7 }
   var writes = [1; 16]
   for step, burst in bursts {
     // The newest record's slot isn't tried, and another has to take the record.
@@ -316,7 +303,7 @@ test "whatever fails, a slot is retired for failing among fewer than three, or t
 }
 
 test "three neighbors that are really bad are retired at their next turn, and the count goes on" {
-  var keeper = install(6, 100)
+  var keeper = vehicle.install(6, 100)
   PageCache.worn_pages = [1, 2, 3]
   for _ in 0..3 { keeper.handle(:pulses(100)) }
   expect keeper.wear.retired() == []
@@ -326,7 +313,7 @@ test "three neighbors that are really bad are retired at their next turn, and th
 }
 
 test "three neighbors that have lost both copies are retired at once, or they'd stop a start" {
-  var keeper = install(6, 100)
+  var keeper = vehicle.install(6, 100)
   PageCache.worn_pages = [0, 1, 2, 6, 7, 8]
   keeper.handle(:pulses(100))
   keeper = after_power_cut()
@@ -334,14 +321,14 @@ test "three neighbors that have lost both copies are retired at once, or they'd 
 }
 
 test "reads that fail for a while retire no slot" {
-  var keeper = install(6, 100)
+  var keeper = vehicle.install(6, 100)
   for _ in 0..6 { Disk.read_at.answer_next(:failed(:other)) }
   keeper.handle(:pulses(100))
   expect keeper.wear.slot == 4 and keeper.wear.retired() == []
 }
 
 test "three failed writes that reached the device retire no slot, and no other save is tried" {
-  var keeper = install(4, 100)
+  var keeper = vehicle.install(4, 100)
   (Fs.failing_syncs, Fs.false_sync_failures) = (3, 3)
   expect keeper.handle(:pulses(100)) fails WornOut {}
   writes = Disk.write_at.calls.size
@@ -353,7 +340,7 @@ test "three failed writes that reached the device retire no slot, and no other s
 }
 
 test "read-only or full storage that refuses a sync only shows a record that has both its copies" {
-  var keeper = install(3, 100)
+  var keeper = vehicle.install(3, 100)
   keeper.handle(:pulses(100))
   is_damaged = each(false, true)
   if is_damaged { damage(0) }

@@ -1,64 +1,26 @@
 // Moves an odometer between two file systems, while the devices and the power fail.
 import file_details
-import grants
 import system { FakeDisk, FakeLog }
 import tasks
-import ./keeper { Keeper }
+import ./device { FakeDevice, Vehicle, start }
 import ./ledger { Ledger }
 import ./new_file_cache { NewFileCache }
 import ./page_cache { PageCache }
 import ./record { page_size }
 
-const old_file = "car"
+const old_file = "car"  // This is the file of a FakeDevice that names none.
 const new_file = "/tmp/new"
-
-// A worn page takes a write without complaint, and reads back wrong once it has left the cache.
-// After `swap_after` more evictions, the file is renamed, and a bystander takes its name.
-shared type FakeDevice { worn_pages: List<Int> = [], swap_after: Int? = none }
-
-fn FakeDevice.drop_cache(edit self, file: Path) {
-  if @swap_after == 0 {
-    _ = Fs.rename(:path(file), :path("{file}.aside"))
-    _ = Fs.rename(:path("{file}.bystander"), :path(file))
-  }
-
-  @swap_after = @swap_after.map(left => left - 1)
-  Disk.drop_cache()
-  for page in @worn_pages {
-    at = page * page_size + 5
-    if at < Fs.files[file.display()].size { Fs.files[file.display()][at] = 0xee }
-  }
-}
-
-FakeDevice is PageCache {
-  fn attach(self, _file: grants.Readable) {}
-
-  fn evict(edit self) { @drop_cache(old_file) }
-}
-
-FakeDevice is NewFileCache {
-  fn evict_file(edit self, _file: Path) -> NewFileCache.evict_file {
-    @drop_cache(new_file)
-    :done
-  }
-}
 
 with Fs, Disk, FileInfo, FileControl = FakeDisk.new(),
   PageCache = FakeDevice {},
-  NewFileCache = FakeDevice {},
+  NewFileCache = FakeDevice { file: new_file },
   Log = FakeLog.new()
 
-fn start(path: Path) -> Keeper { Keeper.restore(slot_file.open_alone(path)) }
+const vehicle = Vehicle { life_km: 2, pulses_per_turn: 7, tire_mm: 1999 }
 
 // Makes an odometer, and drives it for a step and a fraction.
-fn install(path: Path = old_file, slots: SlotCount = 2) {
-  Fs.garbles_torn_writes = true
-  slot_file.format(path, Record {
-    plan: Plan { step: 100, life_km: 2 },
-    ledger: Ledger.new(7, 1999),
-    rotation: Rotation.formatted(slots, 100),
-  })
-
+fn make_driven(path: Path = old_file, slots: SlotCount = 2) {
+  _ = vehicle.install(slots, 100, path)
   drive(path)
 }
 
@@ -89,7 +51,7 @@ fn expect_refused(before: Ledger?) {
 }
 
 test "whichever call fails, a move is either made or refused, and a refused one can be made later" {
-  install()
+  make_driven()
   before = meters(old_file)
   Fs.false_sync_failures = each(0, 1)
   call = each(0..=120)
@@ -109,7 +71,7 @@ test "whichever call fails, a move is either made or refused, and a refused one 
 }
 
 test "a move is refused if any page that it writes doesn't read back from the device" {
-  install()
+  make_driven()
   before = meters(old_file)
   if each(false, true) {
     NewFileCache.worn_pages = if each(false, true) { [each(0..6)] } else { [0, 1, 2, 3] }
@@ -123,7 +85,7 @@ test "a move is refused if any page that it writes doesn't read back from the de
 }
 
 test "a move is refused if its new file can't be dropped from the page cache" {
-  install()
+  make_driven()
   before = meters(old_file)
   if each(false, true) { NewFileCache.evict_file.answer_next(:done) }
   NewFileCache.evict_file.answer_next(:failed("no access"))
@@ -132,7 +94,7 @@ test "a move is refused if its new file can't be dropped from the page cache" {
 }
 
 test "a move is refused wherever the space runs out" {
-  install()
+  make_driven()
   before = meters(old_file)
   Fs.free_bytes = each(0..20) * page_size / 2
   expect not try_move()
@@ -140,14 +102,14 @@ test "a move is refused wherever the space runs out" {
 }
 
 test "a move that can't make its file leaves the old one just as it was" {
-  install()
+  make_driven()
   before = io.read(old_file)
   expect move(old_file, "nowhere/new", Storage {}) fails io.Error { reason: :missing, .. }
   expect io.read(old_file) == before
 }
 
 test "a refused move doesn't take back the label that opened the old file" {
-  install("first")
+  make_driven("first")
   expect try_move("first", old_file)
   before = meters(old_file)
   Fs.failing_changes = [each(0..8)]
@@ -159,7 +121,7 @@ test "a refused move doesn't take back the label that opened the old file" {
 const max_changes = 30
 
 test "wherever the power is cut, at most one file counts, and repeating the move finishes it" {
-  install()
+  make_driven()
   var before = meters(old_file)
   changes = each(0..=max_changes)
   Fs.power_loss_after = changes
@@ -193,7 +155,7 @@ fn leave_unfinished(seals: Int, to: Path = new_file, storage: Storage = Storage 
 }
 
 test "a sealed file can't be moved anywhere else, and an unfinished one can't be moved on" {
-  install()
+  make_driven()
   leave_unfinished(seals: each(1, 2))
   expect move(old_file, "third", Storage {}) fails Barred { why: :closed(_), .. }
   expect move(new_file, "third", Storage {}) fails Barred { why: :awaited(_), .. }
@@ -201,7 +163,7 @@ test "a sealed file can't be moved anywhere else, and an unfinished one can't be
 }
 
 test "a move that was abandoned for another can't be finished too" {
-  install()
+  make_driven()
   before = meters(old_file)
   leave_unfinished(seals: 0, to: "abandoned")
   expect try_move()
@@ -211,11 +173,11 @@ test "a move that was abandoned for another can't be finished too" {
 }
 
 test "an unfinished file isn't taken over by another odometer with the same readings" {
-  install()
+  make_driven()
   if each(false, true) {
-    install("twin")
+    make_driven("twin")
   } else {
-    install("labeled")
+    make_driven("labeled")
     expect try_move("labeled", "twin")
   }
 
@@ -225,7 +187,7 @@ test "an unfinished file isn't taken over by another odometer with the same read
 }
 
 test "a repeated move goes by its own options, and changes nothing if they won't do" {
-  install()
+  make_driven()
   before = meters(old_file)
   leave_unfinished(seals: each(0..=2))
   files = copy Fs.files
@@ -237,7 +199,7 @@ test "a repeated move goes by its own options, and changes nothing if they won't
 }
 
 test "a repeated move goes by its own step, and the old file is closed at its own reading" {
-  install()
+  make_driven()
   before = meters(old_file)
   seals = each(0..=2)
   leave_unfinished(seals, storage: Storage { step_m: 10, life_km: 1 })
@@ -264,7 +226,7 @@ test "a repeated move goes by its own step, and the old file is closed at its ow
 }
 
 test "a move to a coarser step isn't finished once the old file has shown more than that could" {
-  install()
+  make_driven()
   for _ in 0..8 { drive(old_file) }
   coarser = Storage { step_m: 1000 }
   leave_unfinished(seals: 0, storage: coarser)
@@ -277,7 +239,7 @@ test "a move to a coarser step isn't finished once the old file has shown more t
 }
 
 test "a damaged page opens neither file of an unfinished move, and doesn't stop it" {
-  install()
+  make_driven()
   before = meters(old_file)
   leave_unfinished(seals: 2)
   (name, page) = if each(false, true) { (new_file, each(0..4)) } else { (old_file, each(0..8)) }
@@ -288,7 +250,7 @@ test "a damaged page opens neither file of an unfinished move, and doesn't stop 
 }
 
 test "a seal that a start couldn't read doesn't take back what was counted meanwhile" {
-  install()
+  make_driven()
   leave_unfinished(seals: 1)
   Fs.files[old_file][6 * page_size + 5] ^= 1
   drive(old_file)
@@ -299,7 +261,7 @@ test "a seal that a start couldn't read doesn't take back what was counted meanw
 }
 
 test "a new file that has counted isn't made again, even if it loses all sign of that" {
-  install()
+  make_driven()
   expect try_move()
   drive(new_file)
   cut_to(new_file, 2)
@@ -326,7 +288,7 @@ type Attempts = List<Attempt> where it.size <= 5
 test "whatever fails, and however often, just one odometer is left, with all that it has shown" (
   attempts: Attempts,
 ) {
-  install()
+  make_driven()
   var shown = meters(old_file)
   for attempt in attempts {
     Fs.failing_changes = attempt.errors.map(change => change)
@@ -364,7 +326,7 @@ test "whatever fails, and however often, just one odometer is left, with all tha
 // Runs the command while another odometer takes one of the two names, and one change fails. The
 // other odometer has to be left as it was.
 fn with_bystander(name: Path, command: fn()) {
-  install("{name}.bystander", slots: 5)
+  make_driven("{name}.bystander", slots: 5)
   before = io.read("{name}.bystander")
   Fs.failing_changes = [each(0..=max_changes)]
   command()
@@ -382,7 +344,7 @@ fn with_bystander(name: Path, command: fn()) {
 }
 
 test "whenever another file takes its name, and whatever fails, a run only changes its own" {
-  install(slots: 4)
+  make_driven(slots: 4)
   var shown = 0
   with_bystander(old_file, () => {
     PageCache.swap_after = each(0..6)
@@ -400,7 +362,7 @@ test "whenever another file takes its name, and whatever fails, a run only chang
 
 test "whenever another file takes either name, and whatever fails, a move only changes its own" {
   set_time_limit(120s)
-  install()
+  make_driven()
   before = meters(old_file)
   if each(none, some(0), some(2)) is some(seals) { leave_unfinished(seals) }
   storage = Storage { slots: each(2, 3) }
@@ -439,7 +401,7 @@ test "however the new file is cut and the move repeated, no file shows less than
   first_step: FineStep,
   repeats: Repeats,
 ) {
-  install()
+  make_driven()
   steps: [Step; 3] = [1, 10, 100]
   roomy = Storage { life_km: 1, writes_per_slot: 1000 }
   expect try_move(storage: Storage { ..roomy, step_m: steps[first_step] })
@@ -468,7 +430,7 @@ test "however the new file is cut and the move repeated, no file shows less than
 }
 
 test "a new file with two names isn't made again, since each could then be finished" {
-  install()
+  make_driven()
   before = meters(old_file)
   leave_unfinished(seals: 2, to: "one")
   file_details.make_hard_link("one", "other")
@@ -478,9 +440,9 @@ test "a new file with two names isn't made again, since each could then be finis
 }
 
 test "a file that takes the new one's name while that's being made again isn't replaced" {
-  install()
+  make_driven()
   leave_unfinished(seals: 2)
-  install("/tmp/bystander", slots: 5)
+  make_driven("/tmp/bystander", slots: 5)
   before = io.read("/tmp/bystander")
   free = Fs.free_bytes
   (is_moved, _) = tasks.all(

@@ -1,17 +1,13 @@
 // Drives a keeper through power cuts and failing slots, beside a plain model of the car.
 import file_details
-import grants
 import io
 import system { FakeDisk, FakeLog }
-import ./budget { Plan }
-import ./device { FakeDevice, file_name }
+import ./device { FakeDevice, Vehicle, file_name, saved_pages, start }
 import ./display { Display }
 import ./keeper { Keeper }
-import ./ledger { Event, Ledger }
+import ./ledger { Event }
 import ./page_cache { PageCache }
-import ./record { Record }
-import ./rotation { Rotation }
-import ./slot_file { SlotFile }
+import ./record
 
 with Fs, Disk, FileInfo, FileControl = FakeDisk.new(),
   PageCache = FakeDevice {},
@@ -19,6 +15,7 @@ with Fs, Disk, FileInfo, FileControl = FakeDisk.new(),
 
 // With seven pulses to a turn, a pulse is hardly ever a whole number of millimeters. The model
 // counts in sevenths of one, and runs each meter by itself.
+const vehicle = Vehicle { life_km: 5, pulses_per_turn: 7, tire_mm: 1999 }
 const step_length = 100 * 1000 * 7
 
 data Car { tire: Int = 1999, odometer: Int = 0, trips: [Int; 2] = [0, 0], since_oil: Int? = none }
@@ -75,25 +72,6 @@ data Mishap {
 data PowerCut { after: Changes, seed: u8 }
 type Story = List<(Action, Mishap)> where it.size <= 24
 
-fn start() -> Keeper {
-  Keeper.restore(SlotFile.open(file_name, grants.readable(file_name)))
-}
-
-fn install(slots: rotation.SlotCount = 5, endurance: rotation.Endurance = 1000) -> Keeper {
-  Fs.garbles_torn_writes = true
-  slot_file.format(file_name, Record {
-    plan: Plan { step: 100, life_km: 5 },
-    ledger: Ledger.new(7, 1999),
-    rotation: Rotation.formatted(slots, endurance),
-  })
-
-  start()
-}
-
-fn saved_pages() -> List<Record?> {
-  Fs.files[file_name].chunks(record.page_size).map(page => Record.from_page(page))
-}
-
 // The state that the file holds.
 fn saved_car() -> Car {
   book = record.restore(saved_pages()).record.ledger
@@ -148,7 +126,7 @@ fn find_unnoticed_loss(shown: Int) -> List<Int>? {
 test "whatever fails, the display is a state that the car was in, and it never goes back" (
   story: Story,
 ) {
-  var running = install(), car = Car {}
+  var running = vehicle.install(5, 1000), car = Car {}
 
   // The car's states, from the one that's saved onward.
   var history: List<Car> = [car]
@@ -182,7 +160,7 @@ fn cut_after(changes: Changes, seed: Int) -> Mishap {
 }
 
 test "a slot that was torn in one copy isn't torn in the other a lap later" {
-  var running = install()
+  var running = vehicle.install(5, 1000)
   seed = each(1..24)
 
   // The first cut comes before the second copy's sync, and the other before the first copy's.
@@ -194,7 +172,7 @@ test "a slot that was torn in one copy isn't torn in the other a lap later" {
 }
 
 test "whichever pages are lost after an interrupted save, a start shows no less or refuses" {
-  var running = install()
+  var running = vehicle.install(5, 1000)
   for _ in 0..6 { running.handle(:pulses(400)) }
   mishap = Mishap {
     io_error: each(none, some(1), some(3)),
@@ -221,7 +199,7 @@ fn start_without(page: Int) -> Keeper {
 }
 
 test "a half-written record isn't trusted because its other page failed to read" {
-  var running = install()
+  var running = vehicle.install(5, 1000)
   running.handle(:pulses(400))
   Fs.power_loss_after = 2
   expect running.handle(:pulses(400)) fails io.Error { .. }
@@ -230,7 +208,7 @@ test "a half-written record isn't trusted because its other page failed to read"
 }
 
 test "whichever page fails to read after an interrupted save, no later loss goes unnoticed" {
-  var running = install()
+  var running = vehicle.install(5, 1000)
   running.handle(:pulses(400))
   Fs.failing_changes = each<List<Int>>([], [1], [3])
   Fs.power_loss_after = each(1..=8)
@@ -250,7 +228,7 @@ test "whichever page fails to read after an interrupted save, no later loss goes
 
 // Leaves a record in slot 1 that the keeper has never seen, and has it retire that slot.
 fn overlook_a_record() -> Keeper {
-  var running = install()
+  var running = vehicle.install(5, 1000)
   running.handle(:pulses(400))
   Fs.power_loss_after = 2
   expect running.handle(:pulses(400)) fails io.Error { .. }
@@ -280,7 +258,7 @@ test "whatever follows a record that a start overlooked, no loss goes unnoticed"
 }
 
 test "a slot's last good copy isn't torn because it failed to read" {
-  var running = install()
+  var running = vehicle.install(5, 1000)
   seed = each(182, 1, 2, 3, 4, 5, 6, 7)
   running = handle_with(cut_after(1, seed), running, :pulses(400))
   shown = running.reading()
@@ -313,7 +291,7 @@ test "to the end of the storage's life, no loss of pages lowers the reading unno
   endurance: FewWrites,
   life: Life,
 ) {
-  var running = install(slots, endurance), shown = 0
+  var running = vehicle.install(slots, endurance), shown = 0
   for leg in life {
     Fs.failing_changes = leg.errors.map(gap => gap)
     if leg.power_cut is some(cut) { Fs.power_loss_after = cut.after }
@@ -344,7 +322,7 @@ test "to the end of the storage's life, no loss of pages lowers the reading unno
 }
 
 test "the last write isn't enough to repair a half-written record" {
-  var running = install(3, 3)
+  var running = vehicle.install(3, 3)
   running.handle(:pulses(400))
 
   // Slot 1 fails, and the power is cut while its record is being written for the second time.
@@ -354,7 +332,7 @@ test "the last write isn't enough to repair a half-written record" {
 }
 
 test "wherever a power cut follows three failures in a row, no loss of pages goes unnoticed" {
-  var running = install(5, each(3, 1000))
+  var running = vehicle.install(5, each(3, 1000))
   for _ in 0..each(1, 3) { running.handle(:pulses(400)) }
   shown = running.reading()
   (Fs.failing_syncs, Fs.false_sync_failures) = (3, each(0, 3))
@@ -364,7 +342,7 @@ test "wherever a power cut follows three failures in a row, no loss of pages goe
 }
 
 test "after three failures in a row, no loss of pages goes unnoticed, down to the last write" {
-  var running = install(5, 3)
+  var running = vehicle.install(5, 3)
   for _ in 0..each(0..=6) { running.handle(:pulses(400)) }
   (Fs.failing_syncs, Fs.false_sync_failures) = (3, each(0, 3))
   while running.wear.writes_left() > 0 {
@@ -374,7 +352,7 @@ test "after three failures in a row, no loss of pages goes unnoticed, down to th
 }
 
 test "wherever a save was cut short, a read-only start shows no reading that could go back" {
-  var running = install()
+  var running = vehicle.install(5, 1000)
   for _ in 0..each(1, 6) { running.handle(:pulses(400)) }
   shown = running.reading()
   Fs.failing_changes = each<List<Int>>([], [1], [3])

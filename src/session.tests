@@ -1,14 +1,10 @@
 // Runs a session with a display that takes its time, which main.tests' machine doesn't have.
-import grants
 import net
 import sim
 import system { FakeDisk, FakeLog, FakeStdin }
-import ./budget { Plan }
-import ./device { FakeDevice, file_name }
+import ./device { FakeDevice, Vehicle, saved_pages }
 import ./page_cache { PageCache }
-import ./record { Record }
 import ./reports { Reports }
-import ./rotation { Rotation }
 
 // How long the display takes over one line.
 table Pace | time: Duration {
@@ -55,21 +51,11 @@ const step = "pulses 100\n"
 
 // Runs a new odometer, and tells it to stop once `scene` returns.
 fn run_during(scene: concurrent fn()) {
-  slot_file.format(file_name, Record {
-    plan: Plan { step: 100, life_km: 10 },
-    ledger: ledger.Ledger.new(2, 2000),
-    rotation: Rotation.formatted(3, 1000),
-  })
-
-  var drive = Session.new(Keeper.restore(SlotFile.open(file_name, grants.readable(file_name))))
+  var drive = Session.new(Vehicle { life_km: 10 }.install(3, 1000))
   sockets.receive_signals([:pwr], warnings => tasks.cancel_when(() => drive.run(warnings), scene))
 }
 
-fn saved_reading() -> Int? {
-  Fs.files[file_name].chunks(record.page_size)
-    .filter_map(page => Record.from_page(page)?.reading())
-    .max()
-}
+fn saved_reading() -> Int? { saved_pages().filter_map(page => page?.reading()).max() }
 
 fn line_at(steps: Int) -> Text {
   km = "{steps / 10}.{steps % 10}"
