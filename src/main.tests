@@ -161,8 +161,17 @@ test "pulses that the total can't hold are reported, and the reading stands" {
   })
 }
 
+// The contents of a file that has to be there.
+fn bytes_of(file: Str) -> List<u8> { read_file_bytes(file) else panic("the file was never made") }
+
+// Puts back the first row of pages, so that what was saved since `before` has only one copy.
+fn leave_half_written(before: [u8]) {
+  row = before.size / 2
+  write_file("car", concat([before[..row], bytes_of("car")[row..]]))
+}
+
 fn damage(pages: [Int]) {
-  var contents = read_file_bytes("car") else panic("init made the file")
+  var contents = bytes_of("car")
   for page in pages { contents[page * record.page_size + 5] ^= 1 }
   write_file("car", contents)
 }
@@ -205,10 +214,9 @@ test "worn-out storage holds the display, and stops the run" {
 
 test "a record that can't be finished isn't shown until the storage works again" {
   with_small_odometer(() => {
-    before = read_file_bytes("car") else panic("init made the file")
+    before = bytes_of("car")
     _ = drive("pulses 100\n")
-    after = read_file_bytes("car") else panic("init made the file")
-    write_file("car", concat([before[..record.page_size], after[record.page_size..]]))
+    leave_half_written(before)
 
     for _ in 0..2 { Disk.write_at.answer_next(:failed(:other)) }
     expect run_command(each("run car", "show car")) == CommandResult {
@@ -530,7 +538,7 @@ test "a signal at any point of a start spoils no save, and only a request to sto
   with_small_odometer(() => {
     _ = drive("pulses 100\n")
     damage([0])
-    before = read_file_bytes("car") else panic("init made the file")
+    before = bytes_of("car")
     undisturbed = drive("")
     repaired = read_file_bytes("car")
     write_file("car", before)
@@ -604,8 +612,7 @@ type Runs = List<Lines> where it.size <= 3
 fn saved_ledger(file: Str = "car") -> Ledger { restored_record(file).ledger }
 
 fn restored_record(file: Str = "car") -> Record {
-  contents = read_file_bytes(file) else panic("init made the file")
-  pages = contents.chunks(record.page_size).map(page => Record.from_page(page))
+  pages = bytes_of(file).chunks(record.page_size).map(page => Record.from_page(page))
   record.restore(pages).record
 }
 
@@ -723,7 +730,7 @@ test "whenever a stop comes, it leaves what the end of the input would have, and
     // The blanks spread the events over several reads.
     var input = lines.map(line => line.text.pad_start(1000)).join("")
     if is_cut_short { input.add("tire 21") }
-    before = read_file_bytes("car") else panic("init made the file")
+    before = bytes_of("car")
     ended = drive(input)
     after = read_file_bytes("car")
     write_file("car", before)
@@ -874,7 +881,7 @@ test "init makes nothing from a reading that the display couldn't show" {
 test "a sealed file is refused with the reading at which it was moved, even if its records are lost" {
   with_small_odometer(() => {
     _ = drive("pulses 100\npulses 100\n")
-    slots = read_file_bytes("car") else panic("init made the file")
+    slots = bytes_of("car")
     (label, seal) =
       (marks.Mark.label(1).to_page(), marks.Mark.seal(marks.Seal { to: 2, at: 2 }).to_page())
     write_file("car", concat([slots, label, label, seal, seal]))
@@ -991,11 +998,10 @@ test "storage that couldn't finish its last save can be moved, and no slot of it
   on_empty_machine(() => {
     _ = run_command("{init_car} --life-km 2 --step-m 1000 --slots 2 --writes-per-slot 2")
     _ = drive("pulses 1000\n")
-    before = read_file_bytes("car") else panic("init made the file")
+    before = bytes_of("car")
     _ = drive("pulses 1000\n")
-    after = read_file_bytes("car") else panic("init made the file")
-    unfinished = concat([before[..2 * record.page_size], after[2 * record.page_size..]])
-    write_file("car", unfinished)
+    leave_half_written(before)
+    unfinished = bytes_of("car")
     expect run_command("show car")
       == refusal(3, "the storage is worn out, and can't finish saving 2 km")
 
@@ -1358,10 +1364,7 @@ test "a repeated move doesn't replace a link to its new file" {
   })
 }
 
-fn cut_to(file: Str, pages: Int) {
-  contents = read_file_bytes(file) else panic("it was made")
-  write_file(file, contents[..pages * record.page_size])
-}
+fn cut_to(file: Str, pages: Int) { write_file(file, bytes_of(file)[..pages * record.page_size]) }
 
 test "short drives add up, even after many shorter ones" {
   set_time_limit(120s)
@@ -1496,19 +1499,13 @@ test "a read-only odometer can be shown, and run and move refuse it with its rea
 
 test "if a repair can't be written, show prints a reading that's safe, and reports any other" {
   with_small_odometer(() => {
-    before = read_file_bytes("car") else panic("init made the file")
+    before = bytes_of("car")
     _ = drive("pulses 5000\n")
-    after = read_file_bytes("car") else panic("init made the file")
     usual = run_command("show car")
 
     // A copy that was never written could hide the loss of the other, but a damaged one can't.
     is_safe = each(false, true)
-    if is_safe {
-      damage([0])
-    } else {
-      write_file("car", concat([before[..record.page_size], after[record.page_size..]]))
-    }
-
+    if is_safe { damage([0]) } else { leave_half_written(before) }
     unrepaired = read_file_bytes("car")
 
     is_full = each(false, true)
@@ -1540,10 +1537,10 @@ test "whatever state a file is in, making it read-only changes no refusal, and h
     }
 
     if state == :closed { _ = run_command("move car last") }
-    before = read_file_bytes("car") else panic("it was made")
+    before = bytes_of("car")
     damage(damaged.filter(page => page * record.page_size < before.size))
 
-    unrepaired = read_file_bytes("car") else panic("it was made")
+    unrepaired = bytes_of("car")
     usual = if state == :in_use {
       write_file("car", before)
       _ = start_command("run car")
