@@ -1,6 +1,7 @@
 // A simulated machine that runs the real main, and the helpers that the tests in commands/ share.
 import glue
 import grants
+import sim
 import server/scenarios {
   CommandResult, HostProcess, main_host, power_loss, read_file_bytes, run_command, set_disk_fault,
   start_command, wait, write_file,
@@ -8,13 +9,17 @@ import server/scenarios {
 
 pub shared type FakePageCache { pub failing_call: Text? = none }
 
-pub FakePageCache is PageCache {
-  fn attach(self, _file: grants.Readable) {
-    if @failing_call == "attach" { fail glue.LibraryError { message: "no access" } }
+fn FakePageCache.check_call(self, call: Str) {
+  if @failing_call == call or sim.should_fail(call) {
+    fail glue.LibraryError { message: "no access" }
   }
+}
+
+pub FakePageCache is PageCache {
+  fn attach(self, _file: grants.Readable) { @check_call("attach") }
 
   fn evict(self) {
-    if @failing_call == "evict" { fail glue.LibraryError { message: "no access" } }
+    @check_call("evict")
     main_host().edit_disk(disk => disk.drop_cache())
   }
 }
