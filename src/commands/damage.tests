@@ -11,9 +11,10 @@ with scenarios, PageCache = FakePageCache {}
 test "a missing or foreign file isn't taken for a new odometer" {
   on_empty_machine(() => {
     expect run_command("show car") == refusal(3, "\"car\": no such file or folder")
-    write_file("car", "notes\n".repeat(2000))
+    notes = each("not an odometer\n", "notes\n".repeat(2000))
+    write_file("car", notes)
     expect run_command("show car") == refusal(3, "the file has no odometer record")
-    expect read_file("car") == "notes\n".repeat(2000)
+    expect read_file("car") == notes
   })
 }
 

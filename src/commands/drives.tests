@@ -5,7 +5,7 @@ import server/scenarios {
 import /src/budget { Plan }
 import /src/ledger { Ledger }
 import /src/main {
-  FakePageCache, drive, last_reading, on_empty_machine, refusal, with_small_odometer,
+  FakePageCache, drive, init_car, last_reading, on_empty_machine, refusal, with_small_odometer,
 }
 import /src/page_cache { PageCache }
 import /src/record { Record }
@@ -113,6 +113,39 @@ test "whatever fails during a drive, no later start shows less" {
       expect restarted.exit_code == 0 and shown <= last_reading(restarted.stdout) <= 3
       shown = last_reading(restarted.stdout)
       power_loss()
+    }
+  })
+}
+
+test "a drive in steps of 10 m overruns a service, and neither init nor a coarser move undoes it" {
+  on_empty_machine(() => {
+    expect run_command(
+      "init car --tire-mm 1975 --pulses-per-turn 48 --step-m 10 --life-km 1 --slots 2 --writes-per-slot 52"
+    ) == CommandResult {}
+    expect drive("service brakes 1\nhonk\n\npulses 25000\ntire 20") == CommandResult {
+      exit_code: 1,
+      stdout: """
+        odometer=0.00 trip_a=0.00 trip_b=0.00
+        odometer=0.00 trip_a=0.00 trip_b=0.00 brakes=1.00
+        odometer=1.02 trip_a=1.02 trip_b=1.02 brakes=-0.02
+
+        """,
+      stderr: """
+        odometer: skipped line 2: expected pulses, reset, service or tire
+        odometer: skipped line 5: it has no newline, so it may have been cut short
+
+        """,
+    }
+
+    expect run_command(init_car) == refusal(3, "\"car\": it already exists")
+    expect run_command("move car coarse --step-m 100")
+      == refusal(2, "that step would turn the reading back from 1.02 to 1.0 km")
+    expect run_command("show car") == CommandResult {
+      stdout: """
+        odometer=1.02 trip_a=1.02 trip_b=1.02 brakes=-0.02
+        writes_left=100 reserved=98 slots=2 retired=none
+
+        """,
     }
   })
 }

@@ -1,5 +1,5 @@
 // The warning that the storage is wearing out, and its end.
-import server/scenarios { run_command, start_command, wait }
+import server/scenarios { CommandResult, run_command, start_command, wait }
 import /src/main {
   FakePageCache, Occasion, drive, init_car, init_small, on_empty_machine, start_short_drive,
   warning,
@@ -58,5 +58,22 @@ test "worn-out storage holds the display, and stops the run" {
       == "{warning("0")}odometer: the storage is worn out, so the display is held\n"
     expect run_command("show car").stdout
       == "odometer=12 trip_a=12 trip_b=12\nwrites_left=0 reserved=8 slots=3 retired=none\n"
+  })
+}
+
+test "the smallest storage shows its two steps, and is then worn out" {
+  on_empty_machine(() => {
+    expect run_command("{init_car} --step-m 1000 --life-km 2 --slots 2 --writes-per-slot 2")
+      == CommandResult {}
+    expect drive("pulses 1000\n".repeat(3)) == CommandResult {
+      exit_code: 3,
+      stdout: """
+        odometer=0 trip_a=0 trip_b=0
+        odometer=1 trip_a=1 trip_b=1
+        odometer=2 trip_a=2 trip_b=2
+
+        """,
+      stderr: "{warning("0")}odometer: the storage is worn out, so the display is held\n",
+    }
   })
 }
