@@ -18,6 +18,13 @@ import time
 PROGRAM = os.environ["PROGRAM"]
 
 
+# Helpers
+
+
+def command(*arguments):
+    return subprocess.run([PROGRAM, *arguments], capture_output=True)
+
+
 def install(file, *options):
     """Makes an odometer on which each pulse is one meter."""
     init = [PROGRAM, "init", file, "--tire-mm=2000", "--pulses-per-turn=2"]
@@ -39,11 +46,131 @@ def reading_after(file, events):
     return reading(done.stdout.splitlines()[-1])
 
 
+def saved_reading(file):
+    return reading(command("show", file).stdout)
+
+
 def wait_until_handled(keeper, events):
     """Sends the events, and then a bad line, whose report shows that they've been read."""
     keeper.stdin.write(events + b"mark\n")
     assert select.select([keeper.stderr], [], [], 30)[0], "the events weren't handled"
     assert b"skipped line" in keeper.stderr.readline()
+
+
+def wait_until_saved(file, steps):
+    """Looks at a copy, since the file is in use."""
+    for _ in range(60):
+        time.sleep(0.5)
+        line = command("show", shutil.copy(file, f"copy of {file}")).stdout
+        if line and reading(line) == steps:
+            return
+
+    raise AssertionError(f"the count has stopped: {file}")
+
+
+def full_stream(kind):
+    """The two ends of a stream that can take no more."""
+    if kind == "socket":
+        reader, writer = (end.detach() for end in socket.socketpair())
+    else:
+        reader, writer = os.openpty() if kind == "terminal" else os.pipe()
+
+    os.set_blocking(writer, False)
+    for size in [4096, 1, 1]:
+        time.sleep(0.05)  # A terminal makes more room in the background.
+        try:
+            while True:
+                os.write(writer, b"." * size)
+        except BlockingIOError:
+            pass
+
+    os.set_blocking(writer, True)
+    return reader, writer
+
+
+def bytes_from_device(pid):
+    with open(f"/proc/{pid}/io") as counters:
+        return int(dict(line.split(": ") for line in counters)["read_bytes"])
+
+
+def has_device():
+    """Whether this folder's reads can be seen to reach a device, as they can't on tmpfs."""
+    if not os.path.exists("/proc/self/io"):
+        return False
+
+    with open("probe", "w+b", buffering=0) as probe:
+        probe.write(b"x" * 4096)
+        os.fsync(probe.fileno())
+        os.posix_fadvise(probe.fileno(), 0, 0, os.POSIX_FADV_DONTNEED)
+        before = bytes_from_device("self")
+        os.pread(probe.fileno(), 4096, 0)
+        return bytes_from_device("self") > before
+
+
+def obey_modes():
+    """Gives up root's right to write a read-only file, if this user has it."""
+    pr_capbset_drop, cap_dac_override = 24, 1
+    ctypes.CDLL(None).prctl(pr_capbset_drop, cap_dac_override, 0, 0, 0)
+
+
+# Tests of files
+
+
+def init_makes_a_usable_file_or_none():
+    usable = ["é", "車", "\U0001f697", "\ufffd", " ", "\n"]
+
+    # The last is the character by which Stet stands in for the first, so it's escaped as well.
+    unusable = [b"\xff", b"\xc3", b"\xc0\xaf", b"\xed\xa0\x80", "\U0010feff".encode()]
+    for name in [text.encode() for text in usable] + unusable:
+        for folder, file in [(b"in " + name, b"car"), (name.hex().encode(), name)]:
+            os.mkdir(folder)
+            path = os.path.join(folder, file)
+            init = [PROGRAM, "init", path, "--tire-mm=2000", "--pulses-per-turn=2"]
+            outcome = (subprocess.run(init, stderr=subprocess.DEVNULL).returncode, os.listdir(folder))
+            if name in unusable:
+                assert outcome == (2, []), path
+            else:
+                assert outcome == (0, [file]) and reading_after(path, b"pulses 100\n") == 1, path
+
+
+def a_read_only_file_gives_its_reading():
+    def attempt(*words):
+        streams = {"stdin": subprocess.DEVNULL, "capture_output": True}
+        return subprocess.run(words, preexec_fn=obey_modes, **streams)
+
+    install("worn")
+    reading_after("worn", b"pulses 5000\n")
+    usual = command("show", "worn").stdout
+    with start("worn") as keeper:
+        keeper.stdout.readline()
+        os.chmod("worn", 0o444)
+        assert b"another odometer" in attempt(PROGRAM, "show", "worn").stderr
+
+    if attempt("sh", "-c", ": >> worn").returncode == 0:
+        return print("not checked here: a file that can't be written")
+
+    done = attempt(PROGRAM, "show", "worn")
+    assert (done.returncode, done.stdout, done.stderr) == (0, usual, b"")
+    for words in [["run", "worn"], ["move", "worn", "unmade"]]:
+        done = attempt(PROGRAM, *words)
+        assert (done.returncode, done.stdout) == (3, b"") and b"reads 5.0 km" in done.stderr
+
+    assert not os.path.exists("unmade")
+
+
+def each_copy_is_read_back_from_the_device():
+    install("verified")
+    with start("verified") as keeper:
+        keeper.stdout.readline()
+        before = bytes_from_device(keeper.pid)
+        for _ in range(50):
+            keeper.stdin.write(b"pulses 100\n")
+            keeper.stdout.readline()
+
+        assert bytes_from_device(keeper.pid) - before >= 50 * 2 * 4096
+
+
+# Tests of kills and stops
 
 
 def kills_never_lower_the_reading():
@@ -123,6 +250,9 @@ def a_stop_gives_up_on_endless_input():
         assert b"still waiting" in keeper.stderr.read()
 
 
+# Tests of slow and stuck readers
+
+
 def a_stuck_display_does_not_stop_the_count(kind):
     file = f"stuck {kind}"
     install(file)
@@ -144,10 +274,6 @@ def a_stuck_display_does_not_stop_the_count(kind):
         assert keeper.stderr.read() == b""
 
 
-def shown(file):
-    return reading(command("show", file).stdout)
-
-
 def unread_reports_do_not_stop_the_count():
     install("unread")
     with start("unread", stderr=subprocess.PIPE) as keeper:
@@ -156,27 +282,7 @@ def unread_reports_do_not_stop_the_count():
         is_displayed = select.select([keeper.stdout], [], [], 30)[0]
         keeper.kill()
 
-    assert is_displayed and shown("unread") == 50
-
-
-def full_stream(kind):
-    """The two ends of a stream that can take no more."""
-    if kind == "socket":
-        reader, writer = (end.detach() for end in socket.socketpair())
-    else:
-        reader, writer = os.openpty() if kind == "terminal" else os.pipe()
-
-    os.set_blocking(writer, False)
-    for size in [4096, 1, 1]:
-        time.sleep(0.05)  # A terminal makes more room in the background.
-        try:
-            while True:
-                os.write(writer, b"." * size)
-        except BlockingIOError:
-            pass
-
-    os.set_blocking(writer, True)
-    return reader, writer
+    assert is_displayed and saved_reading("unread") == 50
 
 
 # What makes a run report something: init's options, the input, and the exit code that goes with it.
@@ -187,17 +293,6 @@ CAUSES = {
     "wear": (["--life-km=2", "--slots=2", "--writes-per-slot=11"], b"pulses 100\n" * 19, 0),
     "unsaved": (["--life-km=1", "--slots=2", "--writes-per-slot=6"], b"", 1),
 }
-
-
-def wait_until_saved(file, steps):
-    """Looks at a copy, since the file is in use."""
-    for _ in range(60):
-        time.sleep(0.5)
-        line = command("show", shutil.copy(file, f"copy of {file}")).stdout
-        if line and reading(line) == steps:
-            return
-
-    raise AssertionError(f"the count has stopped: {file}")
 
 
 def no_report_stops_the_count(cause, kind, ending):
@@ -226,7 +321,7 @@ def no_report_stops_the_count(cause, kind, ending):
     finally:
         keeper.kill()
 
-    assert shown(file) == driven, file
+    assert saved_reading(file) == driven, file
 
 
 def no_stuck_reader_stops_the_count():
@@ -261,95 +356,7 @@ def a_reader_that_keeps_up_gets_every_report_in_order():
     assert number == 3000
 
 
-def init_makes_a_usable_file_or_none():
-    usable = ["é", "車", "\U0001f697", "\ufffd", " ", "\n"]
-
-    # The last is the character by which Stet stands in for the first, so it's escaped as well.
-    unusable = [b"\xff", b"\xc3", b"\xc0\xaf", b"\xed\xa0\x80", "\U0010feff".encode()]
-    for name in [text.encode() for text in usable] + unusable:
-        for folder, file in [(b"in " + name, b"car"), (name.hex().encode(), name)]:
-            os.mkdir(folder)
-            path = os.path.join(folder, file)
-            init = [PROGRAM, "init", path, "--tire-mm=2000", "--pulses-per-turn=2"]
-            outcome = (subprocess.run(init, stderr=subprocess.DEVNULL).returncode, os.listdir(folder))
-            if name in unusable:
-                assert outcome == (2, []), path
-            else:
-                assert outcome == (0, [file]) and reading_after(path, b"pulses 100\n") == 1, path
-
-
-def bytes_from_device(pid):
-    with open(f"/proc/{pid}/io") as counters:
-        return int(dict(line.split(": ") for line in counters)["read_bytes"])
-
-
-def has_device():
-    """Whether this folder's reads can be seen to reach a device, as they can't on tmpfs."""
-    if not os.path.exists("/proc/self/io"):
-        return False
-
-    with open("probe", "w+b", buffering=0) as probe:
-        probe.write(b"x" * 4096)
-        os.fsync(probe.fileno())
-        os.posix_fadvise(probe.fileno(), 0, 0, os.POSIX_FADV_DONTNEED)
-        before = bytes_from_device("self")
-        os.pread(probe.fileno(), 4096, 0)
-        return bytes_from_device("self") > before
-
-
-def each_copy_is_read_back_from_the_device():
-    install("verified")
-    with start("verified") as keeper:
-        keeper.stdout.readline()
-        before = bytes_from_device(keeper.pid)
-        for _ in range(50):
-            keeper.stdin.write(b"pulses 100\n")
-            keeper.stdout.readline()
-
-        assert bytes_from_device(keeper.pid) - before >= 50 * 2 * 4096
-
-
-def command(*arguments):
-    return subprocess.run([PROGRAM, *arguments], capture_output=True)
-
-
-def obey_modes():
-    """Gives up root's right to write a read-only file, if this user has it."""
-    pr_capbset_drop, cap_dac_override = 24, 1
-    ctypes.CDLL(None).prctl(pr_capbset_drop, cap_dac_override, 0, 0, 0)
-
-
-def a_read_only_file_gives_its_reading():
-    def attempt(*words):
-        streams = {"stdin": subprocess.DEVNULL, "capture_output": True}
-        return subprocess.run(words, preexec_fn=obey_modes, **streams)
-
-    install("worn")
-    reading_after("worn", b"pulses 5000\n")
-    usual = command("show", "worn").stdout
-    with start("worn") as keeper:
-        keeper.stdout.readline()
-        os.chmod("worn", 0o444)
-        assert b"another odometer" in attempt(PROGRAM, "show", "worn").stderr
-
-    if attempt("sh", "-c", ": >> worn").returncode == 0:
-        return print("not checked here: a file that can't be written")
-
-    done = attempt(PROGRAM, "show", "worn")
-    assert (done.returncode, done.stdout, done.stderr) == (0, usual, b"")
-    for words in [["run", "worn"], ["move", "worn", "unmade"]]:
-        done = attempt(PROGRAM, *words)
-        assert (done.returncode, done.stdout) == (3, b"") and b"reads 5.0 km" in done.stderr
-
-    assert not os.path.exists("unmade")
-
-
-def a_new_file_is_read_back_from_the_device():
-    install("small")
-    before = resource.getrusage(resource.RUSAGE_CHILDREN).ru_inblock
-    assert command("move", "small", "large", "--slots=256").returncode == 0
-    blocks = resource.getrusage(resource.RUSAGE_CHILDREN).ru_inblock - before
-    assert blocks * 512 >= 2 * (512 * 4096)  # That's once before it's labeled, and once after.
+# Tests of moves
 
 
 def kills_never_leave_two_odometers():
@@ -376,24 +383,32 @@ def kills_never_leave_two_odometers():
         assert reading_after(new, b"pulses 50\n") == shown + 1
 
 
+def a_new_file_is_read_back_from_the_device():
+    install("small")
+    before = resource.getrusage(resource.RUSAGE_CHILDREN).ru_inblock
+    assert command("move", "small", "large", "--slots=256").returncode == 0
+    blocks = resource.getrusage(resource.RUSAGE_CHILDREN).ru_inblock - before
+    assert blocks * 512 >= 2 * (512 * 4096)  # That's once before it's labeled, and once after.
+
+
 init_makes_a_usable_file_or_none()
+a_read_only_file_gives_its_reading()
 kills_never_lower_the_reading()
-a_stop_counts_all_that_was_sent()
-a_stop_gives_up_on_endless_input()
-no_stuck_reader_stops_the_count()
-unread_reports_do_not_stop_the_count()
-a_reader_that_keeps_up_gets_every_report_in_order()
-for kind in ["pipe", "socket", "terminal", "file"]:
-    a_stop_finds_waiting_input(kind)
-
-for kind in ["pipe", "terminal"]:
-    a_stuck_display_does_not_stop_the_count(kind)
-
 for kind in [signal.SIGTERM, signal.SIGINT, signal.SIGHUP, signal.SIGPWR]:
     a_signal_to_every_process_still_saves(kind)
 
+a_stop_counts_all_that_was_sent()
+for kind in ["pipe", "socket", "terminal", "file"]:
+    a_stop_finds_waiting_input(kind)
+
+a_stop_gives_up_on_endless_input()
+for kind in ["pipe", "terminal"]:
+    a_stuck_display_does_not_stop_the_count(kind)
+
+unread_reports_do_not_stop_the_count()
+no_stuck_reader_stops_the_count()
+a_reader_that_keeps_up_gets_every_report_in_order()
 kills_never_leave_two_odometers()
-a_read_only_file_gives_its_reading()
 if has_device():
     each_copy_is_read_back_from_the_device()
     a_new_file_is_read_back_from_the_device()
