@@ -1,11 +1,12 @@
 # Odometer
 
-Keeps an odometer, two trip meters and three service countdowns in a file on storage that wears out.
-It spreads its writes over rotating slots, and shows only what it has saved and read back, so a power
-cut never lowers the reading. It runs on Linux.
+This program keeps a car's odometer, two trip meters and three service countdowns in a file on storage
+that wears out. It spreads its writes over a ring of slots in that file, and it shows only what it has
+saved and read back, so a power cut never lowers the reading. It runs on Linux.
 
 ## Running it
-`stet build` makes tmp/main, and needs a C compiler. Keep the folder main.foreign beside the program.
+Run `stet build`, which needs a C compiler. It makes the program tmp/main, and a folder main.foreign
+that has to stay beside it. These commands then make an odometer, drive it and show what was saved:
 
     $ tmp/main init car --tire-mm 1975 --pulses-per-turn 48
     $ printf 'service oil 15000\npulses 30000\nreset a\ntire 2010\npulses 12000\n' | tmp/main run car
@@ -18,224 +19,146 @@ cut never lowers the reading. It runs on Linux.
     odometer=1.7 trip_a=0.5 trip_b=1.7 oil=14998.3
     writes_left=31999963 reserved=9999983 slots=32 retired=none
 
-`init` plans for 1,000,000 km in steps of 100 m, on 32 slots of 1,000,000 writes each, and
-`init --help` says how to change that. `run` reads one event from each line of its input, and prints
-the display, in kilometers, whenever that changes.
+`run` reads one event from each line of its input. It prints the display, in kilometers, whenever that
+changes, and it reports problems on standard error.
 
 | Event | Meaning |
 |-|-|
-| `pulses N` | The wheel sensor gave N more pulses |
-| `reset a`, `reset b` | Set that trip meter to zero |
-| `service NAME KM` | The `oil`, `brakes` or `inspection` service was done, and is next due in KM |
-| `tire MM` | Later pulses come from a tire of this circumference |
+| `pulses N` | The wheel sensor gave N more pulses. |
+| `reset a`, `reset b` | That trip meter is set to zero. |
+| `service NAME KM` | The `oil`, `brakes` or `inspection` service was done, and is next due in KM. |
+| `tire MM` | Later pulses come from a tire of this circumference. |
 
-Once the display has taken nothing for a second, counting and saving go on without it. When it reads
-again, it gets the lines that were on their way, and then the newest reading. A display that has gone
-ends the run. A run that has saved everything waits to deliver its last reading: for as long as it
-takes at the end of the input, and until five seconds after a stop, which then exits with 3.
+A run saves and stops at the end of its input, or at SIGTERM, SIGINT or SIGHUP. SIGPWR warns it that
+the power is failing, so it saves and carries on.
 
-Counting and saving also go on once standard error has taken nothing for a second. Reports are then
-dropped until it reads again, which doesn't change the exit code. A reader that keeps up gets them all.
+The exit code is 1 if a line was skipped, a change wasn't saved or a stop ran out of time. It's 2 for a
+bad command line, and 3 if the storage, the input or the output failed.
 
-SIGTERM, SIGINT, SIGHUP and the end of the input save and stop. SIGPWR saves and carries on. A stop
-first handles the input that's waiting, and doesn't wait for more. If some is still waiting after
-three seconds, it says so and reads no more.
+## How it makes the writes last
+A *step* is the display's last digit, and each step is saved before it's shown. The *plan* is the
+distance that the storage has to last, and one write is *reserved* for every step that's left in it. By
+default, `init` plans for 1,000,000 km in steps of 100 m, on 32 slots of 1,000,000 writes each.
+`init --help` says how to change that.
 
-The exit code is 1 if a line was skipped, a change wasn't saved or a stop ran out of time, 2 for a bad
-command line, and 3 if the storage, the input or the output failed.
+Every other save is *optional*, and is dropped if only reserved writes are left. A stop or SIGPWR
+otherwise always saves a tenth of a step or more, so that short drives add up. The rest are also dropped
+if the wear is running ahead of the distance driven. The first to go is the save that's made once the
+wheels have stood still for two seconds. Next go the saves of less than a tenth of a step at a stop,
+then those of trip resets, and then those of services and tire changes. A change that's dropped goes out
+with the next save, and a run that ends before then says so.
 
-## How it saves
-- **Each step of the odometer is written before it's shown.** A write is reserved for every step that's
-  left in the plan. The plan ends `--life-km` past the reading at which this storage began, and grows
-  by as much whenever the odometer gets there.
-- **Other saves are optional.** They're dropped if they'd take a reserved write, or if the wear is
-  running ahead of the distance that this storage has counted. Standstills go first, then shutdowns,
-  then trip resets, and then services and tire changes. A run that ends with a reset, a service or a
-  tire change unsaved says so, as in `odometer: not saved: tire, trip_a, oil`.
-- **A stop or SIGPWR saves a tenth of a step or more whatever the pace,** so short drives add up. That
-  save is the last to be dropped, but never takes a reserved write either. A run that ends with that
-  much unsaved for that reason says `odometer: no spare write for the last part of a step`, which doesn't
-  change its exit code.
-- **A record is about 100 bytes, and each slot has two copies,** in pages of their own in the two
-  halves of the file. Each copy is written, synced, dropped from the page cache and read back. If
-  that fails, the next slot takes the record. Even an optional save goes on like that, into the reserve
-  if need be, so a passing fault can cost one write for each slot that it hit, and one more.
-- **One or two slots that fail in a row are retired.** Three or more may be a fault of the whole device,
-  so each gets another try by its next turn, and is only retired if it fails that too. The limit is
-  that good slots are still retired by a fault that hits only one or two, or that's back at their next
-  turn. A fault that hits every slot ends the run. And a restart forgets the first failure, so three
-  bad neighbors stay in service, at the cost of a failed write each lap, until one run meets them twice.
-
-## When the storage gives out
-- **`run` warns first,** once the writes left cover less than a tenth of `--life-km` at one step each:
-  `odometer: replace the storage within 0.1 km`. It says so once in each run, on standard error.
-- **The budget is a hard limit.** Once it's spent, the keeper holds the last reading, and stops with an
-  error. **Leave a margin in `--writes-per-slot`,** since it counts neither the writes of a save that
-  never finishes, as in a power cut, nor the file system's own.
-- **No reading is better than one that could go back.** A start refuses if both copies are lost from a
-  slot that may have held a later record, or from two slots in service. It also refuses if a save was
-  left unfinished, and the storage is too worn to repair it, as a power cut in its last few writes can
-  leave it for good. The error gives the reading, and there's no command to override it.
-- **Read-only storage still gives its reading.** `show` prints as usual and writes nothing, if the reading
-  is safe without a repair. Otherwise it exits with 3, as `run` and `move` always do there, and the error
-  has the reading: `odometer: "car": access is denied, and the odometer reads 5.0 km`. The same goes for
-  `show` when a full disk stops a repair.
-- **One unreadable page doesn't stop a start.** If it holds a record that was never shown, and recovers
-  before it's overwritten, a later start may take that record up, until the car has driven past it.
-  That undoes the resets, services, tire changes and retirements that were saved meanwhile. Such a page
-  can also keep a start from noticing that the newest record has been lost, but only if writes have
-  failed too, are spent or can't be made.
+Each slot holds two copies of a record, and both are read back from the device. If that fails, the next
+slot takes the record, and a bad slot is *retired*, so that it isn't written again. A run warns when the
+writes are nearly used up. Once they're gone, it holds the last reading and stops with an error.
 
 ## Replacing the storage
+`move OLD NEW` carries every meter over to a new file, and closes the old file for good:
+
     $ tmp/main move car new --slots 16
     odometer=1.7 trip_a=0.5 trip_b=1.7 oil=14998.3
     writes_left=15999984 reserved=10000000 slots=16 retired=none moved=1.7
     $ tmp/main show car
     odometer: the odometer was moved at 1.7 km
 
-`move OLD NEW` makes NEW with all of OLD's meters, to the last fraction of a pulse, on unworn slots.
-`--step-m`, `--slots`, `--writes-per-slot` and `--life-km` are as OLD's by default. It works on worn-out
-storage, and between file systems. `show` then ends with this file's first reading, as `moved=`.
+It works on worn-out storage, and between file systems. NEW gets OLD's settings, such as its step,
+unless you give the options that `move --help` lists. If a move is cut short and NEW can't be shown,
+repeat the same command, and don't delete either file first.
 
-- **OLD stays where it is, closed for good.** It grows by four pages, and none of its slots is written.
-- **A move is refused with 3** if OLD is in use, can't be written, has no record or may have lost its
-  newest, or if NEW exists or can't be written and read back. OLD is then as usable as it was, and no
-  NEW is made. If a device fails so that the move can't be taken back, it says so, and counts as cut short.
-- **If a move is cut short, repeat it,** unless NEW can already be shown. At most one of the two can be
-  used meanwhile, and what OLD counts is carried over. **Don't delete NEW first,** since OLD may be
-  closed already, and then only that file can take over.
-- **Once OLD is closed, a repeat only goes forward.** A NEW that has lost its end before its first save
-  looks unfinished, so its reading is taken to have been shown. A repeat that would lower it exits with
-  2 and changes nothing, so give the same `--step-m` again. One that fails leaves OLD closed and NEW in
-  place. If NEW is damaged or the options differ, it needs room for a second NEW beside the first.
-  The limits are that no other storage can finish that move, and that nothing can if NEW has lost both
-  copies of its first or last slot, or of any two. `init --start-km` is then the way on, and OLD's error
-  only has OLD's digits.
-- **A command keeps to the files that it opened,** even if their names come to lead elsewhere.
-- **Copies made by hand are outside these rules.** A copy counts by itself, and no move closes it.
-  Nor do they cover a closed file that's truncated, or given to a version from before `move`.
+If the old storage can't be moved, `init --start-km 84211.3` starts a new odometer at that reading,
+with both trips at zero and no countdown. `show` then adds `entered=84211.3`, so that a buyer can tell
+it from a counted reading.
 
-To read NEW back from its device, a move runs `evict NEW` in a second copy of the program, by way of
-/proc/self/exe. That command only drops a file from the page cache.
-
-If the old storage can't be moved, `init --start-km 84211.3` starts a new one at that reading, with both
-trips at zero and no countdown. It takes a reading below 10,000,000, with no more decimals than the
-display has, and a digit on each side of any point, so `5.` and `.5` are refused. `show` then adds
-`entered=84211.3`, so that a buyer can tell it from a counted one, and every later move keeps that.
-
-### Changing the step
-    $ tmp/main move new fine --step-m 1 --life-km 10000
-    odometer=1.736 trip_a=0.502 trip_b=1.736 oil=14998.264
-    writes_left=15999984 reserved=10000000 slots=16 retired=none moved=1.736
-    $ tmp/main move fine coarse --step-m 1000
-    odometer: that step would turn the reading back from 1.736 to 1 km
-
-`--step-m` is 1, 10, 100 or 1000, as in `init`. NEW prints that step's decimals, and saves at each of its
-own steps, in which its plan, reserve, pace and warning count too. The distances behind the meters are
-carried exactly, so a finer step shows digits that OLD had saved but didn't display. `entered=` is
-printed as NEW's display would print it, and gets any dropped digits back from a later, finer step.
-
-- **A coarser step can only drop zeros from the odometer,** since the reading never goes back. So 84213.0
-  can become 84213, but at 84213.4 the move exits with 2, and changes nothing. Move once the display
-  has reached such a reading. If OLD is too worn for that, first move it with its own step.
-- **A move also exits with 2** if NEW's slots couldn't last the plan at that step.
+[NOTES.md](NOTES.md) has the finer rules of all the commands.
 
 ## What's proved
-**A restart never shows less than was shown,** wherever the power was cut, as long as one copy of the
-record that was saved or restored last can still be read. src/durability.stet lays the argument out.
-- A save only counts as verified once both copies have been written, synced and read back.
-- A write covers one page of its own slot, which is never the newest record's. It's only made once
-  the slot's other copy has been read.
-- Only a save or a move changes a file once it's made. A move writes and cuts only beyond the slots,
-  but it can remove or replace NEW.
-- A start reads every page, and counts an I/O error as one damaged copy. It takes up the distance, the
-  plan and the wear of the newest record there.
-- A start refuses if both copies are lost from the slot that's next in turn, or from two slots in service.
-- While every slot in service has a readable copy, a start finds a record to go on from. It can still be
-  stopped by a move, by a failed sync, or by worn-out, full or read-only storage that can't repair a
-  reading which could go back. Telling which readings could is only tested.
+`stet prove` checks these for every input.
+- **A restart never shows less than was shown,** wherever the power was cut, as long as one copy of the
+  record that was saved or restored last can still be read. src/durability.stet lays out the argument.
+  Each part of that is proved, though no single claim spans two runs.
+- **The display shows only a record that was saved and read back,** and all its meters come from that
+  record's one total. During a run, the odometer never goes back.
+- **No distance is rounded away.** Pulses add their exact distance on the tire that's fitted, and only
+  the display rounds down.
+- **A step's save is never dropped.** It's tried whenever a write is left, unless an earlier save has
+  failed. So less than a step is unsaved after each event, unless that save fails. A stop that runs out
+  of time only promises this after the last line that it read.
+- **Optional saves never use a reserved write,** unless a slot fails on the way. They're dropped only
+  for the two reasons above, and in the order above.
+- **The save for a stop or SIGPWR leaves less than a tenth of a step unsaved,** unless it fails or every
+  write is reserved.
+- **A run only exits with 0 if it has saved every reset, service and tire change** that it handled.
+- **No slot is counted as written more often than its rating.** A save never writes over the newest
+  record, or a slot that the newest record lists as retired. Slots that fail on a save's way are retired
+  by the rule in NOTES.md.
+- **A move gives NEW exactly OLD's distances,** and a reading that's no lower. It closes OLD only once
+  NEW has been read back, and lets NEW count only once OLD is closed. A repeat that finds OLD closed
+  never reopens it, removes NEW or lowers NEW's reading.
+- **A start refuses OLD once it's closed, and NEW until the move has let it count,** as long as nothing
+  else has changed that file's length. That it looks in the right pages for this is only tested.
 
-That proof is about one file, and stops at the device. It assumes that a page holds what was read back
-from it, that a write harms no other page, that a torn or damaged page fails its checksum, and that
-nobody else writes the file. Each step of the argument is proved, but no one claim spans two runs.
+The proofs stop at the device. They assume that a page holds what was read back from it, that a write
+harms no other page, that a damaged page fails its checksum, and that nobody else writes the file.
 
-**The display**
-- During a run, the odometer never goes back. All the meters come from one saved total, which moves
-  only to a record whose write was verified.
-- `run` and `show` display only that saved reading, and `move` only the one that it gave NEW.
-- Once a run has begun on a batch of input, it handles every line of it unless a save fails, whatever
-  becomes of the display. That it begins on every batch that it reads is only tested.
-- After each event, less than one step of distance is unsaved, unless the save fails. If a stop runs out
-  of time, that holds after the last line that it read.
-- Pulses add their exact distance on the tire that's fitted. Nothing is rounded until it's displayed,
-  and then the distance driven is rounded down.
-
-**The writes**
-- If there are enough writes left to reach the plan's current end, no event or optional save changes
-  that, unless a slot fails verification. A start's repairs can.
-- The plan and the pace count from the reading at which the storage began.
-- An optional save is made if there's a spare write and the pace allows it, and otherwise it isn't.
-  Resets, services and tire changes each ask for one, and the kinds are dropped in the order above.
-- The save for a stop or SIGPWR leaves less than a tenth of a step of the counted distance unsaved, unless
-  it fails or every write is reserved. Anything shorter is paced. That each asks for it is only tested.
-- A run only exits with 0 if its newest verified record has every reset, service and tire change that it
-  handled. That doesn't cover distance short of the next step. Which names it prints otherwise is only
-  tested.
-- No slot is counted as written more often than its rating, and a save writes each page of its slot at
-  most once.
-- Once a save is verified, the slots that failed on its way are retired by the rule above, and aren't
-  picked again in that run, or in one that starts from a record of their retirement. Retiring a slot
-  early, because it has no readable copy, is only tested.
-
-**A move**
-- NEW's first record has exactly the distances of OLD's newest, including the one that was typed in.
-  Its slots are unworn, none is retired, and they can last the plan at NEW's step.
-- That record's odometer reads no less than OLD's, whatever the two steps. Only a coarser step that
-  can't show OLD's reading is refused as turning it back.
-- OLD is only closed once NEW has been read back and checked, and NEW is only opened for use once OLD
-  has been closed. A move that's taken back shuts NEW before it reopens OLD, and removes NEW last.
-- A start refuses OLD if it finds either copy of the mark that closed it. If both are damaged, it still
-  refuses, as long as the file has kept its length.
-- A start refuses NEW until it has been opened, as long as nothing else has made it longer.
-- A closed file can only be moved again to finish the move that closed it. That repeat never reopens it,
-  never removes NEW, and never makes NEW again with a lower reading.
-
-Those cover what a move decides, and the order of its steps, which src/mover.stet lists. The rest is
-only tested: that `--step-m` and the other options reach NEW, that each step reads or writes the right
-pages of the right file, and that just one odometer is left wherever the power is cut.
-
-## What's checked at run time
-Every save checks that its record fits in a page, and every move that all of NEW's slots read back as
-the right record. Overflow and ranges are checked too, where they aren't proved.
+That a record fits in its page, and that all of NEW reads back correctly, is checked on every call.
 
 ## What's only tested
-- That a start shows no less, or refuses, when *both* copies of the newest record are lost. The tests
-  try the loss of every set of pages in files of up to five slots, after power cuts and I/O errors,
-  and down to the storage's last write. The one exception is above, and takes a page that fails to read
-  and then recovers.
-- That a save or a move succeeds on a working disk, and that a start succeeds after a power cut. Those
-  are tried with simulated power cuts, torn writes, failed syncs and damaged pages, beside a plain model,
-  and with real kills and signals.
-- That a standstill, a signal and the end of the input ask for a save, and with which rank, the
-  exit codes, and when a run says that no write was spare.
-- That a stop finds all the input that's waiting, in a pipe, a socket, a terminal or a file, and keeps
-  to its three seconds.
-- That a stuck display doesn't stop the count, that it then gets the newest reading, and that one which
-  keeps up gets every change, in order.
-- That a stuck reader of the reports doesn't stop the count, and that one which keeps up gets them all.
-- That each line of input reaches the keeper as the right event, and how the display is put in words.
-- That the counted wear is the file's real wear over a whole life, and that a full disk retires no slot.
-- That a move which is cut short leaves at most one file that counts, that repeating it finishes it, and
-  that a refused one is taken back. Those are tried with simulated power cuts, failed calls, full disks
-  and damaged pages on two file systems, with other commands at the same time, and with real kills on
-  one file system. So is that NEW is read back from its device, and not from memory.
-- That a command changes no other file when a name comes to lead elsewhere. Linux has no way to remove or
-  replace a name only if it leads to a given file, so a move checks that in the instant before it does.
-- That a read-only file gives its reading, and is otherwise refused as a writable one is.
-- When the warning is printed, how `--start-km` is read, a move's defaults, how the history is
-  shown, and the reading that a closed file gives.
-- That files from earlier versions open and move, with the reading that was typed. Those versions can't
-  read what this one saves.
-- The lock on the file, and the page cache's C code.
+`stet test --scripts` tries these with simulated power cuts, torn writes and failing disks, and with
+real files, kills and signals. Nothing was tried with a real power cut.
+- A start shows no less, or refuses, when both copies of the newest record are lost.
+- A save or a move succeeds on a working disk, and a start succeeds after a power cut.
+- Each line of input becomes the right event, and each stop, signal or pause of the wheels asks for the
+  right save. The wording of the output, the warnings and the other exit codes are right.
+- A stop finds all the input that's waiting. A stuck reader of the output doesn't stop the count.
+- The counted wear is the file's real wear. A full disk retires no slot, and a slot with no readable
+  copy is retired early.
+- A move uses the options that it's given, and reads and writes the right pages of the right file.
+  Wherever it's cut short, at most one file counts, and repeating it finishes it.
+- A command changes no other file if a name comes to lead elsewhere, and the lock keeps commands apart.
+- Read-only storage still gives its reading, and files from earlier versions still open.
+- Reading back really reaches the device, which takes a little C code.
 
-Nothing was tried with a real power cut, and the device has to honor a sync.
+## Limits
+**Counting**
+- A wrong pulse count can't be undone, since the reading never goes back.
+- SIGPWR and a lost display don't take the input that's waiting, as a stop does. A second SIGINT ends a
+  stop at once, and the waiting input is lost.
+- Storage that's slower than the steps falls behind, with no report. A power cut then loses all the
+  input that's waiting.
+- With no write to spare, each stop loses its part of a step, so short drives go uncounted.
+- A command locks its file, so `show` is refused during a run, and can keep a run from starting.
+
+**Wear**
+- Optional saves can spend the distance that the warning of wear gives.
+- Leave a margin in `--writes-per-slot`. The count leaves out the file system's own writes, and those of
+  a save that a power cut interrupts.
+- A passing fault retires good slots if it hits only one or two, or if it's back at their next turn.
+  Three bad neighbors stay in service until one run meets them twice.
+
+**Damage**
+- A start refuses a reading that could go back, and nothing overrides that. It happens if both copies
+  are lost from two slots or from one that may have been newer, or if worn-out storage can't finish a
+  save.
+- A page that fails to read, and later recovers, can bring back a record that was never shown. That
+  undoes the resets, services, tire changes and retirements that were saved meanwhile, unless the car
+  has driven past it. Such a page can also hide the loss of the newest record, if writes fail or are
+  spent too.
+- The device has to honor a sync. While another process has the file mapped into memory, the read-back
+  doesn't reach the device, and so verifies nothing.
+
+**Moves and files**
+- A move that's cut short once OLD is closed needs both files, and no other storage can finish it. If
+  either is deleted or too damaged, `init --start-km` is the way on. A finished NEW needs OLD again if
+  it loses its end before its first save.
+- A move to a coarser step is refused unless it drops only zeros, so 84213.0 can become 84213 but
+  84213.4 can't.
+- Cutting or padding a file can open it or close it. A closed file that loses its end counts again, as
+  does an unfinished NEW that's padded, and a padded healthy file may be refused as moved.
+- A copy that's made by hand counts by itself, and no move closes it. Earlier versions can't read what
+  this one saves, and one from before `move` doesn't know that a file is closed.
+- Linux can't remove or replace a name only if it leads to a given file, so a move checks just before.
+
+**Stet's runtime**
+- It writes its own messages straight to standard error, and those can block the count.
+- A command can panic under very low limits on open files or file size, or if one of its helper
+  processes is killed. It still shows nothing that it hasn't saved.
