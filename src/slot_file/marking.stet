@@ -24,8 +24,9 @@ pub fn SlotFile.put_mark(self, newest: Record, mark: Mark) {
     page = 2 * newest.slots() + offset
 
     // Storage that has let the file be opened may still refuse its first write.
-    is_there = (@read_mark(page) == mark
-        or @write_page(page, mark.to_page())) catch io.Error(cause) {
+    is_there = {
+      @read_mark(page) == mark or @write_page(page, mark.to_page())
+    } catch io.Error(cause) {
       if means_read_only(cause) { fail Unwritable { cause, record: newest } }
       fail cause
     }
