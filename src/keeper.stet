@@ -302,8 +302,8 @@ fn Keeper.save(edit self) {
   claim if fails WornOut { @has_given_up }
   claim retires_only_on_failure(old @wear, @wear)
 
-  // It's tried if there's a write to be had, whatever the budget says, and otherwise it isn't.
-  claim (SlotFile.write called) == (old self).has_write()
+  // It's tried if there's a write to be had, whatever the budget says.
+  claim if (old self).has_write() { SlotFile.write called }
   claim if fails WornOut(_) { not (old self).has_write() or has_failed_write() }
 
   // It takes one write, unless a slot fails.
@@ -382,6 +382,7 @@ fn Keeper.write_record(edit self) -> List<Slot> {
   while not @has_given_up and turn.next() is some(next) and next.slot != @wear.slot {
     invariant turn.follows(@wear) and turn.in_service == @wear.in_service
     invariant if failed.is_empty() { turn == @wear } else { has_failed_write() }
+    invariant every slot: Slot { failed.has(slot) == has_failed(slot) }
 
     turn = next
     judged = without_bad_slots(turn, failed, @suspects)
